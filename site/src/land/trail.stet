@@ -34,6 +34,17 @@ pub fn Trail.spots(self, count: Size) -> List<Spot> {
   List.filled_by(count, i => @spot(i * paces / count))
 }
 
+pub fn Trail.nearest(self, spot: Spot) -> Pace {
+  var nearest: Pace = 0
+  var least = F64.infinity()
+  for pace in 0..paces by 4 {
+    distance = (@spot(pace) - spot).length()
+    if distance < least { (nearest, least) = (pace, distance) }
+  }
+
+  nearest
+}
+
 // A step of one meter on a compass bearing, which is in radians clockwise from north.
 pub fn toward(bearing: F64) -> Spot { vec2(bearing.sin(), bearing.cos()) }
 
