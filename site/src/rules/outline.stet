@@ -30,7 +30,7 @@ fn visible_edge(rock: Silhouette, nearer: [Silhouette], line: Int) -> Reach? {
   Reach.of(span.front)
 }
 
-spec fn can_be_seen(rock: Silhouette, nearer: [Silhouette], line: Int, reach: Int) -> Bool {
+pub spec fn can_be_seen(rock: Silhouette, nearer: [Silhouette], line: Int, reach: Int) -> Bool {
   0 <= line < scan_lines
     and 0 <= reach <= frame_depth
     and rock.spans[line] is some(own)
