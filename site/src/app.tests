@@ -1,7 +1,95 @@
-import test_tabs { css, open_tab }
+import test_tabs { css, wait }
+import ./hiker { Bearings, bearings, finder, set_out }
 
-test "the page paints blue sky over green grass" with test_tabs {
-  tab = open_tab("/")
-  (sky, grass) = (tab.color_at(css("canvas"), 5.0, 5.0), tab.color_at(css("canvas"), 5.0, 790.0))
-  expect sky.b > sky.r and grass.g > grass.b
+with test_tabs
+
+test "the page paints sky, rock and grass, and paints again when the camera turns" {
+  tab = set_out()
+  canvas = css("#landscape")
+  (sky, grass) = (tab.color_at(canvas, 640.0, 5.0), tab.color_at(canvas, 640.0, 640.0))
+  rock = tab.color_at(canvas, 640.0, 400.0)
+  expect sky.b > sky.r and grass.g > grass.b and rock.r > rock.g
+  for _ in 0..12 { tab.press("up") }
+  overhead = tab.color_at(canvas, 640.0, 400.0)
+  expect overhead.b > overhead.r
+}
+
+test "dragging a quarter of the frame turns by a quarter of sixty degrees" {
+  tab = set_out()
+  start = bearings(tab)
+  tab.point_at(finder, 640.0, 300.0)
+  tab.pointer_down()
+  tab.point_at(finder, 504.0, 436.0)
+  tab.pointer_up()
+  tab.point_at(finder, 700.0, 200.0)
+  wait(1s)
+  expect bearings(tab) == Bearings { ..start, pan: (start.pan + 15) % 360, tilt: start.tilt + 15 }
+}
+
+test "the buttons, the keys, the wheel and a pinch all zoom" {
+  tab = set_out()
+  expect tab.is_disabled("Zoom out")
+  tab.click("Zoom in")
+  tab.press("e")
+  expect bearings(tab).zoom == "1.4×"
+  tab.press("q")
+  expect bearings(tab).zoom == "1.2×"
+  tab.scroll_by(finder, 0.0, 500.0)
+  expect bearings(tab).zoom == "1.0×"
+  tab.finger_down(finder, 600.0, 400.0)
+  tab.finger_down(finder, 700.0, 400.0, finger: 2)
+  tab.finger_move(finder, 800.0, 400.0, finger: 2)
+  expect bearings(tab).zoom == "2.0×"
+}
+
+test "a click on a crag zooms in on it, unless a key takes over" {
+  tab = set_out()
+  tab.click(finder)
+  tab.press("left")
+  wait(1s)
+  expect bearings(tab).zoom == "1.0×"
+  tab.click(finder)
+  wait(1s)
+  expect bearings(tab).zoom > "1.5×"
+}
+
+test "she walks while a key is held, and stops when it's let go" {
+  tab = set_out()
+  start = bearings(tab).pace
+  tab.key_down("w")
+  wait(1s)
+  tab.key_up("w")
+  rest = bearings(tab).pace
+  expect 20 < rest - start < 40
+  wait(1s)
+  tab.press("s")
+  expect bearings(tab).pace == rest - 2
+}
+
+test "a walk ends if the pointer is let go off its button, or a touch is interrupted" {
+  tab = set_out()
+  start = bearings(tab).pace
+  if each(true, false) {
+    tab.hover("Walk on")
+    tab.pointer_down()
+    wait(500ms)
+    tab.point_at(finder, 640.0, 200.0)
+    tab.pointer_up()
+  } else {
+    tab.finger_down("Walk on", 20.0, 20.0)
+    wait(500ms)
+    tab.cancel_touch()
+  }
+
+  rest = bearings(tab)
+  wait(1s)
+  expect rest.pace > start + 2 and bearings(tab) == rest
+}
+
+test "a walk button can be pressed from the keyboard" {
+  tab = set_out()
+  start = bearings(tab).pace
+  tab.press_in("Walk on", "enter")
+  wait(1s)
+  expect bearings(tab).pace == start + 10
 }

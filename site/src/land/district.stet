@@ -16,11 +16,17 @@ const crag_count = 9
 pub data Crag { name: Text, foot: Spot, height: F64, lookout: Pace }
 
 // The solids begin with those of the crags, in the same order.
-pub data District { number: DistrictNumber, trail: Trail, crags: List<Crag>, solids: List<Solid> }
+pub data District {
+  number: DistrictNumber,
+  trail: Trail,
+  trailhead: Pace,
+  crags: List<Crag>,
+  solids: List<Solid>,
+}
 
 pub fn District.new(number: DistrictNumber) -> District {
   var rng = random.new(number)
-  var district = District { number, trail: Trail(edit rng), crags: [], solids: [] }
+  var district = District { number, trail: Trail(edit rng), trailhead: 0, crags: [], solids: [] }
   path = district.trail.spots(300)
   district.raise_crags(edit rng, path)
   for _ in 0..26 { district.plant_copse(edit rng, path) }
@@ -32,9 +38,9 @@ fn District.raise_crags(edit self, edit rng: Rng, path: [Spot]) {
   while @crags.size < crag_count {
     // Each crag is placed to be seen from a bend in its own stretch of the trail.
     index = @crags.size
-    bend = @trail.spot(index * paces / crag_count + rng.below(paces / 5))
+    bend = (index * paces / crag_count + rng.below(paces / 5)) % paces
     sightline = rng.float() * tau
-    foot = bend + toward(sightline) * between(edit rng, 85.0, 115.0)
+    foot = @trail.spot(bend) + toward(sightline) * between(edit rng, 85.0, 115.0)
     if not @has_room(foot, crag_radius + 8.0) or is_near(path, foot, 62.0) { continue }
     (heading, is_favored) =
       (sightline + (if rng.chance(0.5) { pi } else { -pi }) / 2.0, index % 3 != 1)
@@ -52,12 +58,15 @@ fn District.raise_crags(edit self, edit rng: Rng, path: [Spot]) {
     })
 
     @solids.push(solid)
+    if index == 0 { @trailhead = bend }
   }
 }
 
-// The woods wander: some copses stand only today, and some have yet to grow.
+// The woods wander: some copses stand only today, and some have yet to grow. None spoils the
+// view from the trailhead.
 fn District.plant_copse(edit self, edit rng: Rng, path: [Spot]) {
   middle = toward(rng.float() * tau) * between(edit rng, 20.0, 340.0)
+  if (middle - @trail.spot(@trailhead)).length() < 90.0 { return }
   (today, later) = [(1.0, 0.0), (0.0, 1.0), (1.0, 0.7)][rng.below(3)]
   for _ in 0..14 {
     foot = middle + toward(rng.float() * tau) * between(edit rng, 0.0, 24.0)

@@ -73,3 +73,9 @@ pub fn part(whole: Int, share: F64) -> Int {
 
 pub fn radians(angle: Int) -> F64 { (F64(angle) / F64(degree)).to_radians() }
 pub fn angle_of(in_radians: F64) -> Int { part(degree, in_radians.to_degrees()) }
+
+// What the camera prints along the bottom of its frame.
+pub fn Framing.summary(self) -> Text {
+  zoom = F64(widest) / F64(@field)
+  "pace {@pace} · {@pan / degree}° · up {@tilt / degree}° · {zoom.to_fixed(1)}×"
+}

@@ -1,0 +1,18 @@
+.controls { display: flex; align-items: center; justify-content: center; gap: 0.1rem; padding: 0.35rem 0.6rem; }
+
+button {
+  flex: 0 1 4.6rem;
+  flex-direction: column;
+  gap: 0.15rem;
+  width: 4.6rem;
+  min-width: 0;
+  height: auto;
+  padding: 0.4rem 0;
+  font-size: 0.72rem;
+  white-space: nowrap;
+  user-select: none;
+}
+
+button :global(svg) { width: 1.35rem; height: 1.35rem; }
+.walk { touch-action: none; }
+.held { background: #a8452f26; }

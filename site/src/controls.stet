@@ -1,0 +1,40 @@
+// The buttons along the bottom of the camera.
+import icons { Icon }
+import ./hike { Way }
+import ./rules/framing { narrowest, widest }
+
+pub const zoom_step = 1.2
+
+pub view Controls() {
+  <div class="controls paper" role="group" aria-label="Camera">
+    <WalkButton way={:back}><Icon name={icons.chevron_left}/><span>"Walk back"</span></WalkButton>
+    <WalkButton way={:onward}><Icon name={icons.footprints}/><span>"Walk on"</span></WalkButton>
+    <button
+      class="ghost"
+      disabled={hike.shot.field == widest}
+      on.click={hike.zoom(1.0 / zoom_step)}
+    >
+      <Icon name={icons.zoom_out}/><span>"Zoom out"</span>
+    </button>
+    <button class="ghost" disabled={hike.shot.field == narrowest} on.click={hike.zoom(zoom_step)}>
+      <Icon name={icons.zoom_in}/><span>"Zoom in"</span>
+    </button>
+  </div>
+}
+
+// The empty `on.pointermove` keeps hold of a pointer that slides off the button. A click with no
+// count comes from a keyboard or a screen reader, which can't hold it down.
+view WalkButton(way: Way, children: view()) {
+  <button
+    class="ghost walk"
+    class.held={hike.walking == way}
+    on.pointerdown={if event.button == 0 { hike.start_walking(way) }}
+    on.pointermove={}
+    on.pointerup={hike.stop_walking(way)}
+    on.pointercancel={hike.stop_walking(way)}
+    on.contextmenu.prevent={}
+    on.click={if event.click_count == 0 { hike.take_steps(way, 10) }}
+  >
+    children()
+  </button>
+}

@@ -1,0 +1,108 @@
+// Where the hiker is, and what her camera is doing.
+import ./land/district { District }
+import ./paint/scene { Scene }
+import ./rules/camera
+import ./rules/framing { Framing }
+import ./rules/lens { Point }
+import ./rules/walk
+
+pub table Way | sign: Int {
+  back        | -1
+  onward      | 1
+}
+
+const first_view = walk.trailhead(District(1))
+
+pub var shot = first_view
+pub var walking: Way? = none
+
+// It's chosen as a walk begins, so that a crag that passes in front doesn't steal the camera.
+var following: Size? = none
+
+live district_number = @shot.district
+pub live land = Scene(@district_number)
+pub live sighting = camera.sight(@land.district, @shot)
+pub live subject = walk.subject(@land.district, @shot)
+
+// A hand on the camera takes over from any glide.
+fn steer(to: Framing) {
+  glide.stop()
+  @shot = to
+  @following = @subject
+}
+
+pub fn turn(right: F64, up: F64) { steer(@shot.turned(right, up)) }
+
+pub fn zoom(scale: F64, about: Point = Point.zero()) {
+  steer(@shot.zoomed(scale, right: about.x, up: -about.y))
+}
+
+// Zooms in on the crag at a point. If there's none, or it's close already, turns to that point.
+pub fn look_at(point: Point) {
+  if walk.crag_at(@land.district, @shot, point) is some(crag) {
+    close = walk.close_up(@land.district, @shot, crag)
+    if @subject != crag or close.field < @shot.field { return glide(close, 600.0) }
+  }
+
+  glide(@shot.turned(point.x, -point.y), 400.0)
+}
+
+action glide(goal: Framing, milliseconds: F64) {
+  restart if running
+
+  @walking = none
+  from = @shot
+  start = await Window.next_frame()
+  var share = if prefers_stillness() { 1.0 } else { 0.0 }
+  loop {
+    @shot = from.toward(goal, share * share * (3.0 - 2.0 * share))
+    if share == 1.0 { return }
+    now = await Window.next_frame()
+    share = min((now - start) / milliseconds, 1.0)
+  }
+}
+
+pub fn prefers_stillness() -> Bool { Window.matches_media("(prefers-reduced-motion: reduce)") }
+
+pub fn take_steps(way: Way, count: Int) {
+  steer(walk.walked(@land.district, @shot, way.sign * count, @subject))
+}
+
+// The first steps are taken at once, so that even the shortest press goes somewhere.
+pub fn start_walking(way: Way) {
+  if @walking == way { return }
+  take_steps(way, 2)
+  @walking = way
+}
+
+pub fn stop_walking(way: Way) {
+  if @walking == way { @walking = none }
+}
+
+// She sets off slowly, for finding just the right bend, and then lengthens her stride.
+task stride {
+  restart on @walking
+
+  way = @walking else return
+  start = await Window.next_frame()
+  var last_frame = start, owed = 0.0
+  loop {
+    now = await Window.next_frame()
+    paces_a_second = min(10.0 + (now - start) / 25.0, 60.0)
+    owed += paces_a_second * min(now - last_frame, 100.0) / 1000.0
+    last_frame = now
+    count = owed.floor().to_int_clamped(0, 100)
+    owed -= F64(count)
+    if count > 0 {
+      @shot = walk.walked(@land.district, @shot, way.sign * count, @following)
+    }
+  }
+}
+
+// A key that's let go in another window is never reported.
+task rest_when_left {
+  loop {
+    await Window.wait_for(["blur"])
+    @walking = none
+  }
+}

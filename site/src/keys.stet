@@ -1,0 +1,50 @@
+// The keyboard.
+import widgets/shortcuts { Command }
+import ./controls { zoom_step }
+import ./hike { Way }
+
+pub type Order = left | right | up | down | zoom_in | zoom_out
+
+pub const commands: List<Command<Order>> = [
+  Command { id: :left, label: "Look left", keys: "left" },
+  Command { id: :right, label: "Look right", keys: "right" },
+  Command { id: :up, label: "Look up", keys: "up" },
+  Command { id: :down, label: "Look down", keys: "down" },
+  Command { id: :zoom_in, label: "Zoom in", keys: "e" },
+  Command { id: :zoom_out, label: "Zoom out", keys: "q" },
+]
+
+// How much of the frame an arrow key turns by.
+const nudge = 0.05
+
+var listener = shortcuts.Listener()
+
+// These are held down, which a shortcut can't be.
+table way_for(key: Str) -> Way? {
+  "w" or "W" => :onward
+  "s" or "S" => :back
+  else       => none
+}
+
+pub fn press(event: KeyEvent) {
+  if way_for(event.key) is some(way) and not (event.ctrl or event.meta or event.alt) {
+    hike.start_walking(way)
+  } else if @listener.press(event, commands) is some(order) {
+    obey(order)
+  }
+}
+
+pub fn release(event: KeyEvent) {
+  if way_for(event.key) is some(way) { hike.stop_walking(way) }
+}
+
+fn obey(order: Order) {
+  match order {
+    :left => hike.turn(-nudge, 0.0)
+    :right => hike.turn(nudge, 0.0)
+    :up => hike.turn(0.0, nudge)
+    :down => hike.turn(0.0, -nudge)
+    :zoom_in => hike.zoom(zoom_step)
+    :zoom_out => hike.zoom(1.0 / zoom_step)
+  }
+}

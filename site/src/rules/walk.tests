@@ -1,0 +1,36 @@
+import vectors { vec2 }
+
+test "a close-up from a crag's lookout is trained on that crag" {
+  district = District(each(1, 2, 3))
+  for i, crag in district.crags {
+    expect subject(
+      district,
+      close_up(district, Framing { ..trailhead(district), pace: crag.lookout }, i),
+    ) == i
+  }
+}
+
+test "the sky above a crag isn't the crag" {
+  district = District(1)
+  expect crag_at(district, trailhead(district), vec2(0.0, 0.0)) == 0
+  expect crag_at(district, trailhead(district), vec2(0.0, -0.7)) is none
+}
+
+test "the top of a followed crag stays put in the frame" {
+  district = District(1)
+  crag = district.crags[0]
+  from = close_up(district, trailhead(district), 0).zoomed(1.5).turned(0.2, 0.1)
+  count = each(-60, 1, 60)
+  to = walked(district, from, count, 0)
+  (before, after) = (Lens(district, from), Lens(district, to))
+  expect to.pace == (from.pace + count).floor_mod(paces)
+  expect (before.point(crag.foot, crag.height) - after.point(crag.foot, crag.height)).length()
+    < 0.001
+}
+
+test "a walk right round the trail ends with the view that it began with" {
+  district = District(1)
+  var framing = trailhead(district)
+  for _ in 0..24 { framing = walked(district, framing, 100, none) }
+  expect framing == trailhead(district)
+}

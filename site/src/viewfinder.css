@@ -1,0 +1,38 @@
+.viewfinder { position: relative; overflow: hidden; cursor: grab; touch-action: none; user-select: none; }
+.viewfinder:active { cursor: grabbing; }
+canvas { position: absolute; inset: 0; width: 100%; height: 100%; }
+
+.frame {
+  position: absolute;
+  top: 50%;
+  left: 50%;
+  translate: -50% -50%;
+  aspect-ratio: 1;
+  color: #fff;
+  box-shadow: 0 0 0 1px #fff4, 0 0 0 100vmax #1d162b26;
+  pointer-events: none;
+}
+
+/* The mask leaves only the corners of this border. */
+.frame::before {
+  content: "";
+  position: absolute;
+  inset: -2px;
+  border: 3px solid;
+  mask: conic-gradient(at 56px 56px, transparent 75%, #000 0) -28px -28px;
+  transition: color 0.2s;
+}
+
+.frame.found::before { color: #ffd866; }
+
+.bearings {
+  position: absolute;
+  inset: auto auto 0.4rem 50%;
+  translate: -50%;
+  margin: 0;
+  padding: 0.15rem 0.6rem;
+  border-radius: 1rem;
+  background: #241c2c99;
+  font: 0.7rem ui-monospace, monospace;
+  white-space: nowrap;
+}

@@ -1,0 +1,52 @@
+// The canvas, and the gestures that aim the camera.
+import browser
+import vectors { vec2 }
+import extra/gestures { Motion }
+import ./hike
+import ./paint/easel { Layout, fresh_pen }
+
+var layout = layout_for(1280.0, 800.0)
+var pointers = gestures.Pointers.new()
+
+// A larger window shows more round the frame, and never more inside it.
+fn layout_for(width: F64, height: F64) -> Layout {
+  frame = max(min(0.88 * width, if width > 980.0 { 0.68 * height } else { 0.9 * height }), 1.0)
+  Layout { width, height, middle: vec2(width, height) * 0.5, frame }
+}
+
+fn measure(element: HTMLElement) {
+  box = element.get_bounding_client_rect()
+  @layout = layout_for(box.width, box.height)
+}
+
+fn density() -> F64 { min(window.device_pixel_ratio, 2.0) }
+
+task paint_landscape {
+  restart on hike.shot, @layout
+
+  await next_draw()
+  canvas = document.element("canvas#landscape")
+  hike.land.paint(fresh_pen(canvas, @layout, density()) else return, @layout, hike.shot)
+}
+
+fn follow(motion: Motion) {
+  hike.turn(-motion.dx / @layout.frame, motion.dy / @layout.frame)
+  hike.zoom(motion.scale, about: @layout.point(motion.x, motion.y))
+}
+
+pub view Viewfinder() {
+  <div
+    class="viewfinder"
+    on.mount={ResizeObserver(_ => measure(element)).observe(element)}
+    on.pointerdown={if event.button == 0 { @pointers.press(event) }}
+    on.pointermove={if @pointers.move(event) is some(motion) { follow(motion) }}
+    on.pointerup={if @pointers.lift(event) { hike.look_at(@layout.point(event.x, event.y)) }}
+    on.pointercancel={@pointers.cancel(event)}
+    on.wheel.prevent={follow(gestures.wheel(event, always_zooms: true))}
+  >
+    <canvas id="landscape" role="img" aria-label="The view from the trail"></canvas>
+    <div class="frame" class.found={hike.sighting is not none} style.width="{@layout.frame}px">
+      <p class="bearings">{hike.shot.summary()}</p>
+    </div>
+  </div>
+}
