@@ -32,6 +32,7 @@
   .hike { position: relative; display: block; }
   .viewfinder { height: max(36rem, 100dvh); }
   .hike > .paper { position: absolute; border-radius: 0.7rem; box-shadow: 0 6px 24px #1d162b4d; }
+  .readout { top: 50%; right: 1.25rem; translate: 0 -50%; width: clamp(13rem, 50vw - 34dvh - 3rem, 19rem); }
   .controls { bottom: 1rem; left: 50%; translate: -50%; }
 
   .masthead { position: absolute; inset: 0 0 auto; z-index: 1; padding: 1rem 1.25rem; pointer-events: none; }

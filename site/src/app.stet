@@ -1,5 +1,6 @@
 import ./controls { Controls }
 import ./keys
+import ./readout { Readout }
 import ./viewfinder { Viewfinder }
 
 view Page() {
@@ -7,5 +8,6 @@ view Page() {
     <header class="masthead"><h1>"Faces in the Cliffs"</h1></header>
     <Viewfinder/>
     <Controls/>
+    <Readout/>
   </main>
 }

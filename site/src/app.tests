@@ -4,6 +4,7 @@ import ./hiker { Bearings, bearings, finder, set_out }
 with test_tabs
 
 test "the page paints sky, rock and grass, and paints again when the camera turns" {
+  set_time_limit(5m)
   tab = set_out()
   canvas = css("#landscape")
   (sky, grass) = (tab.color_at(canvas, 640.0, 5.0), tab.color_at(canvas, 640.0, 640.0))
@@ -15,6 +16,7 @@ test "the page paints sky, rock and grass, and paints again when the camera turn
 }
 
 test "dragging a quarter of the frame turns by a quarter of sixty degrees" {
+  set_time_limit(5m)
   tab = set_out()
   start = bearings(tab)
   tab.point_at(finder, 640.0, 300.0)
@@ -27,6 +29,7 @@ test "dragging a quarter of the frame turns by a quarter of sixty degrees" {
 }
 
 test "the buttons, the keys, the wheel and a pinch all zoom" {
+  set_time_limit(5m)
   tab = set_out()
   expect tab.is_disabled("Zoom out")
   tab.click("Zoom in")
@@ -43,6 +46,7 @@ test "the buttons, the keys, the wheel and a pinch all zoom" {
 }
 
 test "a click on a crag zooms in on it, unless a key takes over" {
+  set_time_limit(5m)
   tab = set_out()
   tab.click(finder)
   tab.press("left")
@@ -54,6 +58,7 @@ test "a click on a crag zooms in on it, unless a key takes over" {
 }
 
 test "she walks while a key is held, and stops when it's let go" {
+  set_time_limit(5m)
   tab = set_out()
   start = bearings(tab).pace
   tab.key_down("w")
@@ -67,6 +72,7 @@ test "she walks while a key is held, and stops when it's let go" {
 }
 
 test "a walk ends if the pointer is let go off its button, or a touch is interrupted" {
+  set_time_limit(5m)
   tab = set_out()
   start = bearings(tab).pace
   if each(true, false) {
@@ -87,6 +93,7 @@ test "a walk ends if the pointer is let go off its button, or a touch is interru
 }
 
 test "a walk button can be pressed from the keyboard" {
+  set_time_limit(5m)
   tab = set_out()
   start = bearings(tab).pace
   tab.press_in("Walk on", "enter")

@@ -5,12 +5,18 @@ import extra/gestures { Motion }
 import ./hike
 import ./paint/easel { Layout, fresh_pen }
 
+// Past this width, style.css floats the panels over the canvas, and the frame leaves them room.
+const wide = 980.0
+
 var layout = layout_for(1280.0, 800.0)
 var pointers = gestures.Pointers.new()
 
 // A larger window shows more round the frame, and never more inside it.
 fn layout_for(width: F64, height: F64) -> Layout {
-  frame = max(min(0.88 * width, if width > 980.0 { 0.68 * height } else { 0.9 * height }), 1.0)
+  frame = max(
+    if width > wide { min(width - 500.0, 0.68 * height) } else { 0.9 * min(width, height) },
+    1.0,
+  )
   Layout { width, height, middle: vec2(width, height) * 0.5, frame }
 }
 

@@ -21,7 +21,23 @@ fn Marks.pass(self) -> Bool {
   min(min(@brow, @nose), min(@lips, @chin)) >= weakest_mark and @score() - @framing >= pass_mark
 }
 
-pub data Likeness { face: Face, marks: Marks }
+pub table Feature | label: Str {
+  brow            | "Brow"
+  nose            | "Nose"
+  lips            | "Lips"
+  chin            | "Chin"
+}
+
+pub fn Marks.of_feature(self, feature: Feature) -> Mark {
+  match feature {
+    :brow => @brow
+    :nose => @nose
+    :lips => @lips
+    :chin => @chin
+  }
+}
+
+pub data Likeness { face: Face, marks: Marks, boldest: Feature }
 
 // The best face in an outline, if there's one that passes. Of two that tie, it's the first.
 pub fn best_likeness(reaches: [Reach]) -> Likeness? {
@@ -33,7 +49,7 @@ pub fn best_likeness(reaches: [Reach]) -> Likeness? {
   }
 
   faces_in(reaches)
-    .map(face => Likeness { face, marks: Profile { reaches, face }.marks() })
+    .map(face => Profile { reaches, face }.likeness())
     .filter(it => it.marks.pass())
     .max_by(it => it.marks.score())
 }
@@ -79,6 +95,21 @@ fn mark(fits: [Percent]) -> Mark {
 }
 
 type Profile { reaches: [Reach], face: Face }
+
+fn Profile.likeness(self) -> Likeness {
+  Likeness { face: @face, marks: @marks(), boldest: @boldest() }
+}
+
+// The feature that a caricaturist would seize on: the largest, as a percentage of its usual size.
+fn Profile.boldest(self) -> Feature {
+  Face { brow, bridge, nose, under_nose, upper_lip, crease, chin, .. } = @face
+  Feature.all.max_by(feature => match feature {
+    :brow => @beyond(brow, bridge) * 100 / 85
+    :nose => @height(nose) * 100 / 200
+    :lips => @beyond(upper_lip, under_nose) * 100 / 65
+    :chin => @beyond(chin, crease) * 100 / 80
+  }) else :nose
+}
 
 fn Profile.marks(self) -> Marks {
   Marks { brow: @brow(), nose: @nose(), lips: @lips(), chin: @chin(), framing: @framing() }

@@ -60,3 +60,13 @@ test "any outline at all is either passed or refused" (corners: List<Reach>) {
   reaches = drawn([(0, 0)] + List.filled_by(corners.size, i => (i * 4 + 4, Int(corners[i]))))
   expect (best_likeness(reaches)?.marks.score() else pass_mark) >= pass_mark
 }
+
+test "the boldest feature is the one that's exaggerated" {
+  (line, reach, feature) = each(
+    (30, 1580, Feature.brow),
+    (75, 2100, Feature.nose),
+    (94, 1690, Feature.lips),
+    (115, 1280, Feature.chin),
+  )
+  expect best_likeness(drawn(altered(line, reach)))?.boldest == feature
+}

@@ -1,0 +1,36 @@
+.readout { display: grid; align-content: start; gap: 0.6rem; min-height: 12.5rem; padding: 0.4rem 1rem 0.8rem; }
+header { display: flex; align-items: center; gap: 0.8rem; }
+h2 { margin: 0; font: italic 600 1.25rem/1.2 var(--font-heading); }
+p { margin: 0; color: var(--faded); font-size: 0.85rem; }
+
+.score {
+  display: grid;
+  flex: none;
+  place-content: center;
+  width: 4.2rem;
+  height: 4.2rem;
+  border: 4px double;
+  border-radius: 50%;
+  color: var(--rust);
+  font-size: 0.62rem;
+  line-height: 1;
+  text-align: center;
+  rotate: -7deg;
+}
+
+.score strong { font: 700 1.8rem/1 var(--font-heading); }
+
+.marks { display: grid; grid-template-columns: repeat(5, 1fr); gap: 0.4rem 0.6rem; margin: 0; padding: 0; font-size: 0.78rem; }
+.marks li { display: grid; align-items: center; margin: 0; text-align: left; }
+.marks .number { text-align: inherit; }
+.bar { height: 0.4rem; border-radius: 1rem; background: #33291f1f; }
+.bar span { display: block; height: 100%; border-radius: inherit; background: var(--rust); transition: width 0.15s; }
+
+@media (width > 980px) {
+  .readout { gap: 0.9rem; min-height: 0; padding: 1.1rem; }
+  header { flex-direction: column; gap: 0.5rem; text-align: center; }
+  .marks { grid-template-columns: 1fr; font-size: 0.85rem; }
+  .marks li { grid-template-columns: 4rem 1fr 3rem; }
+  .marks .number { text-align: right; }
+  .marks + .advice { min-height: 3.4rem; padding-top: 0.7rem; border-top: 1px dashed #33291f40; }
+}

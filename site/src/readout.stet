@@ -1,0 +1,58 @@
+// What the camera makes of its frame.
+import ./hike
+import ./rules/camera { Sighting }
+import ./rules/marks { Feature, full_mark }
+import ./rules/names { local_name, renown }
+import ./rules/outline { scan_lines }
+
+pub view Readout() {
+  <section class="readout paper" aria-label="The camera's reading">
+    if hike.sighting is some(seen) {
+      <Verdict seen={seen}/>
+    } else if hike.subject is some(crag) {
+      <h2>"No face in {hike.land.district.crags[crag].name}"</h2>
+      <p class="advice">
+        "Not from here, at least. Hold "
+        <b>"Walk on"</b>
+        " and watch its outline change, or try a closer look at one edge."
+      </p>
+    } else {
+      <h2>"No face in the frame"</h2>
+      <p class="advice">"Drag to look around, and tap a crag to zoom in on it."</p>
+    }
+  </section>
+}
+
+view Verdict(seen: Sighting) {
+  marks = seen.likeness.marks
+
+  <header>
+    <p class="score"><strong>"{seen.score()}"</strong> " of 100"</p>
+    <hgroup><h2>{local_name(hike.land.district, seen)}</h2><p>{renown(seen.score())}</p></hgroup>
+  </header>
+  <ul class="marks">
+    for feature in Feature.all {
+      <MarkRow label={feature.label} mark={marks.of_feature(feature)}/>
+    }
+    <MarkRow label="Framing" mark={marks.framing}/>
+  </ul>
+  <p class="advice">{advice(seen)}</p>
+}
+
+view MarkRow(label: Str, mark: Int) {
+  <li>
+    <span>{label}</span>
+    <span class="bar"><span style.width="{mark * 100 / full_mark}%"></span></span>
+    <span class="number">"{mark}/{full_mark}"</span>
+  </li>
+}
+
+fn advice(seen: Sighting) -> Text {
+  if seen.likeness.marks.framing == full_mark {
+    "Well framed. Take the postcard, or try a few paces either way."
+  } else if seen.likeness.face.length() < scan_lines / 2 {
+    "Zoom in, until the face fills about half of the frame."
+  } else {
+    "Zoom out a little, to give the face some room."
+  }
+}

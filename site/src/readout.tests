@@ -1,0 +1,45 @@
+import test_tabs { css, wait }
+import ./hiker { finder, set_out }
+import ./land/district { District }
+import ./rules/camera { sight }
+import ./rules/walk
+
+with test_tabs
+
+test "the page shows the marks that the rules give, in a window of any size" {
+  set_time_limit(5m)
+  district = District(1)
+  marks = sight(district, walk.trailhead(district))?.likeness.marks else panic("no face")
+  total = marks.brow + marks.nose + marks.lips + marks.chin + marks.framing
+  tab = set_out()
+  for (width, height) in [(1280, 800), (390, 700), (1900, 700)] {
+    tab.resize(width, height)
+    expect tab.texts(css(".readout h2")) == ["The Old Man of {district.crags[0].name}"]
+    expect tab.texts(css(".score")) == ["{total} of 100"]
+    expect tab.texts(css(".marks li")) == [
+      "Brow {marks.brow}/20",
+      "Nose {marks.nose}/20",
+      "Lips {marks.lips}/20",
+      "Chin {marks.chin}/20",
+      "Framing {marks.framing}/20",
+    ]
+  }
+}
+
+test "following the advice to zoom in earns the marks for framing" {
+  set_time_limit(5m)
+  tab = set_out()
+  expect tab.has_text(css(".advice"), "Zoom in")
+  tab.click(finder)
+  wait(1s)
+  while tab.has_text(css(".advice"), "Zoom in") { tab.click("Zoom in") }
+  expect tab.has_text(css(".advice"), "Well framed")
+  expect tab.texts(css(".marks li"))[4] == "Framing 20/20"
+}
+
+test "the sky has no face and no score" {
+  set_time_limit(5m)
+  tab = set_out()
+  for _ in 0..12 { tab.press("up") }
+  expect tab.texts(css(".readout h2")) == ["No face in the frame"] and tab.count(css(".score")) == 0
+}
