@@ -2,8 +2,7 @@
 import icons { Icon }
 import ./hike { Way }
 import ./rules/framing { narrowest, widest }
-
-pub const zoom_step = 1.2
+import ./viewfinder
 
 pub view Controls() {
   <div class="controls paper" role="group" aria-label="Camera">
@@ -12,12 +11,19 @@ pub view Controls() {
     <button
       class="ghost"
       disabled={hike.shot.field == widest}
-      on.click={hike.zoom(1.0 / zoom_step)}
+      on.click={hike.zoom_out()}
     >
       <Icon name={icons.zoom_out}/><span>"Zoom out"</span>
     </button>
-    <button class="ghost" disabled={hike.shot.field == narrowest} on.click={hike.zoom(zoom_step)}>
+    <button class="ghost" disabled={hike.shot.field == narrowest} on.click={hike.zoom_in()}>
       <Icon name={icons.zoom_in}/><span>"Zoom in"</span>
+    </button>
+    <button
+      class="ghost"
+      aria-pressed={viewfinder.shows_pencil}
+      on.click={viewfinder.toggle_pencil()}
+    >
+      <Icon name={icons.pencil}/><span>"Pencil"</span>
     </button>
   </div>
 }

@@ -11,6 +11,7 @@ pub table Way | sign: Int {
   onward      | 1
 }
 
+const zoom_step = 1.2
 const first_view = walk.trailhead(District(1))
 
 pub var shot = first_view
@@ -36,6 +37,10 @@ pub fn turn(right: F64, up: F64) { steer(@shot.turned(right, up)) }
 pub fn zoom(scale: F64, about: Point = Point.zero()) {
   steer(@shot.zoomed(scale, right: about.x, up: -about.y))
 }
+
+// Zooming about a point beyond a face draws the face toward the middle, so that it isn't lost.
+pub fn zoom_in() { zoom(zoom_step, about: (@sighting?.cheek() else Point.zero()) * 2.0) }
+pub fn zoom_out() { zoom(1.0 / zoom_step) }
 
 // Zooms in on the crag at a point. If there's none, or it's close already, turns to that point.
 pub fn look_at(point: Point) {

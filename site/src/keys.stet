@@ -1,9 +1,9 @@
 // The keyboard.
 import widgets/shortcuts { Command }
-import ./controls { zoom_step }
 import ./hike { Way }
+import ./viewfinder
 
-pub type Order = left | right | up | down | zoom_in | zoom_out
+pub type Order = left | right | up | down | zoom_in | zoom_out | pencil
 
 pub const commands: List<Command<Order>> = [
   Command { id: :left, label: "Look left", keys: "left" },
@@ -12,6 +12,7 @@ pub const commands: List<Command<Order>> = [
   Command { id: :down, label: "Look down", keys: "down" },
   Command { id: :zoom_in, label: "Zoom in", keys: "e" },
   Command { id: :zoom_out, label: "Zoom out", keys: "q" },
+  Command { id: :pencil, label: "Show or hide the pencil", keys: "o" },
 ]
 
 // How much of the frame an arrow key turns by.
@@ -44,7 +45,8 @@ fn obey(order: Order) {
     :right => hike.turn(nudge, 0.0)
     :up => hike.turn(0.0, nudge)
     :down => hike.turn(0.0, -nudge)
-    :zoom_in => hike.zoom(zoom_step)
-    :zoom_out => hike.zoom(1.0 / zoom_step)
+    :zoom_in => hike.zoom_in()
+    :zoom_out => hike.zoom_out()
+    :pencil => viewfinder.toggle_pencil()
   }
 }

@@ -4,12 +4,19 @@ import vectors { vec2 }
 import extra/gestures { Motion }
 import ./hike
 import ./paint/easel { Layout, fresh_pen }
+import ./paint/pencil
 
 // Past this width, style.css floats the panels over the canvas, and the frame leaves them room.
 const wide = 980.0
 
 var layout = layout_for(1280.0, 800.0)
 var pointers = gestures.Pointers.new()
+
+pub var shows_pencil = true
+var sketched = 0.0
+live sitter = hike.sighting.map(seen => (seen.crag, seen.gaze))
+
+pub fn toggle_pencil() { @shows_pencil = not @shows_pencil }
 
 // A larger window shows more round the frame, and never more inside it.
 fn layout_for(width: F64, height: F64) -> Layout {
@@ -35,6 +42,29 @@ task paint_landscape {
   hike.land.paint(fresh_pen(canvas, @layout, density()) else return, @layout, hike.shot)
 }
 
+// The hand starts again for each new face, but not for a new view of the same one.
+task move_pencil {
+  restart on @sitter, @shows_pencil
+
+  @sketched = if hike.prefers_stillness() { 1.0 } else { 0.0 }
+  if @sitter is none or not @shows_pencil { return }
+  start = await Window.next_frame()
+  while @sketched < 1.0 {
+    now = await Window.next_frame()
+    @sketched = min((now - start) / 900.0, 1.0)
+  }
+}
+
+task paint_pencil {
+  restart on hike.sighting, @layout, @sketched, @shows_pencil
+
+  await next_draw()
+  pen = fresh_pen(document.element("canvas#pencil"), @layout, density()) else return
+  if @shows_pencil and hike.sighting is some(seen) {
+    pencil.draw(pen, @layout, seen, progress: @sketched)
+  }
+}
+
 fn follow(motion: Motion) {
   hike.turn(-motion.dx / @layout.frame, motion.dy / @layout.frame)
   hike.zoom(motion.scale, about: @layout.point(motion.x, motion.y))
@@ -51,6 +81,7 @@ pub view Viewfinder() {
     on.wheel.prevent={follow(gestures.wheel(event, always_zooms: true))}
   >
     <canvas id="landscape" role="img" aria-label="The view from the trail"></canvas>
+    <canvas id="pencil" aria-hidden="true"></canvas>
     <div class="frame" class.found={hike.sighting is not none} style.width="{@layout.frame}px">
       <p class="bearings">{hike.shot.summary()}</p>
     </div>

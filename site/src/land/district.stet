@@ -10,7 +10,7 @@ import ./trail { Pace, Spot, Trail, bearing_of, paces, toward }
 pub const district_count = 9999
 pub type DistrictNumber = Int where 1 <= it <= district_count
 
-const crag_count = 9
+const crag_count = 12
 
 // A crag's `lookout` is where the trail comes closest to it, which is seldom its best side.
 pub data Crag { name: Text, foot: Spot, height: F64, lookout: Pace }
@@ -42,9 +42,11 @@ fn District.raise_crags(edit self, edit rng: Rng, path: [Spot]) {
     sightline = rng.float() * tau
     foot = @trail.spot(bend) + toward(sightline) * between(edit rng, 85.0, 115.0)
     if not @has_room(foot, crag_radius + 8.0) or is_near(path, foot, 62.0) { continue }
-    (heading, is_favored) =
-      (sightline + (if rng.chance(0.5) { pi } else { -pi }) / 2.0, index % 3 != 1)
-    solid = if index % 4 == 3 {
+    (heading, is_favored) = (
+      sightline + (if rng.chance(0.5) { pi } else { -pi }) / 2.0,
+      index % 3 == 0 or rng.chance(0.25),
+    )
+    solid = if index is 3 | 7 | 9 {
       shapes.ridge(edit rng, foot, heading, is_favored)
     } else {
       shapes.tor(edit rng, foot, heading, is_favored)

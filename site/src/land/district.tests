@@ -1,8 +1,8 @@
-test "a district has nine named crags, and nothing overlaps or blocks the trail" (
+test "a district has twelve named crags, and nothing overlaps or blocks the trail" (
   number: DistrictNumber,
 ) {
   district = District(number)
-  expect Set.of(district.crags.map(crag => crag.name)).size == 9
+  expect Set.of(district.crags.map(crag => crag.name)).size == 12
   path = district.trail.spots(200)
   for i, solid in district.solids {
     expect not is_near(path, solid.foot, solid.radius + 20.0)

@@ -12,7 +12,8 @@ pub data Relief { rings: Size, heights: List<F64>, softness: List<F64> }
 pub fn Relief.new(edit rng: Rng, rings: Size) -> Relief {
   var heights = List<F64>(), softness = List<F64>()
   var joints = blocks(edit rng, sides, 2)
-  ribs = List.filled_by(sides / 2, _ => slopes(edit rng, rings, 7))
+  ribs = List.filled_by(sides / 2, _ => slopes(edit rng, rings, 9))
+  ledges = List.filled_by(sides / 3, _ => overhangs(edit rng, rings))
   while heights.size < rings * sides {
     if rng.chance(0.2) { joints = blocks(edit rng, sides, 2) }
     soft = rng.float()
@@ -20,10 +21,14 @@ pub fn Relief.new(edit rng: Rng, rings: Size) -> Relief {
     thickness = min(2 + rng.below(4), rings - heights.size / sides)
     for layer in 0..thickness {
       ring = heights.size / sides
-      seam = if layer == 0 { 0.45 } else { 0.0 }
+      seam = if layer == 0 { 0.3 } else { 0.0 }
       for side in 0..sides {
-        lumps = 1.0 * joints[side] + 0.6 * stones[side] + 1.5 * ribs[side / 2][ring]
-        heights.push(lumps - 0.7 * soft - seam + between(edit rng, -0.12, 0.12))
+        lumps = 1.2 * joints[side]
+          + 0.5 * stones[side]
+          + 0.9 * ribs[side / 2][ring]
+          + ledges[side / 3][ring]
+          - 0.8
+        heights.push(lumps - 0.5 * soft - seam + between(edit rng, -0.12, 0.12))
         softness.push((soft - 0.3 * stones[side]).clamp(0.0, 1.0))
       }
     }
@@ -32,16 +37,31 @@ pub fn Relief.new(edit rng: Rng, rings: Size) -> Relief {
   Relief { rings, heights, softness }
 }
 
+// Rain runs off a ledge and undercuts it, so from below each one juts out sharply and slopes back
+// in.
+fn overhangs(edit rng: Rng, rings: Size) -> List<F64> {
+  var heights = List<F64>()
+  boldness = between(edit rng, 0.45, 1.0)
+  while heights.size < rings {
+    length = [2, 2, 2, 3, 4, 6, 7][rng.below(7)]
+    jut = boldness * F64(length) * between(edit rng, 0.35, 0.65)
+    for left in reverse 0..length { heights.push(jut * F64(left) / F64(length - 1)) }
+  }
+
+  heights.truncate(rings)
+  heights
+}
+
 // Gives chance a nudge: on one side, the beds from ring `top` down take the rhythm of a profile.
 // The camera is never told, and has to find it like any other.
 pub fn Relief.favor(edit self, edit rng: Rng, side: Int, top: Int) {
   for down, height in rhythm(edit rng) {
-    for (offset, share) in [(-2, 0.45), (-1, 0.9), (0, 0.93), (1, 0.9), (2, 0.45)] {
+    for (offset, share) in [(-2, 0.6), (-1, 0.9), (0, 0.93), (1, 0.9), (2, 0.6)] {
       at = (top - down) * sides + (side + offset).floor_mod(sides)
 
       // Only the middle side has the whole nose, so the likeness is lost from other bends.
       wanted = if offset == 0 { height } else { min(height, 0.5 * height) }
-      @heights[at] += (wanted + 1.0 - @heights[at]) * share
+      @heights[at] += (wanted + 1.7 - @heights[at]) * share
     }
   }
 }
@@ -77,13 +97,14 @@ fn rhythm(edit rng: Rng) -> List<F64> {
 // there a ledge has dropped off.
 pub fn Relief.weathered(self, edit rng: Rng) -> Relief {
   var heights = @heights
-  harshness = between(edit rng, 0.5, 1.2)
+  harshness = between(edit rng, 0.35, 1.3)
   for at in sides..heights.size - sides {
     exposure = max(@heights[at] - (@heights[at - sides] + @heights[at + sides]) / 2.0, 0.0)
-    heights[at] -= harshness * (0.3 * exposure + 0.12 * max(@heights[at], 0.0) + @softness[at])
+    heights[at] -= harshness
+      * (0.34 * exposure + 0.14 * max(@heights[at], 0.0) + 0.6 * @softness[at] + 0.6)
   }
 
-  for _ in 0..5 {
+  for _ in 0..7 {
     (bottom, left) = (rng.below(@rings), rng.below(sides))
     scar = between(edit rng, -0.5, 1.5)
     for ring in bottom..min(bottom + 8, @rings) {

@@ -10,22 +10,22 @@ import ./trail { Spot, toward }
 const ring_gap = 0.9
 
 // No crag spreads further than this from its foot.
-pub const crag_radius = 36.0
+pub const crag_radius = 38.0
 pub const pine_radius = 3.6
 
 // If it `is_favored`, the tor has the makings of a face that looks out on the bearing `heading`.
 pub fn tor(edit rng: Rng, foot: Spot, heading: F64, is_favored: Bool) -> Solid {
-  rings = 50 + rng.below(18)
+  rings = 48 + rng.below(30)
   var relief = Relief(edit rng, rings)
   if is_favored { relief.favor(edit rng, 0, rings - 5 - rng.below(4)) }
   girth = between(edit rng, 9.0, 11.5)
-  width = between(edit rng, 0.85, 1.35)
+  width = between(edit rng, 0.8, 1.45)
   swell = slopes(edit rng, rings, 26)
   lean = toward(rng.float() * tau) * between(edit rng, 0.0, 0.07)
   crag(:tor, foot, relief, relief.weathered(edit rng), (ring, side, height) => {
     up = F64(ring) * ring_gap
-    skirt = 11.0 * (-up / 3.5).exp() + 7.0 * (-up * up / 260.0).exp()
-    core = (girth + 1.2 * swell[ring]) * (1.0 + (width - 1.0) * turn(side).sin().powi(2))
+    skirt = 5.0 * (-up / 3.0).exp() + 7.0 * (-up * up / 300.0).exp()
+    core = (girth + 1.7 * swell[ring]) * (1.0 + (width - 1.0) * turn(side).sin().powi(2))
     radius = (core + skirt + height) * rounding(rings - 1 - ring, 5)
     dip = 0.05 * min(radius, up) * (turn(side) + 1.0).sin()
     Vec3.of(toward(heading + turn(side)) * radius + lean * up, up + dip)

@@ -43,6 +43,12 @@ pub fn Sighting.point(self, at: Int) -> Point {
   down * (line - 0.5) + out * (F64(@outline.reaches[at]) / F64(frame_depth) - 0.5)
 }
 
+// The middle of the head, which is a little way in from the outline.
+pub fn Sighting.cheek(self) -> Point {
+  (brow, chin) = (@point(@likeness.face.brow), @point(@likeness.face.chin))
+  brow.mix(chin, 0.3) - @gaze.axes().1 * (0.3 * (chin - brow).length())
+}
+
 // This can reach no clock, chance, storage or screen, so the same framing gets the same answer.
 pub fn sight(district: District, framing: Framing) -> Sighting? uses nothing {
   seen = figures(district, framing, 0.5)

@@ -7,7 +7,7 @@ pub const full_mark = 20
 
 // The features are just bumps unless each earns the first of these, and together the second.
 const weakest_mark = 4
-const pass_mark = 28
+const pass_mark = 30
 
 pub type Mark = Int where 0 <= it <= full_mark
 pub type Score = Int where 0 <= it <= 100
