@@ -8,11 +8,7 @@ pub view Controls() {
   <div class="controls paper" role="group" aria-label="Camera">
     <WalkButton way={:back}><Icon name={icons.chevron_left}/><span>"Walk back"</span></WalkButton>
     <WalkButton way={:onward}><Icon name={icons.footprints}/><span>"Walk on"</span></WalkButton>
-    <button
-      class="ghost"
-      disabled={hike.shot.field == widest}
-      on.click={hike.zoom_out()}
-    >
+    <button class="ghost" disabled={hike.shot.field == widest} on.click={hike.zoom_out()}>
       <Icon name={icons.zoom_out}/><span>"Zoom out"</span>
     </button>
     <button class="ghost" disabled={hike.shot.field == narrowest} on.click={hike.zoom_in()}>

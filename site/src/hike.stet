@@ -39,7 +39,10 @@ pub fn zoom(scale: F64, about: Point = Point.zero()) {
 }
 
 // Zooming about a point beyond a face draws the face toward the middle, so that it isn't lost.
-pub fn zoom_in() { zoom(zoom_step, about: (@sighting?.cheek() else Point.zero()) * 2.0) }
+pub fn zoom_in() {
+  zoom(zoom_step, about: (@sighting?.cheek() else Point.zero()) * 2.0)
+}
+
 pub fn zoom_out() { zoom(1.0 / zoom_step) }
 
 // Zooms in on the crag at a point. If there's none, or it's close already, turns to that point.

@@ -9,7 +9,7 @@ canvas { position: absolute; inset: 0; width: 100%; height: 100%; }
   translate: -50% -50%;
   aspect-ratio: 1;
   color: #fff;
-  box-shadow: 0 0 0 1px #fff4, 0 0 0 100vmax #1d162b26;
+  box-shadow: 0 0 0 1px #fff4, 0 0 0 100vmax #1d162b1c;
   pointer-events: none;
 }
 

@@ -27,6 +27,7 @@ pub data Solid {
 } where sides >= 3 and weathered.size == today.size and tints.size == today.size
 
 pub fn Solid.corners(self, years: Years) -> List<Corner> {
+  if years == 0 { return @today }
   share = F64(years) / F64(long_sleep)
   List.filled_by(@today.size, i => @today[i].mix(@weathered[i], share))
 }

@@ -4,9 +4,6 @@ import vectors { Vec2, vec2 }
 import ../rules/lens { Lens, Point }
 import ./palette { Palette }
 
-// The sun is in the south-west.
-pub const sun_bearing = 3.9
-
 // A place on a canvas, in CSS pixels.
 pub type Pixel = Vec2<F64>
 
@@ -38,7 +35,13 @@ pub fn fresh_pen(
 }
 
 // What each part of the landscape is painted with.
-pub data Easel { pen: CanvasRenderingContext2D, layout: Layout, lens: Lens, palette: Palette }
+pub data Easel {
+  pen: CanvasRenderingContext2D,
+  layout: Layout,
+  lens: Lens,
+  palette: Palette,
+  sun_bearing: F64,
+}
 
 // The height on the canvas of whatever rises this much for each meter away.
 pub fn Easel.level(self, rise: F64) -> F64 { @layout.pixel(@lens.direction(0.0, rise)).y }

@@ -17,9 +17,10 @@ pub fn css(color: Color, opacity: F64 = 1.0) -> Text {
 fn channel(amount: F64) -> Int { amount.to_int_clamped(0, 255) }
 
 table Paint | evening: Int | morning: Int | desert: Int | far_future: Int {
-  zenith    | 0x4f86b8     | 0x5c9bd0     | 0x5a6fae    | 0x44528c
+  zenith    | 0x3f7cb8     | 0x5c9bd0     | 0x5a6fae    | 0x44528c
+  midsky    | 0x8fc4de     | 0x9fd2ea     | 0xb3abd6    | 0x9aa0d2
   horizon   | 0xfbe2b6     | 0xe9f1e6     | 0xffd0a6    | 0xf6cfc8
-  haze      | 0x9fa9c4     | 0x9dbbcd     | 0xb495b4    | 0x9c9ac4
+  haze      | 0x939fc6     | 0x9dbbcd     | 0xb495b4    | 0x9c9ac4
   stone     | 0xf0c68e     | 0xe4dccb     | 0xf0a372    | 0xe6c8bd
   shade     | 0x5b4f68     | 0x4d5a6e     | 0x643f5c    | 0x484869
   grass     | 0x9aa04c     | 0x7fa559     | 0xb8a055    | 0x9fae9f
@@ -29,6 +30,7 @@ table Paint | evening: Int | morning: Int | desert: Int | far_future: Int {
 
 pub data Palette {
   zenith: Color,
+  midsky: Color,
   horizon: Color,
   haze: Color,
   stone: Color,
@@ -41,6 +43,7 @@ pub data Palette {
 pub fn Palette.new(district: Int, years: Years) -> Palette {
   Palette {
     zenith: mixed(:zenith, district, years),
+    midsky: mixed(:midsky, district, years),
     horizon: mixed(:horizon, district, years),
     haze: mixed(:haze, district, years),
     stone: mixed(:stone, district, years),

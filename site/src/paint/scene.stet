@@ -1,8 +1,9 @@
 import browser
 import ../land/district { District, DistrictNumber }
 import ../land/meadow { Meadow }
-import ../rules/framing { Framing }
+import ../rules/framing { Framing, radians }
 import ../rules/lens { Lens, figures }
+import ../rules/walk { trailhead }
 import ./easel { Easel, Layout }
 import ./ground
 import ./palette { Palette }
@@ -10,11 +11,14 @@ import ./sky
 import ./solids
 
 // A district, with all that's needed to paint it.
-pub data Scene { district: District, meadow: Meadow }
+pub data Scene { district: District, meadow: Meadow, sun_bearing: F64 }
 
 pub fn Scene.new(number: DistrictNumber) -> Scene {
   district = District(number)
-  Scene { meadow: Meadow(district), district }
+
+  // She arrives with the sun over her shoulder.
+  sun_bearing = radians(trailhead(district).pan) + 2.3
+  Scene { meadow: Meadow(district), sun_bearing, district }
 }
 
 pub fn Scene.paint(self, pen: CanvasRenderingContext2D, layout: Layout, framing: Framing) {
@@ -23,6 +27,7 @@ pub fn Scene.paint(self, pen: CanvasRenderingContext2D, layout: Layout, framing:
     layout,
     lens: Lens(@district, framing),
     palette: Palette(framing.district, framing.years),
+    sun_bearing: @sun_bearing,
   }
 
   sky.paint(easel, framing.district, framing.years)

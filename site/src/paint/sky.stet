@@ -3,7 +3,7 @@ import browser
 import math { tau }
 import vectors { vec2 }
 import ../land/solid { Years }
-import ./easel { Easel, sun_bearing }
+import ./easel { Easel }
 import ./palette { css, hex }
 
 pub fn paint(easel: Easel, district: Int, years: Years) {
@@ -17,7 +17,8 @@ fn wash(easel: Easel) {
   Easel { pen, layout, palette, .. } = easel
   air = pen.create_linear_gradient(0, easel.level(0.0), 0, easel.level(0.95))
   air.add_color_stop(0.05, css(palette.horizon))
-  air.add_color_stop(0.4, css(palette.horizon.mix(palette.zenith, 0.55).mix(hex(0xffffff), 0.14)))
+  air.add_color_stop(0.2, css(palette.horizon.mix(palette.midsky, 0.45).mix(hex(0xffffff), 0.2)))
+  air.add_color_stop(0.45, css(palette.midsky))
   air.add_color_stop(1, css(palette.zenith))
   pen.fill_style = air
   pen.fill_rect(0, 0, layout.width, layout.height)
@@ -25,7 +26,7 @@ fn wash(easel: Easel) {
 
 fn sun(easel: Easel) {
   Easel { pen, layout, lens, .. } = easel
-  at = layout.pixel(lens.direction(sun_bearing, 0.42))
+  at = layout.pixel(lens.direction(easel.sun_bearing, 0.42))
   radius = 0.6 * layout.frame / lens.field
   glow = pen.create_radial_gradient(at.x, at.y, 0, at.x, at.y, radius)
   for (stop, opacity) in [(0.05, 1.0), (0.056, 0.62), (0.3, 0.22), (1.0, 0.0)] {
@@ -58,12 +59,12 @@ fn cloud(easel: Easel, seed: F64, drift: F64) {
 
 // Range 0 is the furthest and the tallest.
 fn mountains(easel: Easel, range: F64, seed: F64) {
-  Easel { pen, layout, lens, palette } = easel
-  height = 0.17 - 0.058 * range
-  color = palette.haze.mix(palette.horizon, 0.4 - 0.2 * range).mix(palette.needles, 0.13 * range)
+  Easel { pen, layout, lens, palette, .. } = easel
+  height = 0.27 - 0.095 * range
+  color = palette.haze.mix(palette.horizon, 0.25 - 0.12 * range).mix(palette.needles, 0.13 * range)
   mist = pen.create_linear_gradient(0, easel.level(height), 0, easel.level(0.0))
   mist.add_color_stop(0, css(color))
-  mist.add_color_stop(1, css(color.mix(palette.horizon, 0.45)))
+  mist.add_color_stop(1, css(color.mix(palette.horizon, 0.4)))
   pen.fill_style = mist
   pen.begin_path()
   for column in 0..=240 {
@@ -80,6 +81,6 @@ fn mountains(easel: Easel, range: F64, seed: F64) {
 // Whole numbers of waves, so that the skyline meets itself behind the hiker.
 fn peaks(bearing: F64, seed: F64) -> F64 {
   0.15 + [2.0, 5.0, 9.0, 19.0, 41.0].sum(count => {
-    (1.0 - (count * bearing + scatter(seed + count) * tau).sin().abs()) * 1.3 / (count + 1.0)
+    (1.0 - (count * bearing + scatter(seed + count) * tau).sin().abs()) * 1.7 / (count + 3.0)
   })
 }

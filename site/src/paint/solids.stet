@@ -3,29 +3,30 @@ import browser
 import vectors { Vec3 }
 import ../land/solid { Corner, Solid }
 import ../land/trail { toward }
-import ../rules/lens { Figure, eye_height }
-import ./easel { Easel, sun_bearing }
+import ../rules/lens { Figure, Point, eye_height }
+import ./easel { Easel }
 import ./palette { Color, Palette, css }
-
-const to_sun = Vec3.of(toward(sun_bearing) * 0.85, 0.52)
 
 pub fn paint(easel: Easel, solid: Solid, figure: Figure) {
   Easel { pen, palette, .. } = easel
   Figure { corners, points, .. } = figure
   eye = Vec3.of(easel.lens.eye - solid.foot, eye_height)
-  pen.line_width = 0.8
+  to_sun = Vec3.of(toward(easel.sun_bearing) * 0.85, 0.52)
+  overlap = 0.45 / easel.layout.frame
   for first in facing(easel, solid, figure, eye) {
     (a, b, c, d) = solid.facet(first)
     normal = (corners[d] - corners[b]).cross(corners[c] - corners[a]).normalize_or_zero()
-    color = lit(palette, surface(palette, solid, first, corners[a].z, normal), normal)
-    style = css(palette.hazed(color, eye.length()))
-    pen.fill_style = style
-    easel.polygon([points[a], points[b], points[c], points[d], points[a]])
-
-    // Without a stroke, the sky would show through the seams.
-    pen.stroke_style = style
-    pen.stroke()
+    color = lit(palette, surface(palette, solid, first, corners[a].z, normal), normal, to_sun)
+    pen.fill_style = css(palette.hazed(color, eye.length()))
+    easel.polygon(swollen(points[a], points[b], points[c], points[d], overlap))
   }
+}
+
+// Facets overlap a little, or the sky would show through their seams. That's cheaper than a stroke.
+fn swollen(a: Point, b: Point, c: Point, d: Point, overlap: F64) -> [Point; 4] {
+  along = (b + c - a - d).normalize_or_zero() * overlap
+  up = (c + d - a - b).normalize_or_zero() * overlap
+  [a - along - up, b + along - up, c + along + up, d - along + up]
 }
 
 // The facets that are on the canvas and turned toward the eye, furthest first.
@@ -72,8 +73,8 @@ fn surface(palette: Palette, solid: Solid, facet: Int, height: F64, normal: Corn
 }
 
 // Besides the sun there's the sky above, and a little light from one side to model the shadows.
-fn lit(palette: Palette, color: Color, normal: Corner) -> Color {
+fn lit(palette: Palette, color: Color, normal: Corner, to_sun: Corner) -> Color {
   sun = max(normal.dot(to_sun) + 0.15, 0.0)
-  light = 0.3 + 0.66 * sun + 0.2 * normal.z + 0.1 * normal.xy().cross(to_sun.xy())
+  light = 0.38 + 0.56 * sun + 0.22 * normal.z + 0.16 * normal.xy().cross(to_sun.xy())
   (palette.shade * 0.75).mix(color * 0.4, 0.3).mix(color, light.clamp(0.0, 1.08))
 }
