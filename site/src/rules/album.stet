@@ -1,0 +1,84 @@
+// The album, in which nearly identical views of one rock share a place.
+import json { Json }
+import ../land/district { DistrictNumber }
+import ./framing { Framing, degree, full_turn }
+import ./postcard { Postcard }
+
+const same_side = 25 * degree
+
+// Two views are nearly identical if they see one rock from within 25 degrees, going either way
+// round. Aim, zoom and year make no difference, so fiddling with those can't earn a second place.
+spec fn nearly_identical(a: Postcard, b: Postcard) -> Bool {
+  a.shot.district == b.shot.district
+    and a.crag == b.crag
+    and any turns in -1..=1 { -25_000 <= a.side - b.side + turns * 360_000 <= 25_000 }
+}
+
+fn share_a_place(a: Postcard, b: Postcard) -> Bool {
+  claim result == nearly_identical(a, b)
+
+  gap = (Int(a.side) - b.side).abs()
+  a.shot.district == b.shot.district and a.crag == b.crag and min(gap, full_turn - gap) <= same_side
+}
+
+pub type Album { pub readonly cards: List<Postcard> }
+  // allow(slow-guard): Postcards are taken by hand, so there are a few hundred at most.
+  claim every later in 0..@cards.size {
+    every earlier in 0..later { not share_a_place(@cards[earlier], @cards[later]) }
+  }
+
+pub Album is Json
+
+pub fn Album.new() -> Album { Album { cards: [] } }
+
+// The postcards that a new one has to beat. There are two if it was taken between them.
+pub fn Album.rivals(self, card: Postcard) -> List<Postcard> {
+  @cards.filter(other => share_a_place(other, card))
+}
+
+// Keeps a postcard in place of its rivals, if it beats them all, and says whether it did.
+pub fn Album.offer(edit self, card: Postcard) -> Bool {
+  claim result == every other in old @cards {
+    if nearly_identical(other, card) { other.score < card.score }
+  }
+
+  claim if result { @cards.has(card) } else { identical(self, old self) }
+  claim every kept in @cards { kept == card or (old @cards).has(kept) }
+
+  // Taking a picture never costs her a postcard, except for a better one of the same view.
+  claim every other in old @cards {
+    @cards.has(other) or (result and nearly_identical(other, card) and card.score > other.score)
+  }
+
+  if @cards.any(other => share_a_place(other, card) and other.score >= card.score) { return false }
+  @cards.retain(other => not share_a_place(other, card))
+  @cards.push(card)
+  true
+}
+
+pub fn Album.remove(edit self, shot: Framing) {
+  claim @cards == (old @cards).filter(card => card.shot != shot)
+
+  @cards.retain(card => card.shot != shot)
+}
+
+pub fn Album.mark_revisited(edit self, shot: Framing) {
+  if @cards.find_where(card => card.shot == shot) is some(at) { @cards[at].is_revisited = true }
+}
+
+pub fn Album.districts(self) -> List<DistrictNumber> {
+  var numbers = List<DistrictNumber>()
+  for card in @cards {
+    if not numbers.has(card.shot.district) { numbers.push(card.shot.district) }
+  }
+
+  numbers.sorted()
+}
+
+// One district's postcards, best first.
+pub fn Album.page(self, district: DistrictNumber) -> List<Postcard> {
+  claim is_permutation(result, @cards.filter(card => card.shot.district == district))
+  claim every i in 1..result.size { result[i - 1].score >= result[i].score }
+
+  @cards.filter(card => card.shot.district == district).sorted_by(card => 100 - card.score)
+}

@@ -1,0 +1,58 @@
+import json
+import ../land/district { District }
+import ../land/trail { Pace, paces }
+import ./camera { sight }
+import ./statues { portrait }
+import ./walk { close_up, trailhead }
+
+fn card(degrees: Int, score: Int, crag: Int = 0, district: Int = 1) -> Postcard {
+  shot = Framing { ..portrait, district, pace: degrees }
+  Postcard { shot, crag, side: degrees * degree, name: "The Old Man", score }
+}
+
+fn album_of(cards: [Postcard]) -> Album {
+  var album = Album()
+  for offered in cards { _ = album.offer(offered) }
+  album
+}
+
+fn scores(cards: [Postcard]) -> List<Int> { album_of(cards).cards.map(it => Int(it.score)) }
+
+test "the best of several like views is kept, and the first wins a tie" {
+  expect album_of([card(10, 50), card(35, 70), card(30, 60), card(40, 70)]).cards == [card(35, 70)]
+}
+
+test "views on either side of north are alike" {
+  expect scores([card(350, 50), card(15, 60)]) == [60]
+}
+
+test "another side, another crag and another district each get a place" {
+  expect scores([card(10, 50), card(36, 51), card(10, 52, crag: 1), card(10, 53, district: 2)])
+    == [50, 51, 52, 53]
+}
+
+test "a view between two postcards has to beat them both" {
+  expect scores([card(0, 50), card(40, 70), card(20, 60)]) == [50, 70]
+  expect scores([card(0, 50), card(40, 70), card(20, 71)]) == [71]
+}
+
+test "an album reads back, unless someone has written a view into it twice" {
+  album = album_of([card(0, 50), card(90, 70)])
+  expect json.try_decode<Album>(json.encode(album)) == album
+  expect json.try_decode<Album>(json.encode(album).replace("90000", "9000")) is none
+}
+
+test "ten paces anywhere on the trail don't make a new view" (pace: Pace) {
+  district = District(1)
+  here = Framing { ..trailhead(district), pace }
+  there = Framing { ..here, pace: (pace + 10) % paces, years: 10_000 }.zoomed(2.0)
+  seen = sight(district, close_up(district, trailhead(district), 0)) else panic("no face")
+  expect share_a_place(Postcard(district, here, seen), Postcard(district, there, seen))
+}
+
+test "only the postcard that she returns to is marked" {
+  var album = album_of([card(0, 50, district: 3), card(90, 70), card(180, 60)])
+  album.mark_revisited(card(90, 70).shot)
+  expect album.cards.map(it => it.is_revisited) == [false, true, false]
+  expect album.districts() == [1, 3]
+}
