@@ -12,6 +12,12 @@
 
 .paper { background: var(--paper); color: var(--ink); }
 
+.picture { display: block; width: 100%; aspect-ratio: 4 / 3; }
+.toasts { --toasts-inset: 4rem 1rem auto auto; }
+
+dialog > header { display: flex; align-items: center; gap: 0.5rem; }
+dialog h2 { flex: 1; margin: 0; font: italic 600 1.6rem/1.15 var(--font-heading); }
+
 /* In a narrow window, the parts are stacked. */
 .hike {
   display: grid;

@@ -1,13 +1,25 @@
+import icons { Icon }
+import widgets/toasts
+import ./album_pages { AlbumPages }
+import ./collection
 import ./controls { Controls }
 import ./keys
 import ./readout { Readout }
+import ./sheets
 import ./viewfinder { Viewfinder }
 
 view Page() {
   <main class="hike light" on.keydown={keys.press(event)} on.keyup={keys.release(event)}>
-    <header class="masthead"><h1>"Faces in the Cliffs"</h1></header>
+    <header class="masthead">
+      <h1>"Faces in the Cliffs"</h1>
+      <button class="paper" on.click={sheets.show(:album)}>
+        <Icon name={icons.book_image}/>"Album " <span class="badge primary">"{collection.kept.cards.size}"</span>
+      </button>
+    </header>
     <Viewfinder/>
     <Controls/>
     <Readout/>
+    if sheets.open == :album { <AlbumPages on.close={sheets.close()}/> }
+    <toasts.ToastList/>
   </main>
 }

@@ -16,3 +16,12 @@ button {
 button :global(svg) { width: 1.35rem; height: 1.35rem; }
 .walk { touch-action: none; }
 .held { background: #a8452f26; }
+
+.shutter {
+  flex: none;
+  width: 3.5rem;
+  height: 3.5rem;
+  margin-inline: 0.4rem;
+  border-radius: 50%;
+  box-shadow: inset 0 0 0 2px var(--rust), inset 0 0 0 4px var(--paper);
+}

@@ -1,5 +1,6 @@
 // The buttons along the bottom of the camera.
 import icons { Icon }
+import ./collection
 import ./hike { Way }
 import ./rules/framing { narrowest, widest }
 import ./viewfinder
@@ -13,6 +14,9 @@ pub view Controls() {
     </button>
     <button class="ghost" disabled={hike.shot.field == narrowest} on.click={hike.zoom_in()}>
       <Icon name={icons.zoom_in}/><span>"Zoom in"</span>
+    </button>
+    <button class="primary shutter" aria-label="Take postcard" disabled={collection.prospect is none} on.click={collection.take_postcard()}>
+      <Icon name={icons.camera}/>
     </button>
     <button
       class="ghost"

@@ -87,6 +87,8 @@ pub fn stop_walking(way: Way) {
   if @walking == way { @walking = none }
 }
 
+pub fn halt() { @walking = none }
+
 // She sets off slowly, for finding just the right bend, and then lengthens her stride.
 task stride {
   restart on @walking
@@ -111,6 +113,6 @@ task stride {
 task rest_when_left {
   loop {
     await Window.wait_for(["blur"])
-    @walking = none
+    halt()
   }
 }

@@ -19,3 +19,5 @@ pub fn bearings(tab: BrowserTab) -> Bearings {
   numbers = words.filter_map(word => word.to_int())
   Bearings { pace: numbers[0], pan: numbers[1], tilt: numbers[2], zoom: words[words.size - 1] }
 }
+
+pub fn score(tab: BrowserTab) -> Text { tab.texts(css(".score strong"))[0] }

@@ -1,9 +1,11 @@
 // The keyboard.
 import widgets/shortcuts { Command }
+import ./collection
 import ./hike { Way }
+import ./sheets
 import ./viewfinder
 
-pub type Order = left | right | up | down | zoom_in | zoom_out | pencil
+pub type Order = left | right | up | down | zoom_in | zoom_out | pencil | shutter | album
 
 pub const commands: List<Command<Order>> = [
   Command { id: :left, label: "Look left", keys: "left" },
@@ -13,6 +15,8 @@ pub const commands: List<Command<Order>> = [
   Command { id: :zoom_in, label: "Zoom in", keys: "e" },
   Command { id: :zoom_out, label: "Zoom out", keys: "q" },
   Command { id: :pencil, label: "Show or hide the pencil", keys: "o" },
+  Command { id: :shutter, label: "Take a postcard", keys: "p" },
+  Command { id: :album, label: "Open the album", keys: "a" },
 ]
 
 // How much of the frame an arrow key turns by.
@@ -48,5 +52,7 @@ fn obey(order: Order) {
     :zoom_in => hike.zoom_in()
     :zoom_out => hike.zoom_out()
     :pencil => viewfinder.toggle_pencil()
+    :shutter => collection.take_postcard()
+    :album => sheets.show(:album)
   }
 }

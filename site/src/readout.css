@@ -2,6 +2,7 @@
 header { display: flex; align-items: center; gap: 0.8rem; }
 h2 { margin: 0; font: italic 600 1.25rem/1.2 var(--font-heading); }
 p { margin: 0; color: var(--faded); font-size: 0.85rem; }
+.standing { color: var(--rust); font-weight: 600; }
 
 .score {
   display: grid;

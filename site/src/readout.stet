@@ -1,9 +1,11 @@
 // What the camera makes of its frame.
+import ./collection
 import ./hike
 import ./rules/camera { Sighting }
 import ./rules/marks { Feature, full_mark }
 import ./rules/names { local_name, renown }
 import ./rules/outline { scan_lines }
+import ./rules/postcard { Postcard }
 
 pub view Readout() {
   <section class="readout paper" aria-label="The camera's reading">
@@ -37,6 +39,7 @@ view Verdict(seen: Sighting) {
     <MarkRow label="Framing" mark={marks.framing}/>
   </ul>
   <p class="advice">{advice(seen)}</p>
+  if collection.prospect is some(card) { <p class="standing">{standing(card, collection.kept.rivals(card))}</p> }
 }
 
 view MarkRow(label: Str, mark: Int) {
@@ -49,10 +52,22 @@ view MarkRow(label: Str, mark: Int) {
 
 fn advice(seen: Sighting) -> Text {
   if seen.likeness.marks.framing == full_mark {
-    "Well framed. Take the postcard, or try a few paces either way."
+    "Well framed. A few paces either way may be better still."
   } else if seen.likeness.face.length() < scan_lines / 2 {
     "Zoom in, until the face fills about half of the frame."
   } else {
     "Zoom out a little, to give the face some room."
+  }
+}
+
+// What the shutter would do.
+fn standing(card: Postcard, rivals: [Postcard]) -> Text {
+  best = rivals.max_by(it => it.score)?.score else return "A new view. Press the red shutter."
+  if best >= card.score {
+    "Your album has this view, at {best}."
+  } else if rivals.size == 1 {
+    "This beats your {best} of this view."
+  } else {
+    "This would replace two postcards, one from each side of here."
   }
 }

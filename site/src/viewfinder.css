@@ -36,3 +36,11 @@ canvas { position: absolute; inset: 0; width: 100%; height: 100%; }
   font: 0.7rem ui-monospace, monospace;
   white-space: nowrap;
 }
+
+.flash { position: absolute; inset: 0; background: #fff; opacity: 0; }
+
+@media (prefers-reduced-motion: no-preference) {
+  .flash { animation: flash 0.5s ease-out; }
+}
+
+@keyframes flash { from { opacity: 0.8; } }

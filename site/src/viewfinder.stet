@@ -2,6 +2,7 @@
 import browser
 import vectors { vec2 }
 import extra/gestures { Motion }
+import ./collection
 import ./hike
 import ./paint/easel { Layout, fresh_pen }
 import ./paint/pencil
@@ -83,6 +84,7 @@ pub view Viewfinder() {
     <canvas id="landscape" role="img" aria-label="The view from the trail"></canvas>
     <canvas id="pencil" aria-hidden="true"></canvas>
     <div class="frame" class.found={hike.sighting is not none} style.width="{@layout.frame}px">
+      if collection.exposures > 0 { <div class="flash" key={collection.exposures}></div> }
       <p class="bearings">{hike.shot.summary()}</p>
     </div>
   </div>

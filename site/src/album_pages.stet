@@ -1,0 +1,74 @@
+// The album, open: a page of postcards for each district, or one postcard up close.
+import icons { Icon }
+import widgets/dialog
+import ./close_look { CloseLook }
+import ./collection
+import ./land/district { DistrictNumber }
+import ./land/place_names
+import ./paint/scene { Scene }
+import ./picture { Picture }
+import ./rules/framing { Framing }
+
+pub view AlbumPages(on.close) {
+  var chosen: Framing? = none
+
+  // Another tab may replace the chosen postcard, so it's looked up afresh.
+  live open_card = collection.kept.cards.first_where(card => card.shot == @chosen)
+
+  <dialog.Dialog class="album paper" aria-label="Your album" on.close={on.close()}>
+    <header>
+      if @open_card is some(card) {
+        <button class="ghost icon" aria-label="All postcards" autofocus on.click={@chosen = none}>
+          <Icon name={icons.arrow_left}/>
+        </button>
+        <h2>{card.name}</h2>
+      } else {
+        <h2>"Your album"</h2>
+      }
+      <button class="ghost icon" aria-label="Close" on.click={on.close()}>
+        <Icon name={icons.x}/>
+      </button>
+    </header>
+    if @open_card is some(card) {
+      <CloseLook
+        card={card}
+        on.discard={
+          @chosen = none
+          collection.discard(card)
+        }
+      />
+    }
+    // The pages are only hidden, since their pictures take a while to paint.
+    <div hidden={@open_card is not none}>
+      if collection.kept.cards.is_empty() {
+        <p class="empty">
+          "No postcards yet. When the camera finds a face, press the red shutter."
+        </p>
+      }
+      for number in collection.kept.districts() {
+        <DistrictPage number={number} on.choose={@chosen = value}/>
+      }
+    </div>
+  </dialog.Dialog>
+}
+
+view DistrictPage(number: DistrictNumber, on.choose: Framing) {
+  live land = Scene(number)
+
+  <h3>{place_names.district(number)}</h3>
+  <ul class="postcards">
+    for card in collection.kept.page(number) key card.shot {
+      <li>
+        <button
+          class="plain postcard"
+          aria-label="{card.name}, {card.score}"
+          on.click={on.choose(card.shot)}
+        >
+          <Picture land={@land} shot={card.shot} label={card.name}/>
+          <span class="stamp">"{card.score}"</span>
+          <span class="caption">{card.name}</span>
+        </button>
+      </li>
+    }
+  </ul>
+}

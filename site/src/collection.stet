@@ -1,0 +1,41 @@
+// The album as it's kept in this browser, and the shutter that adds to it.
+import storage
+import widgets/toasts
+import ./hike
+import ./rules/album { Album }
+import ./rules/postcard { Postcard }
+
+live saved = storage.slot("album", Album())
+pub live kept = @saved.value
+
+// The postcard that the shutter would take now.
+pub live prospect = hike.sighting.map(seen => Postcard(hike.land.district, hike.shot, seen))
+
+pub var exposures = 0
+
+pub fn take_postcard() {
+  card = @prospect else return toasts.show("There's no face in the frame to take.")
+  (rivals, is_kept) = @saved.change(it => (it.rivals(card), it.offer(card)))
+  if is_kept { @exposures += 1 }
+  toasts.show(news(card, rivals, is_kept), kind: if is_kept { :success } else { :info })
+}
+
+fn news(card: Postcard, rivals: [Postcard], is_kept: Bool) -> Text {
+  best = rivals.max_by(it => it.score)?.score else return "{card.name} is in your album."
+  if not is_kept {
+    "Your album keeps the {best} that it has of this view."
+  } else if rivals.size == 1 {
+    "This {card.score} takes the place of your {best}."
+  } else {
+    "This {card.score} takes the place of both postcards beside it."
+  }
+}
+
+pub action discard(card: Postcard) {
+  overlap if running
+
+  @saved.change(it => it.remove(card.shot))
+  if await toasts.show_with_button("{card.name} is out of the album.", "Undo") {
+    if not @saved.change(it => it.offer(card)) { toasts.show("The album now has one that's as good.") }
+  }
+}
