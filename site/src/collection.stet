@@ -3,17 +3,23 @@ import storage
 import widgets/toasts
 import ./hike
 import ./rules/album { Album }
+import ./rules/framing { Framing }
 import ./rules/postcard { Postcard }
 
 live saved = storage.slot("album", Album())
 pub live kept = @saved.value
 
 // The postcard that the shutter would take now.
-pub live prospect = hike.sighting.map(seen => Postcard(hike.land.district, hike.shot, seen))
+pub live prospect = if hike.sighting is some(seen) and not hike.are_years_passing {
+  some(Postcard(hike.land.district, hike.shot, seen))
+} else {
+  none
+}
 
 pub var exposures = 0
 
 pub fn take_postcard() {
+  if hike.are_years_passing { return toasts.show("Wait for the years to settle.") }
   card = @prospect else return toasts.show("There's no face in the frame to take.")
   (rivals, is_kept) = @saved.change(it => (it.rivals(card), it.offer(card)))
   if is_kept { @exposures += 1 }
@@ -30,6 +36,8 @@ fn news(card: Postcard, rivals: [Postcard], is_kept: Bool) -> Text {
     "This {card.score} takes the place of both postcards beside it."
   }
 }
+
+pub fn mark_revisited(shot: Framing) { @saved.change(it => it.mark_revisited(shot)) }
 
 pub action discard(card: Postcard) {
   overlap if running

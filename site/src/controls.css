@@ -25,3 +25,11 @@ button :global(svg) { width: 1.35rem; height: 1.35rem; }
   border-radius: 50%;
   box-shadow: inset 0 0 0 2px var(--rust), inset 0 0 0 4px var(--paper);
 }
+
+.years { flex-basis: 5.6rem; width: 5.6rem; }
+
+@media (width < 520px) {
+  .controls { gap: 0; padding-inline: 0.2rem; }
+  button { font-size: 0.6rem; }
+  .shutter { margin-inline: 0.1rem; }
+}

@@ -25,6 +25,9 @@ pub view Controls() {
     >
       <Icon name={icons.pencil}/><span>"Pencil"</span>
     </button>
+    <button class="ghost years" on.click={hike.travel_in_time()}>
+      <Icon name={icons.hourglass}/><span>if hike.is_later { "Today" } else { "10,000 years" }</span>
+    </button>
   </div>
 }
 

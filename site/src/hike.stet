@@ -1,8 +1,9 @@
 // Where the hiker is, and what her camera is doing.
 import ./land/district { District }
+import ./land/solid { long_sleep }
 import ./paint/scene { Scene }
 import ./rules/camera
-import ./rules/framing { Framing }
+import ./rules/framing { Framing, part }
 import ./rules/lens { Point }
 import ./rules/walk
 
@@ -17,6 +18,10 @@ const first_view = walk.trailhead(District(1))
 pub var shot = first_view
 pub var walking: Way? = none
 
+// Whether she's in the far future, or on her way there.
+pub var is_later = false
+pub live are_years_passing = @shot.years != (if @is_later { long_sleep } else { 0 })
+
 // It's chosen as a walk begins, so that a crag that passes in front doesn't steal the camera.
 var following: Size? = none
 
@@ -30,6 +35,12 @@ fn steer(to: Framing) {
   glide.stop()
   @shot = to
   @following = @subject
+}
+
+pub fn jump(to: Framing) {
+  halt()
+  steer(to)
+  @is_later = to.years > 0
 }
 
 pub fn turn(right: F64, up: F64) { steer(@shot.turned(right, up)) }
@@ -63,7 +74,7 @@ action glide(goal: Framing, milliseconds: F64) {
   start = await Window.next_frame()
   var share = if prefers_stillness() { 1.0 } else { 0.0 }
   loop {
-    @shot = from.toward(goal, share * share * (3.0 - 2.0 * share))
+    @shot = from.toward(goal, share * share * (3.0 - 2.0 * share)).after(@shot.years)
     if share == 1.0 { return }
     now = await Window.next_frame()
     share = min((now - start) / milliseconds, 1.0)
@@ -114,5 +125,20 @@ task rest_when_left {
   loop {
     await Window.wait_for(["blur"])
     halt()
+  }
+}
+
+pub fn travel_in_time() { @is_later = not @is_later }
+
+// Ten thousand years take three seconds.
+task pass_years {
+  run while @are_years_passing
+
+  var last_frame = await Window.next_frame()
+  loop {
+    now = await Window.next_frame()
+    span = part(long_sleep, if prefers_stillness() { 1.0 } else { (now - last_frame) / 3000.0 })
+    last_frame = now
+    @shot.years = (@shot.years + (if @is_later { span } else { -span })).clamp(0, long_sleep)
   }
 }

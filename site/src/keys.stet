@@ -5,7 +5,7 @@ import ./hike { Way }
 import ./sheets
 import ./viewfinder
 
-pub type Order = left | right | up | down | zoom_in | zoom_out | pencil | shutter | album
+pub type Order = left | right | up | down | zoom_in | zoom_out | pencil | shutter | album | years
 
 pub const commands: List<Command<Order>> = [
   Command { id: :left, label: "Look left", keys: "left" },
@@ -17,6 +17,7 @@ pub const commands: List<Command<Order>> = [
   Command { id: :pencil, label: "Show or hide the pencil", keys: "o" },
   Command { id: :shutter, label: "Take a postcard", keys: "p" },
   Command { id: :album, label: "Open the album", keys: "a" },
+  Command { id: :years, label: "Go on 10,000 years, or back to today", keys: "t" },
 ]
 
 // How much of the frame an arrow key turns by.
@@ -54,5 +55,6 @@ fn obey(order: Order) {
     :pencil => viewfinder.toggle_pencil()
     :shutter => collection.take_postcard()
     :album => sheets.show(:album)
+    :years => hike.travel_in_time()
   }
 }

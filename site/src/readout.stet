@@ -1,7 +1,8 @@
 // What the camera makes of its frame.
 import ./collection
 import ./hike
-import ./rules/camera { Sighting }
+import ./rules/ageing { fate }
+import ./rules/camera { Sighting, sight }
 import ./rules/marks { Feature, full_mark }
 import ./rules/names { local_name, renown }
 import ./rules/outline { scan_lines }
@@ -22,7 +23,17 @@ pub view Readout() {
       <h2>"No face in the frame"</h2>
       <p class="advice">"Drag to look around, and tap a crag to zoom in on it."</p>
     }
+    if hike.is_later and not hike.are_years_passing { <History/> }
   </section>
+}
+
+view History() {
+  live young = sight(hike.land.district, hike.shot.after(0))
+
+  <p class="history">
+    {fate(@young, hike.sighting).news}
+    if @young is some(seen) { " This view once scored {seen.score()}." }
+  </p>
 }
 
 view Verdict(seen: Sighting) {

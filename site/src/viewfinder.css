@@ -25,7 +25,7 @@ canvas { position: absolute; inset: 0; width: 100%; height: 100%; }
 
 .frame.found::before { color: #ffd866; }
 
-.bearings {
+.bearings, .year {
   position: absolute;
   inset: auto auto 0.4rem 50%;
   translate: -50%;
@@ -36,6 +36,8 @@ canvas { position: absolute; inset: 0; width: 100%; height: 100%; }
   font: 0.7rem ui-monospace, monospace;
   white-space: nowrap;
 }
+
+.year { inset: 0.5rem auto auto 50%; font: italic 1.1rem var(--font-heading); }
 
 .flash { position: absolute; inset: 0; background: #fff; opacity: 0; }
 

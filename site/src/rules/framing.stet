@@ -29,6 +29,8 @@ pub data Framing {
 
 pub Framing is Json
 
+pub fn Framing.after(self, years: Years) -> Framing { Framing { ..self, years } }
+
 // Points the camera as near to these angles as it will go.
 pub fn Framing.aimed(self, pan: Int, tilt: Int, field: Int) -> Framing {
   Framing {
@@ -54,9 +56,8 @@ pub fn Framing.zoomed(self, scale: F64, right: F64 = 0.0, up: F64 = 0.0) -> Fram
 pub fn Framing.toward(self, goal: Framing, share: F64) -> Framing {
   require 0.0 <= share <= 1.0
 
-  years = @years + part(goal.years - @years, share)
   pace = (@pace + part(short_way(@pace, goal.pace, paces), share)).floor_mod(paces)
-  Framing { ..goal, years, pace }.aimed(
+  Framing { ..goal, pace }.aimed(
     @pan + part(short_way(@pan, goal.pan, full_turn), share),
     @tilt + part(goal.tilt - @tilt, share),
     @field + part(goal.field - @field, share),

@@ -23,8 +23,8 @@ test "at the end of its zoom, the camera stays still" {
 }
 
 test "a glide takes the short way round" {
-  goal = Framing { ..start, years: 10_000, pace: 30, pan: 20_000 }
-  expect start.toward(goal, 0.5) == Framing { ..start, years: 5000, pace: 10, pan: 5000 }
+  goal = Framing { ..start, pace: 30, pan: 20_000 }
+  expect start.toward(goal, 0.5) == Framing { ..start, pace: 10, pan: 5000 }
 }
 
 test "a glide ends exactly at its goal" (from: Framing, goal: Framing) {

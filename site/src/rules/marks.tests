@@ -1,11 +1,6 @@
-import ./profiles { drawn, handsome }
+import ./profiles { altered, drawn, handsome }
 
 fn marks_of(corners: [(Int, Int)]) -> Marks? { best_likeness(drawn(corners))?.marks }
-
-// The handsome profile, with the corner on one line moved in or out.
-fn altered(line: Int, reach: Int) -> List<(Int, Int)> {
-  handsome.map(corner => if corner.0 == line { (line, reach) } else { corner })
-}
 
 const perfect = Marks { brow: 20, nose: 20, lips: 20, chin: 20, framing: 20 }
 

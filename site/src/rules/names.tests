@@ -1,7 +1,7 @@
 import vectors { vec2 }
 import ../land/solid { Solid }
 import ./camera { sight }
-import ./profiles { handsome }
+import ./profiles { altered }
 import ./statues { district_of, portrait, statue }
 
 fn name_in(solids: [Solid]) -> Text? {
@@ -10,7 +10,7 @@ fn name_in(solids: [Solid]) -> Text? {
 }
 
 test "the first crag is the Old Man, and the same long nose on another is a Witch" {
-  beaky = handsome.map(corner => if corner.0 == 75 { (75, 2100) } else { corner })
+  beaky = altered(75, 2100)
   face = statue(beaky, beaky)
   expect name_in([face]) == "The Old Man of Test Tor"
   expect name_in([Solid { ..face, foot: vec2(0.0, -100.0) }, face]) == "The Witch of Test Tor"

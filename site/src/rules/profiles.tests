@@ -19,3 +19,8 @@ pub const handsome: List<(Int, Int)> = [
   (0, 1340), (30, 1500), (42, 1380), (75, 1850), (86, 1500), (94, 1600), (100, 1510), (106, 1580),
   (115, 1400), (130, 1500), (159, 900),
 ]
+
+// The handsome profile, with the corner on one line moved in or out.
+pub fn altered(line: Int, reach: Int) -> List<(Int, Int)> {
+  handsome.map(corner => if corner.0 == line { (line, reach) } else { corner })
+}
