@@ -7,6 +7,7 @@
   --ink: #33291f;
   --faded: #6d5f4e;
   --rust: #a8452f;
+  --panel-width: clamp(13rem, 50vw - 34dvh - 3rem, 16rem);
   --font-heading: "Iowan Old Style", Palatino, "Palatino Linotype", Georgia, "Liberation Serif", serif;
 }
 
@@ -38,7 +39,7 @@ dialog h2 { flex: 1; margin: 0; font: italic 600 1.6rem/1.15 var(--font-heading)
   .hike { position: relative; display: block; }
   .viewfinder { height: max(36rem, 100dvh); }
   .hike > .paper { position: absolute; border-radius: 0.7rem; box-shadow: 0 6px 24px #1d162b4d; }
-  .readout { top: 50%; right: 1.25rem; translate: 0 -50%; width: clamp(13rem, 50vw - 34dvh - 3rem, 19rem); }
+  .readout { top: 50%; right: 1.25rem; translate: 0 -50%; width: var(--panel-width); }
   .controls { bottom: 1rem; left: 50%; translate: -50%; }
 
   .masthead { position: absolute; inset: 0 0 auto; z-index: 1; padding: 1rem 1.25rem; pointer-events: none; }

@@ -1,11 +1,13 @@
 import icons { Icon }
 import widgets/toasts
+import widgets/tooltips
 import ./album_pages { AlbumPages }
 import ./collection
 import ./controls { Controls }
 import ./keys
 import ./readout { Readout }
 import ./sheets
+import ./trail_map { TrailMap }
 import ./viewfinder { Viewfinder }
 
 view Page() {
@@ -19,7 +21,9 @@ view Page() {
     <Viewfinder/>
     <Controls/>
     <Readout/>
+    <TrailMap/>
     if sheets.open == :album { <AlbumPages on.close={sheets.close()}/> }
     <toasts.ToastList/>
+    <tooltips.Tooltips/>
   </main>
 }

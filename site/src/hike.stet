@@ -1,5 +1,6 @@
 // Where the hiker is, and what her camera is doing.
-import ./land/district { District }
+import storage
+import ./land/district { District, DistrictNumber }
 import ./land/solid { long_sleep }
 import ./paint/scene { Scene }
 import ./rules/camera
@@ -15,11 +16,13 @@ pub table Way | sign: Int {
 const zoom_step = 1.2
 const first_view = walk.trailhead(District(1))
 
-pub var shot = first_view
+live last_rest = storage.slot("last rest", first_view)
+
+pub var shot = @last_rest.value
 pub var walking: Way? = none
 
 // Whether she's in the far future, or on her way there.
-pub var is_later = false
+pub var is_later = @shot.years > 0
 pub live are_years_passing = @shot.years != (if @is_later { long_sleep } else { 0 })
 
 // It's chosen as a walk begins, so that a crag that passes in front doesn't steal the camera.
@@ -64,6 +67,13 @@ pub fn look_at(point: Point) {
   }
 
   glide(@shot.turned(point.x, -point.y), 400.0)
+}
+
+pub fn enter(number: DistrictNumber) { steer(walk.trailhead(District(number)).after(@shot.years)) }
+
+pub fn visit(crag: Size) {
+  lookout = Framing { ..@shot, pace: @land.district.crags[crag].lookout }
+  glide(walk.close_up(@land.district, lookout, crag), 1600.0)
 }
 
 action glide(goal: Framing, milliseconds: F64) {
@@ -141,4 +151,11 @@ task pass_years {
     last_frame = now
     @shot.years = (@shot.years + (if @is_later { span } else { -span })).clamp(0, long_sleep)
   }
+}
+
+task remember_place {
+  restart on @shot
+
+  await sleep(500ms)
+  if @shot != @last_rest.value { @last_rest.set(@shot) }
 }

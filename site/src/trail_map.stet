@@ -1,0 +1,86 @@
+// The map, which shows where the hiker is and takes her to a crag or to another district.
+import icons { Icon }
+import ./collection
+import ./hike
+import ./land/district { Crag, district_count }
+import ./land/place_names
+import ./land/trail { Spot, toward }
+import ./rules/framing { radians }
+
+// How many meters the map shows on each side of its middle.
+const reach = 345.0
+
+pub view TrailMap() {
+  live number = hike.shot.district
+  live collected = Set.of(collection.kept.page(@number).map(card => Int(card.crag)))
+
+  <nav class="map paper" aria-label="Map">
+    <header>
+      <button
+        class="ghost icon"
+        aria-label="Previous district"
+        disabled={@number == 1}
+        on.click={hike.enter(@number - 1)}
+      >
+        <Icon name={icons.chevron_left}/>
+      </button>
+      <h2>{place_names.district(@number)}</h2>
+      <button
+        class="ghost icon"
+        aria-label="Next district"
+        disabled={@number == district_count}
+        on.click={hike.enter(@number + 1)}
+      >
+        <Icon name={icons.chevron_right}/>
+      </button>
+    </header>
+    <div class="chart">
+      <Route/>
+      for i, crag in hike.land.district.crags key i {
+        <CragButton crag={crag} is_collected={@collected.has(i)} on.choose={hike.visit(i)}/>
+      }
+    </div>
+    <p>
+      "Postcards of {@collected.size} of {hike.land.district.crags.size} crags."
+      <br/>
+      "Choose one to walk there."
+    </p>
+  </nav>
+}
+
+view Route() {
+  live path = svg_points(hike.land.district.trail.spots(160))
+
+  here = hike.land.district.trail.spot(hike.shot.pace)
+  (pan, half) = (radians(hike.shot.pan), radians(hike.shot.field) / 2.0)
+
+  <svg viewBox="{-reach} {-reach} {2.0 * reach} {2.0 * reach}" aria-hidden="true">
+    <polygon class="trail" points={@path}/>
+    <polygon
+      class="beam"
+      points={svg_points([
+        here,
+        here + toward(pan - half) * 170.0,
+        here + toward(pan + half) * 170.0,
+      ])}
+    />
+    <circle class="hiker" cx={here.x.round()} cy={-here.y.round()} r="15"/>
+  </svg>
+}
+
+// North is up, which is the negative way in SVG.
+fn svg_points(spots: [Spot]) -> Text { spots.map(it => "{it.x.round()},{-it.y.round()}").join(" ") }
+
+view CragButton(crag: Crag, is_collected: Bool, on.choose) {
+  <button
+    class="plain crag"
+    class.collected={is_collected}
+    aria-label="Walk to {crag.name}"
+    data-tip={if is_collected { "{crag.name}, in your album" } else { crag.name }}
+    style.left="{50.0 + 50.0 * crag.foot.x / reach}%"
+    style.top="{50.0 - 50.0 * crag.foot.y / reach}%"
+    on.click={on.choose()}
+  >
+    <Icon name={if is_collected { icons.smile } else { icons.mountain }}/>
+  </button>
+}
