@@ -15,7 +15,9 @@ view Page() {
     <header class="masthead">
       <h1>"Faces in the Cliffs"</h1>
       <button class="paper" on.click={sheets.show(:album)}>
-        <Icon name={icons.book_image}/>"Album " <span class="badge primary">"{collection.kept.cards.size}"</span>
+        <Icon name={icons.book_image}/>
+        "Album "
+        <span class="badge primary">"{collection.kept.cards.size}"</span>
       </button>
     </header>
     <Viewfinder/>

@@ -44,6 +44,8 @@ pub action discard(card: Postcard) {
 
   @saved.change(it => it.remove(card.shot))
   if await toasts.show_with_button("{card.name} is out of the album.", "Undo") {
-    if not @saved.change(it => it.offer(card)) { toasts.show("The album now has one that's as good.") }
+    if not @saved.change(it => it.offer(card)) {
+      toasts.show("The album now has one that's as good.")
+    }
   }
 }

@@ -15,7 +15,12 @@ pub view Controls() {
     <button class="ghost" disabled={hike.shot.field == narrowest} on.click={hike.zoom_in()}>
       <Icon name={icons.zoom_in}/><span>"Zoom in"</span>
     </button>
-    <button class="primary shutter" aria-label="Take postcard" disabled={collection.prospect is none} on.click={collection.take_postcard()}>
+    <button
+      class="primary shutter"
+      aria-label="Take postcard"
+      disabled={collection.prospect is none}
+      on.click={collection.take_postcard()}
+    >
       <Icon name={icons.camera}/>
     </button>
     <button
@@ -26,7 +31,10 @@ pub view Controls() {
       <Icon name={icons.pencil}/><span>"Pencil"</span>
     </button>
     <button class="ghost years" on.click={hike.travel_in_time()}>
-      <Icon name={icons.hourglass}/><span>if hike.is_later { "Today" } else { "10,000 years" }</span>
+      <Icon name={icons.hourglass}/>
+      <span>
+        if hike.is_later { "Today" } else { "10,000 years" }
+      </span>
     </button>
   </div>
 }

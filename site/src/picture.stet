@@ -4,7 +4,13 @@ import ./paint/scene { Scene }
 import ./rules/framing { Framing }
 
 // The key gives each new picture a new canvas, which is painted as it appears.
-pub view Picture(land: Scene, shot: Framing, label: Str, has_pencil: Bool = true, density: F64 = 1.0) {
+pub view Picture(
+  land: Scene,
+  shot: Framing,
+  label: Str,
+  has_pencil: Bool = true,
+  density: F64 = 1.0,
+) {
   <canvas
     class="picture"
     role="img"

@@ -50,7 +50,9 @@ view Verdict(seen: Sighting) {
     <MarkRow label="Framing" mark={marks.framing}/>
   </ul>
   <p class="advice">{advice(seen)}</p>
-  if collection.prospect is some(card) { <p class="standing">{standing(card, collection.kept.rivals(card))}</p> }
+  if collection.prospect is some(card) {
+    <p class="standing">{standing(card, collection.kept.rivals(card))}</p>
+  }
 }
 
 view MarkRow(label: Str, mark: Int) {

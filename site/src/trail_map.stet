@@ -8,7 +8,7 @@ import ./land/trail { Spot, toward }
 import ./rules/framing { radians }
 
 // How many meters the map shows on each side of its middle.
-const reach = 345.0
+const reach = 360.0
 
 pub view TrailMap() {
   live number = hike.shot.district

@@ -85,7 +85,9 @@ pub view Viewfinder() {
     <canvas id="pencil" aria-hidden="true"></canvas>
     <div class="frame" class.found={hike.sighting is not none} style.width="{@layout.frame}px">
       if collection.exposures > 0 { <div class="flash" key={collection.exposures}></div> }
-      if hike.shot.years > 0 { <p class="year">"{hike.shot.years.with_commas()} years later"</p> }
+      if hike.shot.years > 0 {
+        <p class="year">"{hike.shot.years.with_commas()} years later"</p>
+      }
       <p class="bearings">{hike.shot.summary()}</p>
     </div>
   </div>

@@ -7,7 +7,8 @@ import ./shapes { crag_radius, pine_radius }
 import ./solid { Solid }
 import ./trail { Pace, Spot, Trail, bearing_of, paces, toward }
 
-pub const district_count = 9999
+// There are as many districts as there are names for them.
+pub const district_count = 77
 pub type DistrictNumber = Int where 1 <= it <= district_count
 
 const crag_count = 12

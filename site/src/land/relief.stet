@@ -56,11 +56,11 @@ fn overhangs(edit rng: Rng, rings: Size) -> List<F64> {
 // The camera is never told, and has to find it like any other.
 pub fn Relief.favor(edit self, edit rng: Rng, side: Int, top: Int) {
   for down, height in rhythm(edit rng) {
-    for (offset, share) in [(-2, 0.6), (-1, 0.9), (0, 0.93), (1, 0.9), (2, 0.6)] {
+    for (offset, share) in [(-2, 0.7), (-1, 0.9), (0, 0.93), (1, 0.9), (2, 0.7)] {
       at = (top - down) * sides + (side + offset).floor_mod(sides)
 
       // Only the middle side has the whole nose, so the likeness is lost from other bends.
-      wanted = if offset == 0 { height } else { min(height, 0.5 * height) }
+      wanted = if offset == 0 { height } else { min(height, 0.35 * height) - 0.7 }
       @heights[at] += (wanted + 1.7 - @heights[at]) * share
     }
   }

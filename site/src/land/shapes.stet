@@ -19,7 +19,9 @@ pub fn tor(edit rng: Rng, foot: Spot, heading: F64, is_favored: Bool) -> Solid {
   var relief = Relief(edit rng, rings)
   if is_favored { relief.favor(edit rng, 0, rings - 5 - rng.below(4)) }
   girth = between(edit rng, 9.0, 11.5)
-  width = between(edit rng, 0.8, 1.45)
+
+  // Broad cheeks would hide the hollows of a profile.
+  width = between(edit rng, 0.8, if is_favored { 1.0 } else { 1.45 })
   swell = slopes(edit rng, rings, 26)
   lean = toward(rng.float() * tau) * between(edit rng, 0.0, 0.07)
   crag(:tor, foot, relief, relief.weathered(edit rng), (ring, side, height) => {

@@ -10,8 +10,16 @@ import ./scene { Scene }
 // It shows a little more than the frame, to leave room for a hat.
 const layout = Layout { width: 480.0, height: 360.0, middle: vec2(240.0, 190.0), frame: 330.0 }
 
-pub fn develop(canvas: HTMLCanvasElement, land: Scene, shot: Framing, has_pencil: Bool, density: F64) {
+pub fn develop(
+  canvas: HTMLCanvasElement,
+  land: Scene,
+  shot: Framing,
+  has_pencil: Bool,
+  density: F64,
+) {
   pen = fresh_pen(canvas, layout, density) else return
   land.paint(pen, layout, shot)
-  if has_pencil and sight(land.district, shot) is some(seen) { pencil.draw(pen, layout, seen, has_labels: false) }
+  if has_pencil and sight(land.district, shot) is some(seen) {
+    pencil.draw(pen, layout, seen, has_labels: false)
+  }
 }

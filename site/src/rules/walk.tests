@@ -1,4 +1,6 @@
 import vectors { vec2 }
+import ../land/district { district_count }
+import ./camera { sight }
 
 test "a close-up from a crag's lookout is trained on that crag" {
   district = District(each(1, 2, 3))
@@ -33,4 +35,18 @@ test "a walk right round the trail ends with the view that it began with" {
   var framing = trailhead(district)
   for _ in 0..24 { framing = walked(district, framing, 100, none) }
   expect framing == trailhead(district)
+}
+
+test "every district has its Old Man, who can be seen from the trailhead" {
+  district = District(each(1..=district_count))
+  expect sight(district, close_up(district, trailhead(district), 0))?.crag == 0
+}
+
+// A postcard is only a framing. If these change, so have the pictures in everyone's albums.
+test "known framings earn the scores that they always have" {
+  (number, today, later) = each((1, 86, 72), (2, 79, 48), (77, 83, 64))
+  district = District(number)
+  shot = close_up(district, trailhead(district), 0)
+  expect sight(district, shot)?.score() == today
+  expect sight(district, shot.after(10_000))?.score() == later
 }
