@@ -28,11 +28,9 @@ pub view Readout() {
 }
 
 view History() {
-  live young = sight(hike.land.district, hike.shot.after(0))
-
   <p class="history">
-    {fate(@young, hike.sighting).news}
-    if @young is some(seen) { " This view once scored {seen.score()}." }
+    {fate(hike.former_face, hike.sighting).news}
+    if hike.former_face is some(seen) { " The dotted line once scored {seen.score()}." }
   </p>
 }
 

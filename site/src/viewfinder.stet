@@ -57,13 +57,13 @@ task move_pencil {
 }
 
 task paint_pencil {
-  restart on hike.sighting, @layout, @sketched, @shows_pencil
+  restart on hike.sighting, hike.former_face, @layout, @sketched, @shows_pencil
 
   await next_draw()
   pen = fresh_pen(document.element("canvas#pencil"), @layout, density()) else return
-  if @shows_pencil and hike.sighting is some(seen) {
-    pencil.draw(pen, @layout, seen, progress: @sketched)
-  }
+  if not @shows_pencil { return }
+  if hike.former_face is some(young) { pencil.draw_ghost(pen, @layout, young) }
+  if hike.sighting is some(seen) { pencil.draw(pen, @layout, seen, progress: @sketched) }
 }
 
 fn follow(motion: Motion) {

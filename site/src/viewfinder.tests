@@ -29,3 +29,23 @@ test "the pencil marks each feature where the painted rock meets the sky, until 
   tab.click("Pencil")
   expect tab.color_at(css("#pencil"), spots[1].x, spots[1].y).a == 0
 }
+
+test "in ten thousand years, a dotted line shows where the nose was" {
+  set_time_limit(5m)
+  district = District(1)
+  young =
+    sight(district, walk.close_up(district, walk.trailhead(district), 0)) else panic("no face")
+  tip = vec2(640.0, 400.0) + young.point(young.likeness.face.nose) * 544.0
+  tab = set_out()
+  tab.set_reduced_motion(true)
+  tab.click(css(".viewfinder"))
+  tab.press("t")
+  wait(500ms)
+  expect [-2.0, -1.0, 0.0, 1.0].any(aside => {
+    dot = tab.color_at(css("#pencil"), tip.x + aside, tip.y)
+    dot.a > 0 and dot.r > 2 * dot.g
+  })
+
+  air = tab.color_at(css("#landscape"), tip.x - 5.0, tip.y)
+  expect air.b > air.r
+}

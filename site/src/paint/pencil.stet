@@ -10,6 +10,7 @@ import ./costumes { Anchor, Doodle, doodles }
 import ./easel { Layout, Pixel }
 
 const graphite = "#2b2420"
+const red_pencil = "#d2452a"
 const paper = "#faf3e3"
 
 // `down` and `out` are as long as the face, and run toward its chin and out past its nose.
@@ -50,15 +51,27 @@ pub fn draw(
   pen.restore()
 }
 
+// A dotted line where a face used to be, before the weather got at it.
+pub fn draw_ghost(pen: CanvasRenderingContext2D, layout: Layout, young: Sighting) {
+  pen.save()
+  pen.begin_path()
+  for pixel in profile(layout, young) { pen.line_to(pixel.x, pixel.y) }
+  pen.stroke_style = red_pencil
+  pen.line_width = 2
+  pen.set_line_dash([2, 4])
+  pen.stroke()
+  pen.restore()
+}
+
 fn Sketch.at(self, position: Int) -> Pixel { @layout.pixel(@seen.point(position)) }
 fn Sketch.lead(self) -> F64 { (@down.length() / 110.0).clamp(0.9, 2.2) }
 
 // The outline from a little above the brow to a little below the chin.
-fn Sketch.profile(self) -> List<Pixel> {
-  face = @seen.likeness.face
+fn profile(layout: Layout, seen: Sighting) -> List<Pixel> {
+  face = seen.likeness.face
   first = max(face.brow - face.length() * 3 / 10, 0)
-  last = min(face.chin + face.length() / 6, @seen.outline.reaches.size - 1)
-  List.filled_by(last + 1 - first, i => @at(first + i))
+  last = min(face.chin + face.length() / 6, seen.outline.reaches.size - 1)
+  List.filled_by(last + 1 - first, i => layout.pixel(seen.point(first + i)))
 }
 
 // Pales the rock behind the profile, as tracing paper would, so that the pencil shows on it.
@@ -71,7 +84,7 @@ fn Sketch.wash(self, strength: F64) {
   @pen.fill_style = fade
   @pen.global_alpha = strength
   @path(
-    @profile() + [(1.25, 0.5), (0.6, 1.15), (-0.1, 1.1), (-0.4, 0.5)].map(
+    profile(@layout, @seen) + [(1.25, 0.5), (0.6, 1.15), (-0.1, 1.1), (-0.4, 0.5)].map(
       ((low, back)) => brow + @down * low - @out * back
     )
   )
@@ -84,8 +97,8 @@ fn Sketch.path(self, pixels: [Pixel]) {
 }
 
 fn Sketch.trace_profile(self, share: F64) {
-  profile = @profile()
-  @path(profile[..(F64(profile.size) * share).to_int_clamped(0, profile.size)])
+  line = profile(@layout, @seen)
+  @path(line[..(F64(line.size) * share).to_int_clamped(0, line.size)])
   @pen.global_alpha = 1
   @pen.line_width = 1.5 * @lead()
   @pen.stroke()
@@ -149,7 +162,7 @@ fn Sketch.label(self, feature: Feature) {
   @path([spot, tag])
   @pen.line_width = 0.8
   @pen.stroke()
-  @pen.fill_style = "#d2452a"
+  @pen.fill_style = red_pencil
   @pen.begin_path()
   @pen.arc(spot.x, spot.y, 2.0 * @lead(), 0, tau)
   @pen.fill()

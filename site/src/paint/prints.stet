@@ -19,7 +19,9 @@ pub fn develop(
 ) {
   pen = fresh_pen(canvas, layout, density) else return
   land.paint(pen, layout, shot)
-  if has_pencil and sight(land.district, shot) is some(seen) {
+  if not has_pencil { return }
+  if shot.years > 0 and sight(land.district, shot.after(0)) is some(young) { pencil.draw_ghost(pen, layout, young) }
+  if sight(land.district, shot) is some(seen) {
     pencil.draw(pen, layout, seen, has_labels: false)
   }
 }
