@@ -1,7 +1,5 @@
 .album { width: min(66rem, 100vw - 1rem); max-width: none; }
 
-h3 { margin: 0.5rem 0 0; color: var(--faded); font: 600 0.8rem var(--font-sans); letter-spacing: 0.14em; text-transform: uppercase; }
-
 .postcards {
   display: grid;
   grid-template-columns: repeat(auto-fill, minmax(16rem, 1fr));

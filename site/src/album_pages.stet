@@ -1,8 +1,10 @@
 // The album, open: a page of postcards for each district, or one postcard up close.
 import icons { Icon }
 import widgets/dialog
+import widgets/tabs
 import ./close_look { CloseLook }
 import ./collection
+import ./hike
 import ./land/district { DistrictNumber }
 import ./land/place_names
 import ./paint/scene { Scene }
@@ -44,18 +46,37 @@ pub view AlbumPages(on.close) {
         <p class="empty">
           "No postcards yet. When the camera finds a face, press the red shutter."
         </p>
-      }
-      for number in collection.kept.districts() {
-        <DistrictPage number={number} on.choose={@chosen = value}/>
+      } else {
+        <Districts on.choose={@chosen = value}/>
       }
     </div>
   </dialog.Dialog>
 }
 
+// One page shows at a time, since its whole district has to be built to paint it.
+view Districts(on.choose: Framing) {
+  var wanted = hike.shot.district
+  live numbers = collection.kept.districts()
+
+  number = if @numbers.has(@wanted) { @wanted } else { @numbers.first() else return }
+
+  <tabs.Tabs
+    id="districts"
+    aria-label="Districts"
+    items={@numbers}
+    selected={number}
+    on.select={@wanted = value}
+  >
+    view label(tab) { {place_names.district(tab)} }
+  </tabs.Tabs>
+  <tabs.Panel id="districts">
+    <DistrictPage key={number} number={number} on.choose={on.choose(value)}/>
+  </tabs.Panel>
+}
+
 view DistrictPage(number: DistrictNumber, on.choose: Framing) {
   live land = Scene(number)
 
-  <h3>{place_names.district(number)}</h3>
   <ul class="postcards">
     for card in collection.kept.page(number) key card.shot {
       <li>

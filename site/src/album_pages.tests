@@ -83,3 +83,18 @@ test "opening the album ends a walk, whose key is then let go unheard" {
   wait(1s)
   expect bearings(tab) == rest
 }
+
+test "each district has a page, from which she can go back there" {
+  set_time_limit(5m)
+  tab = set_out()
+  tab.press("p")
+  tab.click("Next district")
+  name = tab.texts(css(".readout h2"))[0]
+  tab.press("p")
+  expect open_album(tab) == ["68 {name}"]
+  tab.click("Winder Fells")
+  expect tab.texts(css(".postcard")) == ["71 {old_man}"]
+  tab.click(css(".postcard"))
+  tab.click("Stand here again")
+  expect tab.texts(css(".map h2")) == ["Winder Fells"] and score(tab) == "71"
+}
