@@ -1,8 +1,11 @@
 // One postcard up close, beside the same framing in ten thousand years.
+import browser
 import icons { Icon }
+import widgets/toasts
 import ./collection
 import ./hike
 import ./land/solid { long_sleep }
+import ./paint/prints
 import ./paint/scene { Scene }
 import ./picture { Picture }
 import ./rules/ageing { fate }
@@ -51,6 +54,9 @@ pub view CloseLook(card: Postcard, on.discard) {
   <footer class="row">
     <label><input type="checkbox" role="switch" checked={edit @has_pencil}/>"Pencil lines"</label>
     <button class="ghost" on.click={on.discard()}>"Throw away"</button>
+    <button on.click={await save(@land, card, @has_pencil)}>
+      <Icon name={icons.download}/>"Save picture"
+    </button>
     <button
       on.click={
         hike.jump(card.shot)
@@ -69,4 +75,14 @@ fn return_later(card: Postcard) {
   hike.jump(card.shot.after(0))
   hike.travel_in_time()
   sheets.close()
+}
+
+fn save(land: Scene, card: Postcard, has_pencil: Bool) {
+  canvas = document.create_element("canvas")
+  prints.print(canvas, land, card, has_pencil)
+  if await canvas.blob("image/png") is some(png) {
+    Files.download(File([png], "{card.name}.png"))
+  } else {
+    toasts.show("This browser couldn't make the picture.", kind: :error)
+  }
 }

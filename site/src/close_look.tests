@@ -1,4 +1,4 @@
-import test_tabs { css, role, wait }
+import test_tabs { becomes_true, css, role, wait }
 import ./hiker { bearings, finder, score, set_out }
 import ./land/district { District }
 import ./rules/walk { trailhead }
@@ -52,4 +52,16 @@ test "aiming the camera doesn't hold up the years" {
   tab.click(finder)
   wait(3300ms)
   expect tab.texts(css(".year")) == ["10,000 years later"] and bearings(tab).zoom != "1.0×"
+}
+
+test "a postcard is saved as a picture, under its name" {
+  set_time_limit(5m)
+  tab = set_out()
+  for key in ["p", "a"] { tab.press(key) }
+  tab.click(css(".postcard"))
+  tab.click("Save picture")
+  expect becomes_true(10s, () => tab.downloads().size == 1)
+  file = tab.downloads()[0]
+  expect file.name == "The Old Man of Beacon Crag.png" and file.body[1..4] == "PNG"
+  expect file.body.be32(16) == 1536 and file.body.be32(20) == 1320
 }

@@ -1,8 +1,10 @@
 // The picture on a postcard.
 import browser
 import vectors { vec2 }
+import ../land/place_names
 import ../rules/camera { sight }
 import ../rules/framing { Framing }
+import ../rules/postcard { Postcard }
 import ./easel { Layout, fresh_pen }
 import ./pencil
 import ./scene { Scene }
@@ -17,7 +19,30 @@ pub fn develop(
   has_pencil: Bool,
   density: F64,
 ) {
-  pen = fresh_pen(canvas, layout, density) else return
+  paint(fresh_pen(canvas, layout, density) else return, land, shot, has_pencil)
+}
+
+// The whole postcard, with a border and a caption, to send to someone.
+pub fn print(canvas: HTMLCanvasElement, land: Scene, card: Postcard, has_pencil: Bool) {
+  sheet = Layout { ..layout, width: layout.width + 32.0, height: layout.height + 80.0 }
+  pen = fresh_pen(canvas, sheet, 3.0) else return
+  pen.fill_style = "#fffdf8"
+  pen.fill_rect(0, 0, sheet.width, sheet.height)
+  pen.translate(16, 16)
+  pen.text_align = :center
+  pen.fill_style = "#33291f"
+  pen.font = "italic 21px Georgia, 'Liberation Serif', serif"
+  pen.fill_text(card.name, layout.middle.x, layout.height + 29.0)
+  pen.fill_style = "#a8452f"
+  pen.font = "12px Georgia, 'Liberation Serif', serif"
+  greeting = "Greetings from {place_names.district(card.shot.district)} · {card.score} of 100"
+  pen.fill_text(greeting, layout.middle.x, layout.height + 49.0)
+  pen.rect(0, 0, layout.width, layout.height)
+  pen.clip()
+  paint(pen, land, card.shot, has_pencil)
+}
+
+fn paint(pen: CanvasRenderingContext2D, land: Scene, shot: Framing, has_pencil: Bool) {
   land.paint(pen, layout, shot)
   if not has_pencil { return }
   if shot.years > 0 and sight(land.district, shot.after(0)) is some(young) { pencil.draw_ghost(pen, layout, young) }
