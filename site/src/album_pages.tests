@@ -6,7 +6,7 @@ with test_tabs
 const old_man = "The Old Man of Beacon Crag"
 
 fn open_album(tab: BrowserTab) -> List<Text> {
-  tab.press("a")
+  tab.press("b")
   tab.texts(css(".postcard"))
 }
 

@@ -4,6 +4,7 @@ import widgets/tooltips
 import ./album_pages { AlbumPages }
 import ./collection
 import ./controls { Controls }
+import ./guide { Guide }
 import ./keys
 import ./readout { Readout }
 import ./sheets
@@ -14,6 +15,14 @@ view Page() {
   <main class="hike light" on.keydown={keys.press(event)} on.keyup={keys.release(event)}>
     <header class="masthead">
       <h1>"Faces in the Cliffs"</h1>
+      <button
+        class="paper icon"
+        aria-label="Field guide"
+        data-tip="Field guide"
+        on.click={sheets.show(:guide)}
+      >
+        <Icon name={icons.info}/>
+      </button>
       <button class="paper" on.click={sheets.show(:album)}>
         <Icon name={icons.book_image}/>
         "Album "
@@ -25,6 +34,7 @@ view Page() {
     <Readout/>
     <TrailMap/>
     if sheets.open == :album { <AlbumPages on.close={sheets.close()}/> }
+    if sheets.open == :guide { <Guide on.close={sheets.close()}/> }
     <toasts.ToastList/>
     <tooltips.Tooltips/>
   </main>

@@ -100,3 +100,24 @@ test "a walk button can be pressed from the keyboard" {
   wait(1s)
   expect bearings(tab).pace == start + 10
 }
+
+test "nothing covers the frame or spills off the side, from a phone to a wide screen" {
+  set_time_limit(5m)
+  tab = set_out()
+  for (width, height) in [(340, 640), (800, 400), (990, 1100), (1280, 600), (1920, 1080)] {
+    tab.resize(width, height)
+    wait(200ms)
+    frame = tab.bounding_box(css(".frame"))
+    expect not tab.overflows_horizontally(css("html"))
+    for panel in [".map", ".readout", ".controls"] {
+      expect not frame.overlaps(tab.bounding_box(css(panel)))
+    }
+  }
+}
+
+test "random use doesn't break the page" {
+  set_time_limit(10m)
+  tab = set_out()
+  tab.set_frame_rate(2)
+  tab.run_random_steps(40)
+}

@@ -13,7 +13,7 @@ test "she returns to a postcard's very framing, and the album then shows both ag
   expect young?.score() != aged?.score()
   tab = set_out()
   (spot, first) = (bearings(tab), score(tab))
-  for key in ["p", "w", "left", "a"] { tab.press(key) }
+  for key in ["p", "w", "left", "b"] { tab.press(key) }
   tab.click(css(".postcard"))
   expect tab.texts(css("figcaption")) == ["Today: {first} of 100"]
   tab.click("Return in 10,000 years")
@@ -22,7 +22,7 @@ test "she returns to a postcard's very framing, and the album then shows both ag
   expect tab.texts(css(".history"))
     == ["{fate(young, aged).news} The dotted line once scored {first}."]
 
-  tab.press("a")
+  tab.press("b")
   tab.click(css(".postcard"))
   later = if aged is some(face) { "{face.score()} of 100" } else { "no face" }
   expect tab.texts(css("figcaption")) == ["Today: {first} of 100", "In 10,000 years: {later}"]
@@ -57,7 +57,7 @@ test "aiming the camera doesn't hold up the years" {
 test "a postcard is saved as a picture, under its name" {
   set_time_limit(5m)
   tab = set_out()
-  for key in ["p", "a"] { tab.press(key) }
+  for key in ["p", "b"] { tab.press(key) }
   tab.click(css(".postcard"))
   tab.click("Save picture")
   expect becomes_true(10s, () => tab.downloads().size == 1)

@@ -31,7 +31,13 @@ var following: Size? = none
 live district_number = @shot.district
 pub live land = Scene(@district_number)
 pub live sighting = camera.sight(@land.district, @shot)
-pub live former_face = if @shot.years > 0 { camera.sight(@land.district, @shot.after(0)) } else { none }
+
+pub live former_face = if @shot.years > 0 {
+  camera.sight(@land.district, @shot.after(0))
+} else {
+  none
+}
+
 pub live subject = walk.subject(@land.district, @shot)
 
 // A hand on the camera takes over from any glide.

@@ -5,7 +5,18 @@ import ./hike { Way }
 import ./sheets
 import ./viewfinder
 
-pub type Order = left | right | up | down | zoom_in | zoom_out | pencil | shutter | album | years
+pub type Order =
+  | left
+  | right
+  | up
+  | down
+  | zoom_in
+  | zoom_out
+  | pencil
+  | shutter
+  | album
+  | years
+  | guide
 
 pub const commands: List<Command<Order>> = [
   Command { id: :left, label: "Look left", keys: "left" },
@@ -16,8 +27,9 @@ pub const commands: List<Command<Order>> = [
   Command { id: :zoom_out, label: "Zoom out", keys: "q" },
   Command { id: :pencil, label: "Show or hide the pencil", keys: "o" },
   Command { id: :shutter, label: "Take a postcard", keys: "p" },
-  Command { id: :album, label: "Open the album", keys: "a" },
+  Command { id: :album, label: "Open the album", keys: "b" },
   Command { id: :years, label: "Go on 10,000 years, or back to today", keys: "t" },
+  Command { id: :guide, label: "Open this guide", keys: "?" },
 ]
 
 // How much of the frame an arrow key turns by.
@@ -27,16 +39,17 @@ var listener = shortcuts.Listener()
 
 // These are held down, which a shortcut can't be.
 table way_for(key: Str) -> Way? {
-  "w" or "W" => :onward
-  "s" or "S" => :back
-  else       => none
+  "w" or "W" or "d" or "D" => :onward
+  "s" or "S" or "a" or "A" => :back
+  else                     => none
 }
 
 pub fn press(event: KeyEvent) {
+  if sheets.open is not none { return }
   if way_for(event.key) is some(way) and not (event.ctrl or event.meta or event.alt) {
     hike.start_walking(way)
   } else if @listener.press(event, commands) is some(order) {
-    obey(order)
+    if not (event.repeat and order is :pencil | :shutter | :years) { obey(order) }
   }
 }
 
@@ -56,5 +69,6 @@ fn obey(order: Order) {
     :shutter => collection.take_postcard()
     :album => sheets.show(:album)
     :years => hike.travel_in_time()
+    :guide => sheets.show(:guide)
   }
 }

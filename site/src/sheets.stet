@@ -1,7 +1,7 @@
 // Which dialog is open over the landscape.
 import ./hike
 
-pub type Sheet = album
+pub type Sheet = album | guide
 
 pub var open: Sheet? = none
 

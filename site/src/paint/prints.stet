@@ -45,8 +45,9 @@ pub fn print(canvas: HTMLCanvasElement, land: Scene, card: Postcard, has_pencil:
 fn paint(pen: CanvasRenderingContext2D, land: Scene, shot: Framing, has_pencil: Bool) {
   land.paint(pen, layout, shot)
   if not has_pencil { return }
-  if shot.years > 0 and sight(land.district, shot.after(0)) is some(young) { pencil.draw_ghost(pen, layout, young) }
-  if sight(land.district, shot) is some(seen) {
-    pencil.draw(pen, layout, seen, has_labels: false)
+  if shot.years > 0 and sight(land.district, shot.after(0)) is some(young) {
+    pencil.draw_ghost(pen, layout, young)
   }
+
+  if sight(land.district, shot) is some(seen) { pencil.draw(pen, layout, seen, has_labels: false) }
 }

@@ -1,0 +1,38 @@
+// The help sheet.
+import icons { Icon }
+import widgets/dialog
+import widgets/shortcuts
+import ./keys
+
+pub view Guide(on.close) {
+  <dialog.Dialog class="guide paper" aria-label="Field guide" on.close={on.close()}>
+    <header>
+      <h2>"Field guide"</h2>
+      <button class="ghost icon" aria-label="Close" on.click={on.close()}>
+        <Icon name={icons.x}/>
+      </button>
+    </header>
+    <div class="columns">
+      <div class="stack">
+        <p>
+          <b>"Look. "</b>
+          "Drag to look around, and tap a crag to zoom in on it. The wheel or a pinch zooms too."
+        </p>
+        <p>
+          <b>"Walk. "</b> "Hold a walk button, or " <kbd>"W"</kbd> " or " <kbd>"S"</kbd>
+          ". The camera stays on its crag while the outline turns. Some faces show from only one bend, and some crags have none."
+        </p>
+        <p>
+          <b>"Collect. "</b>
+          "The camera wants a brow, a nose, lips and a chin, in that order, inside its frame. "
+          "Views from the same side of a rock share a place in the album, and the best one keeps it."
+        </p>
+        <p>
+          <b>"Return. "</b>
+          "Open a postcard, and come back in ten thousand years. Some faces last, and new ones appear."
+        </p>
+      </div>
+      <shortcuts.Sheet commands={keys.commands}/>
+    </div>
+  </dialog.Dialog>
+}

@@ -1,0 +1,37 @@
+import test_tabs { css, wait }
+import ./hiker { bearings, set_out }
+
+with test_tabs
+
+test "the guide lists the keys, and they rest while it's open" {
+  set_time_limit(5m)
+  tab = set_out()
+  start = bearings(tab)
+  tab.press("?")
+  expect tab.has_text(css(".guide"), "Take a postcard")
+  for key in ["w", "e", "p", "escape"] { tab.press(key) }
+  expect tab.count(css(".guide")) == 0 and bearings(tab) == start and tab.is_visible("Album 0")
+}
+
+test "a held key goes on aiming, but doesn't go on pressing the shutter or the hourglass" {
+  set_time_limit(5m)
+  tab = set_out()
+  for key in ["e", "p", "t"] {
+    tab.key_down(key)
+    tab.key_repeat(key)
+    tab.key_up(key)
+  }
+
+  expect bearings(tab).zoom == "1.4×" and tab.count(css(".toast")) == 1 and tab.is_visible("Today")
+}
+
+test "letting go of one walking key doesn't stop the other" {
+  set_time_limit(5m)
+  tab = set_out()
+  start = bearings(tab).pace
+  tab.key_down("w")
+  tab.key_down("s")
+  tab.key_up("w")
+  wait(500ms)
+  expect bearings(tab).pace < start - 2
+}
