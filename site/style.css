@@ -7,6 +7,7 @@
   --ink: #33291f;
   --faded: #6d5f4e;
   --rust: #a8452f;
+  --panel-top: max(6rem, 16dvh);
   --panel-width: clamp(13rem, 50vw - 34dvh - 3rem, 16rem);
   --font-heading: "Iowan Old Style", Palatino, "Palatino Linotype", Georgia, "Liberation Serif", serif;
 }
@@ -32,17 +33,21 @@ dialog h2 { flex: 1; margin: 0; font: italic 600 1.6rem/1.15 var(--font-heading)
 .viewfinder { height: max(16rem, 100dvh - 20.5rem); }
 
 .masthead { display: flex; align-items: center; gap: 0.4rem; padding: 0.5rem 0.75rem; }
-.masthead h1 { flex: 1; margin: 0; font: italic 600 1.25rem/1.1 var(--font-heading); }
+.masthead hgroup { flex: 1; }
+.masthead p { display: none; }
+.masthead h1 { margin: 0; font: italic 600 1.25rem/1.1 var(--font-heading); }
 
 /* In a wide one, they float over the landscape. */
 @media (width > 980px) {
   .hike { position: relative; display: block; }
   .viewfinder { height: max(36rem, 100dvh); }
   .hike > .paper { position: absolute; border-radius: 0.7rem; box-shadow: 0 6px 24px #1d162b4d; }
-  .readout { top: 50%; right: 1.25rem; translate: 0 -50%; width: var(--panel-width); }
+  .readout { top: var(--panel-top); right: 1.25rem; width: var(--panel-width); }
   .controls { bottom: 1rem; left: 50%; translate: -50%; }
 
   .masthead { position: absolute; inset: 0 0 auto; z-index: 1; padding: 1rem 1.25rem; pointer-events: none; }
-  .masthead h1 { color: #fff; font-size: 2rem; text-shadow: 0 1px 12px #1d162b99; }
+  .masthead hgroup { text-shadow: 0 1px 10px #1d162b; }
+  .masthead h1 { color: #fff; font-size: 2rem; }
+  .masthead p { display: block; margin: 0; color: #fff; }
   .masthead button { pointer-events: auto; }
 }

@@ -14,7 +14,9 @@ import ./viewfinder { Viewfinder }
 view Page() {
   <main class="hike light" on.keydown={keys.press(event)} on.keyup={keys.release(event)}>
     <header class="masthead">
-      <h1>"Faces in the Cliffs"</h1>
+      <hgroup>
+        <h1>"Faces in the Cliffs"</h1><p>"Walk the trail until a rock looks like somebody."</p>
+      </hgroup>
       <button
         class="paper icon"
         aria-label="Field guide"

@@ -32,5 +32,5 @@ p { margin: 0; color: var(--faded); font-size: 0.8rem; text-align: center; }
 .crag.collected { background: var(--rust); color: #fff; }
 
 @media (width > 980px) {
-  .map { top: 50%; left: 1.25rem; width: var(--panel-width); translate: 0 -50%; }
+  .map { top: var(--panel-top); left: 1.25rem; width: var(--panel-width); }
 }
