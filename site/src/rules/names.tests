@@ -1,7 +1,7 @@
-import vectors { vec2 }
+import vectors { vec2, vec3 }
 import ../land/solid { Solid }
-import ./camera { sight }
-import ./profiles { altered }
+import ./camera { Gaze, sight }
+import ./profiles { altered, handsome }
 import ./statues { district_of, portrait, statue }
 
 fn name_in(solids: [Solid]) -> Text? {
@@ -14,4 +14,13 @@ test "the first crag is the Old Man, and the same long nose on another is a Witc
   face = statue(beaky, beaky)
   expect name_in([face]) == "The Old Man of Test Tor"
   expect name_in([Solid { ..face, foot: vec2(0.0, -100.0) }, face]) == "The Witch of Test Tor"
+}
+
+test "a face along a skyline is asleep, whichever end its head is at" {
+  (head_east, gaze) = each((1.0, Gaze.up_from_right), (-1.0, Gaze.up_from_left))
+  upright = statue(handsome, handsome)
+  toppled = upright.today.map(it => vec3(head_east * (it.z - 24.0), it.y, 24.0 + it.x))
+  sleeper = Solid { ..upright, today: toppled }
+  expect sight(district_of([sleeper]), portrait)?.gaze == gaze
+  expect name_in([sleeper]) == "The Sleeping Old Man of Test Tor"
 }
