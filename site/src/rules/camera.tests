@@ -1,5 +1,5 @@
 import ../land/solid { Corner }
-import ./profiles { handsome }
+import ./profiles { altered, handsome }
 import ./statues { district_of, portrait, statue }
 
 test "the camera finds a statue's features where they were carved" {
@@ -40,4 +40,15 @@ test "zooming out costs marks for framing, until the face is too small to read" 
   // At half the size, it fills 312 thousandths, which is 252/360 of the way up to the ideal.
   expect sight(district, portrait.zoomed(0.5))?.likeness.marks.framing == 14
   expect sight(district, portrait.zoomed(0.17)) is none
+}
+
+test "of two faces in the frame, the camera reports the better" {
+  (plain, fine) = (altered(42, 1448), handsome)
+  (left, right, better) = each((plain, fine, 1), (fine, plain, 0))
+  district = district_of([
+    Solid { ..statue(left, left), foot: vec2(-4.0, 100.0) },
+    Solid { ..statue(right, right, east: -1.0), foot: vec2(4.0, 100.0) },
+  ])
+
+  expect sight(district, portrait)?.crag == better
 }
