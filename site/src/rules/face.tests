@@ -29,3 +29,38 @@ test "walls, slopes and stairs have no bumps" {
   expect bumps_in([1, 2, 2, 3, 3, 4]) == [] and bumps_in([4, 3, 3, 2]) == []
   expect bumps_in([1, 4, 4, 4, 2, 2, 1]) == [1]
 }
+
+// A rough outline, with a corner on every third line.
+type Corners = List<u8> where it.size <= 24
+
+test "a face is any run of bumps with only a few strays between its features" (corners: Corners) {
+  reaches = drawn(
+    [(0, 0)] + List.filled_by(corners.size, i => (3 * i + 3, Int(corners[i]) + (i + 1) % 2 * 300))
+  )
+  var bumps = List<Int>()
+  for at in 1..reaches.size - 1 {
+    if reaches[at] > max(reaches[at - 1], reaches[at + 1]) { bumps.push(at) }
+  }
+
+  var expected = List<List<Int>>()
+  for nose in 0..bumps.size {
+    for brow in 0..nose {
+      for upper in nose + 1..bumps.size {
+        for lower in upper..bumps.size {
+          for chin in lower + 1..bumps.size {
+            if nose - brow > 3 or upper - nose > 2 or lower - upper > 1 or chin - lower > 2 {
+              continue
+            }
+
+            if bumps[chin] - bumps[brow] < 20 { continue }
+            expected.push([bumps[brow], bumps[nose], bumps[upper], bumps[lower], bumps[chin]])
+          }
+        }
+      }
+    }
+  }
+
+  found: List<List<Int>> =
+    faces_in(reaches).map(it => [it.brow, it.nose, it.upper_lip, it.lower_lip, it.chin])
+  expect found.sorted() == expected.sorted()
+}

@@ -39,6 +39,8 @@ pub fn Marks.of_feature(self, feature: Feature) -> Mark {
 
 pub data Likeness { face: Face, marks: Marks, boldest: Feature }
 
+spec fn marks_for(reaches: [Reach], face: Face) -> Marks { Profile { reaches, face }.marks() }
+
 // The best face in an outline, if there's one that passes. Of two that tie, it's the first.
 pub fn best_likeness(reaches: [Reach]) -> Likeness? {
   claim if result is some(best) { is_face(reaches, best.face) }
@@ -46,6 +48,16 @@ pub fn best_likeness(reaches: [Reach]) -> Likeness? {
   // However fine the nose, it can't make up for a missing chin.
   claim if result is some(Likeness { marks, .. }) {
     marks.brow > 0 and marks.nose > 0 and marks.lips > 0 and marks.chin > 0
+  }
+
+  // The marks are the ones that this face earns, and no face that passes earns more.
+  claim if result is some(best) {
+    best.marks == marks_for(reaches, best.face) and best.marks.pass()
+  }
+
+  claim every face in faces_in(reaches) {
+    marks = marks_for(reaches, face)
+    if marks.pass() { result is some(best) and best.marks.score() >= marks.score() }
   }
 
   faces_in(reaches)

@@ -65,3 +65,10 @@ test "the boldest feature is the one that's exaggerated" {
   )
   expect best_likeness(drawn(altered(line, reach)))?.boldest == feature
 }
+
+test "each feature has to earn 4, and the four together 30, whatever the framing earns" {
+  weakest = Marks { brow: 4, nose: 4, lips: 4, chin: 18, framing: 0 }
+  expect weakest.pass() and not Marks { ..weakest, chin: 17, framing: 20 }.pass()
+  expect not Marks { ..perfect, brow: 3 }.pass() and not Marks { ..perfect, nose: 3 }.pass()
+  expect not Marks { ..perfect, lips: 3 }.pass() and not Marks { ..perfect, chin: 3 }.pass()
+}

@@ -40,10 +40,29 @@ pub spec fn can_be_seen(rock: Silhouette, nearer: [Silhouette], line: Int, reach
     }
 }
 
+spec fn shows_on(rock: Silhouette, nearer: [Silhouette], line: Int) -> Bool {
+  0 <= line < scan_lines
+    and rock.spans[line] is some(own)
+    and can_be_seen(rock, nearer, line, own.front)
+}
+
+spec fn Outline.end(self) -> Int { @first_line + @reaches.size }
+
 pub fn visible_outlines(rock: Silhouette, nearer: [Silhouette]) -> List<Outline> {
   // Every point is on the rock's own edge, inside the frame, and clear of everything nearer.
   claim every outline in result {
     every i, reach in outline.reaches { can_be_seen(rock, nearer, outline.first_line + i, reach) }
+  }
+
+  // Nothing that can be seen is left out, and a stretch is never cut in two, as a face might be.
+  claim every line in 0..scan_lines {
+    if shows_on(rock, nearer, line) {
+      any outline in result { outline.first_line <= line < outline.end() }
+    }
+  }
+
+  claim every outline in result {
+    not shows_on(rock, nearer, outline.first_line - 1) and not shows_on(rock, nearer, outline.end())
   }
 
   var outlines = List<Outline>()
@@ -60,6 +79,7 @@ pub fn visible_outlines(rock: Silhouette, nearer: [Silhouette]) -> List<Outline>
 
 fn stretch_from(rock: Silhouette, nearer: [Silhouette], first_line: Size) -> List<Reach> {
   claim every i, reach in result { can_be_seen(rock, nearer, first_line + i, reach) }
+  claim not shows_on(rock, nearer, first_line + result.size)
 
   var reaches = List<Reach>()
   for line in first_line..scan_lines { reaches.push(visible_edge(rock, nearer, line) else break) }
