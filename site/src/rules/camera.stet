@@ -33,6 +33,8 @@ pub type Sighting {
   pub readonly likeness: Likeness,
 }
   claim is_face(@outline.reaches, @likeness.face)
+  // The face and its marks follow from the outline alone, whatever rock or year it came from.
+  claim best_likeness(@outline.reaches) == @likeness
 
 pub fn Sighting.score(self) -> Score { @likeness.marks.score() }
 
@@ -51,36 +53,122 @@ pub fn Sighting.cheek(self) -> Point {
 
 // This can reach no clock, chance, storage or screen, so the same framing gets the same answer.
 pub fn sight(district: District, framing: Framing) -> Sighting? uses nothing {
-  seen = figures(district, framing, 0.5)
-  var found = List<Sighting>()
-  for gaze in Gaze.all {
-    shapes = seen.map(figure => silhouette(district.solids[figure.solid], figure.points, gaze))
-    for i, figure in seen {
-      if figure.solid < district.crags.size {
-        found.append(sightings(figure.solid, gaze, shapes[i], shapes[..i]))
-      }
-    }
+  // Every crag and pine that stands between the frame's two edges, nearest first.
+  spec in_frame = figures(district, framing, 0.5)
+
+  // The face is on the crag that it names, and nothing in front hides any of it.
+  claim if result is some(best) {
+    is_in_plain_view(district, in_frame, silhouettes(district, in_frame, best.gaze), best)
   }
 
-  found.max_by(it => it.score())
+  // If any crag shows a face, whichever way it looks, then one is reported that's no worse.
+  claim every gaze: Gaze {
+    none_beats(district, in_frame, silhouettes(district, in_frame, gaze), rank(result))
+  }
+
+  standing = figures(district, framing, 0.5)
+  var best: Sighting? = none
+  for gaze in Gaze.all {
+    best = better(best, best_among(district, standing, silhouettes(district, standing, gaze), gaze))
+  }
+
+  best
 }
 
-fn sightings(crag: Size, gaze: Gaze, rock: Silhouette, nearer: [Silhouette]) -> List<Sighting> {
-  // No part of a face is hidden or out of the frame.
-  claim every seen in result {
-    every i, reach in seen.outline.reaches {
-      can_be_seen(rock, nearer, seen.outline.first_line + i, reach)
+spec fn is_in_plain_view(
+  district: District,
+  standing: [Figure],
+  shapes: [Silhouette],
+  seen: Sighting,
+) -> Bool {
+  seen.crag < district.crags.size and shapes.size == standing.size and any i in 0..standing.size {
+    standing[i].solid == seen.crag and is_on_visible_edge(shapes[i], shapes[..i], seen.outline)
+  }
+}
+
+spec fn is_on_visible_edge(rock: Silhouette, nearer: [Silhouette], outline: Outline) -> Bool {
+  every at, reach in outline.reaches { can_be_seen(rock, nearer, outline.first_line + at, reach) }
+}
+
+spec fn none_beats(district: District, standing: [Figure], shapes: [Silhouette], top: Int) -> Bool {
+  shapes.size == standing.size and every i in 0..standing.size {
+    if standing[i].solid < district.crags.size { none_on_rock_beats(shapes[i], shapes[..i], top) }
+  }
+}
+
+spec fn none_on_rock_beats(rock: Silhouette, nearer: [Silhouette], top: Int) -> Bool {
+  every outline in visible_outlines(rock, nearer) {
+    if best_likeness(outline.reaches) is some(other) { other.marks.score() <= top }
+  }
+}
+
+// Any face at all is better than none.
+spec fn rank(seen: Sighting?) -> Int {
+  if seen is some(face) { face.score() } else { -1 }
+}
+
+fn best_among(
+  district: District,
+  standing: [Figure],
+  shapes: [Silhouette],
+  gaze: Gaze,
+) -> Sighting? {
+  proved require shapes.size == standing.size
+  claim if result is some(best) {
+    best.gaze == gaze and is_in_plain_view(district, standing, shapes, best)
+  }
+
+  claim none_beats(district, standing, shapes, rank(result))
+
+  var best: Sighting? = none
+  for i, figure in standing {
+    invariant if best is some(seen) {
+      seen.gaze == gaze and is_in_plain_view(district, standing, shapes, seen)
+    }
+
+    invariant every j in 0..i {
+      if standing[j].solid < district.crags.size {
+        none_on_rock_beats(shapes[j], shapes[..j], rank(best))
+      }
+    }
+
+    if figure.solid < district.crags.size {
+      best = better(best, best_on(figure.solid, gaze, shapes[i], shapes[..i]))
     }
   }
 
-  var found = List<Sighting>()
+  best
+}
+
+fn best_on(crag: Size, gaze: Gaze, rock: Silhouette, nearer: [Silhouette]) -> Sighting? {
+  claim if result is some(best) {
+    best.crag == crag and best.gaze == gaze and is_on_visible_edge(rock, nearer, best.outline)
+  }
+
+  claim none_on_rock_beats(rock, nearer, rank(result))
+
+  var best: Sighting? = none
   for outline in visible_outlines(rock, nearer) {
     if best_likeness(outline.reaches) is some(likeness) {
-      found.push(Sighting { crag, gaze, outline, likeness })
+      best = better(best, Sighting { crag, gaze, outline, likeness })
     }
   }
 
-  found
+  best
+}
+
+// The first wins a tie.
+fn better(take first: Sighting?, take second: Sighting?) -> Sighting? {
+  if (second?.score() else -1) > (first?.score() else -1) { second } else { first }
+}
+
+fn silhouettes(district: District, standing: [Figure], gaze: Gaze) -> List<Silhouette> {
+  claim result.size == standing.size
+  claim every i, figure in standing {
+    result[i] == silhouette(district.solids[figure.solid], figure.points, gaze)
+  }
+
+  standing.map(figure => silhouette(district.solids[figure.solid], figure.points, gaze))
 }
 
 // Finds where each edge of a solid crosses the scan lines, and keeps the two outermost on each.

@@ -1,6 +1,6 @@
 import ../land/solid { Corner }
 import ./profiles { altered, handsome }
-import ./statues { district_of, portrait, statue }
+import ./statues { district_of, portrait, statue, trunk }
 
 test "the camera finds a statue's features where they were carved" {
   east = each(1.0, -1.0)
@@ -48,6 +48,51 @@ test "of two faces in the frame, the camera reports the better" {
   district = district_of([
     Solid { ..statue(left, left), foot: vec2(-4.0, 100.0) },
     Solid { ..statue(right, right, east: -1.0), foot: vec2(4.0, 100.0) },
+  ])
+
+  expect sight(district, portrait)?.crag == better
+}
+
+// The tip of the nose is 3.56 meters east at 100 meters, so it's behind a trunk that's 1.78 east
+// at 50.
+test "a pine hides the nose, in the middle of the frame or at its very edge" {
+  (east, aside) = each((1.0, 0.0), (1.0, 0.22), (1.0, -0.27), (-1.0, 0.27))
+  (face, shot) = (statue(handsome, handsome, east), portrait.turned(aside, 0.0))
+  expect sight(district_of([face, trunk(1.78 * east)]), shot) is none
+  expect sight(district_of([face, trunk(1.95 * east)]), shot)?.score() == 99
+}
+
+test "a pine hides a face only while it stands" {
+  face = statue(handsome, handsome)
+  (doomed, unborn) =
+    (district_of([face, trunk(1.78, later: 0.0)]), district_of([face, trunk(1.78, today: 0.0)]))
+  expect sight(doomed, portrait) is none and sight(doomed, portrait.after(10_000))?.score() == 99
+  expect sight(unborn, portrait)?.score() == 99 and sight(unborn, portrait.after(10_000)) is none
+}
+
+test "a pine has no face, whatever its shape" {
+  expect sight(district_of([Solid { ..statue(handsome, handsome), kind: :pine }]), portrait) is none
+}
+
+test "a face is found on a rock that's wholly to one side of the middle" {
+  // This frame is 40 meters wide, and the rock's foot is 15 from the middle.
+  (east, aside) = (each(1.0, -1.0), each(0.375, -0.375))
+  shot = portrait.zoomed(0.4).turned(aside, 0.0)
+  expect sight(district_of([statue(handsome, handsome, east)]), shot)?.crag == 0
+}
+
+test "a rock that's behind a face hides none of it, even where it fills in the sky" {
+  behind = Solid { ..trunk(5.34, today: 60.0), foot: vec2(5.34, 150.0) }
+  expect sight(district_of([statue(handsome, handsome), behind]), portrait)?.score() == 99
+}
+
+test "a better face wins whichever way it looks, and however far off it is" {
+  (plain, fine) = (altered(42, 1448), handsome)
+  (near, far, better) = each((plain, fine, 1), (fine, plain, 0))
+  east = each(1.0, -1.0)
+  district = district_of([
+    Solid { ..statue(near, near, east), foot: vec2(-4.0 * east, 100.0) },
+    Solid { ..statue(far, far, east), foot: vec2(4.0 * east, 103.0) },
   ])
 
   expect sight(district, portrait)?.crag == better

@@ -37,10 +37,30 @@ fn slab(profile: [(Int, Int)], east: F64) -> List<Corner> {
   corners
 }
 
-// The solids' feet are measured from the start of the trail.
+// A bare trunk, 20 centimeters thick, that's 50 meters north and this far `east`. Its heights are
+// today's and the later one.
+pub fn trunk(east: F64, today: F64 = 30.0, later: F64 = 30.0) -> Solid {
+  Solid {
+    kind: :pine,
+    foot: vec2(east, 50.0),
+    radius: 0.1,
+    sides: 3,
+    tints: List.filled(6, 0.0),
+    today: trunk_ring(0.0) + trunk_ring(today),
+    weathered: trunk_ring(0.0) + trunk_ring(later),
+  }
+}
+
+fn trunk_ring(up: F64) -> List<Corner> {
+  [vec3(-0.1, 0.0, up), vec3(0.0, 0.1, up), vec3(0.1, 0.0, up)]
+}
+
+// The solids' feet are measured from the start of the trail, and any pines come last.
 pub fn district_of(solids: [Solid]) -> District {
   plain = District(1)
   placed = solids.map(solid => Solid { ..solid, foot: solid.foot + plain.trail.spot(0) })
-  crags = placed.map(solid => Crag { name: "Test Tor", foot: solid.foot, height: 32.0, lookout: 0 })
+  crags = placed
+    .filter(solid => solid.kind != :pine)
+    .map(solid => Crag { name: "Test Tor", foot: solid.foot, height: 32.0, lookout: 0 })
   District { ..plain, crags, solids: placed }
 }
