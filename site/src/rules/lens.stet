@@ -49,17 +49,42 @@ pub data Figure { solid: Size, corners: List<Corner>, points: List<Point> }
 // Whatever stands within `half_width` frames of the middle, nearest first. The picture and the
 // camera's reading both come from this.
 pub fn figures(district: District, framing: Framing, half_width: F64) -> List<Figure> {
+  spec view = Lens(district, framing)
+
+  // Crag or pine, a solid is left out only if its whole circle is off to one side.
+  claim every index, solid in district.solids {
+    view.margin(solid) > half_width or any figure in result { figure.solid == index }
+  }
+
+  claim every figure in result {
+    figure.solid < district.solids.size
+      and identical(figure.corners, district.solids[figure.solid].corners(framing.years))
+      and identical(figure.points, view.points(district.solids[figure.solid].foot, figure.corners))
+  }
+
+  claim every later in 0..result.size {
+    every earlier in 0..later {
+      not (view.remoteness(district.solids[result[later].solid])
+        < view.remoteness(district.solids[result[earlier].solid]))
+    }
+  }
+
   lens = Lens(district, framing)
   var found = List<Figure>()
   for index, solid in district.solids {
-    spread = (solid.radius / (solid.foot - lens.eye).length()).asin() / lens.field
-    if lens.point(solid.foot, 0.0).x.abs() - spread > half_width { continue }
+    if lens.margin(solid) > half_width { continue }
     corners = solid.corners(framing.years)
     found.push(Figure { solid: index, points: lens.points(solid.foot, corners), corners })
   }
 
   found.sort_by(figure => lens.remoteness(district.solids[figure.solid]))
   found
+}
+
+// How many frames it is from the middle to the nearer side of a solid's circle.
+fn Lens.margin(self, solid: Solid) -> F64 {
+  spread = (solid.radius / (solid.foot - @eye).length()).asin() / @field
+  @point(solid.foot, 0.0).x.abs() - spread
 }
 
 // Of two circles that don't overlap, the one in front has the shorter tangent from the eye.
