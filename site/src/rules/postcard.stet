@@ -1,6 +1,6 @@
 import json { Json }
 import ../land/district { District }
-import ../land/trail { bearing_of }
+import ../land/trail { Pace, bearing_of }
 import ./camera { Sighting }
 import ./framing { Bearing, Framing, angle_of, full_turn }
 import ./marks { Score }
@@ -21,13 +21,21 @@ pub data Postcard {
 pub Postcard is Json
 
 pub fn Postcard.new(district: District, shot: Framing, seen: Sighting) -> Postcard {
-  way_back = district.trail.spot(shot.pace) - district.crags[seen.crag].foot
+  claim result.shot == shot and result.crag == seen.crag and result.score == seen.score()
+  claim result.side == side_of(district, seen.crag, shot.pace)
+
   Postcard {
     shot,
     crag: seen.crag,
-    side: angle_of(bearing_of(way_back)).floor_mod(full_turn),
+    side: side_of(district, seen.crag, shot.pace),
     name: local_name(district, seen),
     score: seen.score(),
     is_revisited: shot.years > 0,
   }
+}
+
+// This isn't given the aim, the zoom or the year, so none of those can make a view a new one.
+fn side_of(district: District, crag: Size, pace: Pace) -> Bearing {
+  way_back = district.trail.spot(pace) - district.crags[crag].foot
+  angle_of(bearing_of(way_back)).floor_mod(full_turn)
 }

@@ -1,3 +1,8 @@
+import vectors { vec2 }
+import ../land/solid { Solid }
+import ../land/trail { Spot }
+import ./album { Album }
+import ./walk { close_up, trailhead }
 import ./camera { sight }
 import ./profiles { handsome }
 import ./statues { district_of, portrait, statue }
@@ -15,4 +20,54 @@ test "a postcard of a rock to the north is of its south side" {
     score: 99,
     is_revisited,
   }
+}
+
+test "a postcard is of the crag that was seen, and its side is measured from that crag" {
+  face = statue(handsome, handsome)
+  district = district_of([Solid { ..face, foot: vec2(100.0, 0.0) }, face])
+  card = Postcard(district, portrait, sight(district, portrait) else panic("no face"))
+  expect (card.crag, card.side) == (1, 180_000)
+}
+
+test "a crag's side is the compass bearing from it to the hiker" {
+  (east, north, side) = each(
+    (0.0, -100.0, 0),
+    (-100.0, -100.0, 45_000),
+    (-100.0, 0.0, 90_000),
+    (100.0, 0.0, 270_000),
+    (1.0, -100.0, 359_427),
+  )
+
+  face = statue(handsome, handsome)
+  expect side_of(district_of([face, Solid { ..face, foot: vec2(east, north) }]), 1, 0) == side
+}
+
+// A picture, with the way from its crag to the hiker as a step of one meter.
+data Taken { card: Postcard, crag: Int, way: Spot }
+
+test "two real pictures share a place just when they're of one crag from within 25 degrees" {
+  set_time_limit(5m)
+  district = District(each(1, 2))
+  var taken = List<Taken>()
+  for step in 0..300 {
+    start = Framing { ..trailhead(district), pace: step * 8, years: step / 12 % 2 * 10_000 }
+    shot = close_up(district, start, step % 12)
+    seen = sight(district, shot) else continue
+    way = (district.trail.spot(shot.pace) - district.solids[seen.crag].foot).normalize_or_zero()
+    taken.push(Taken { card: Postcard(district, shot, seen), crag: seen.crag, way })
+  }
+
+  var shared = 0, apart = 0
+  for i, one in taken {
+    for other in taken[..i] {
+      var album = Album()
+      _ = album.offer(one.card)
+      _ = album.offer(other.card)
+      is_alike = one.crag == other.crag and one.way.dot(other.way) > 25.0.to_radians().cos()
+      expect album.cards.size == (if is_alike { 1 } else { 2 })
+      if is_alike { shared += 1 } else if one.crag == other.crag { apart += 1 }
+    }
+  }
+
+  expect shared >= 20 and apart >= 20
 }
