@@ -1,5 +1,8 @@
 import test_tabs { BrowserTab, css, open_tab, wait }
-import ./hiker { bearings, score, set_out }
+import ./hiker { bearings, come_back, postcard_of, saved_cards, score, set_out }
+import ./land/district { District }
+import ./rules/postcard { Postcard }
+import ./rules/walk { trailhead }
 
 with test_tabs
 
@@ -97,4 +100,69 @@ test "each district has a page, from which she can go back there" {
   tab.click(css(".postcard"))
   tab.click("Stand here again")
   expect tab.texts(css(".map h2")) == ["Winder Fells"] and score(tab) == "71"
+}
+
+// A postcard of the first view's crag, from some degrees further round.
+fn beside(degrees: Int, marks: Int) -> Postcard {
+  card = postcard_of(trailhead(District(1)))
+  shot = Framing { ..card.shot, pace: card.shot.pace + degrees }
+  Postcard { ..card, shot, side: (card.side + degrees * 1000).floor_mod(360_000), score: marks }
+}
+
+test "she's warned before the shutter replaces two postcards, and then it does" {
+  set_time_limit(5m)
+  far_side = beside(90, 40)
+  tab = come_back([beside(-20, 50), far_side, beside(20, 70)])
+  expect tab.texts(css(".standing"))
+    == ["This would replace two postcards, one from each side of here."]
+  tab.click("Take postcard")
+  expect tab.is_visible("This 71 takes the place of both postcards beside it.")
+  expect saved_cards(tab) == [far_side, beside(0, 71)]
+  expect tab.texts(css(".standing")) == ["Your album has this view, at 71."]
+}
+
+test "a view between two postcards replaces neither if it only ties with one" {
+  set_time_limit(5m)
+  cards: List<Postcard> = [beside(-20, 50), beside(20, 71)]
+  tab = come_back(cards)
+  expect tab.texts(css(".standing")) == ["Your album has this view, at 71."]
+  tab.click("Take postcard")
+  expect tab.is_visible("Your album keeps the 71 that it has of this view.")
+  expect saved_cards(tab) == cards and tab.count(css(".flash")) == 0
+}
+
+test "a view is new once the postcard of it is thrown away, and Undo doesn't displace a better one" {
+  set_time_limit(5m)
+  tab = come_back([beside(10, 50)])
+  expect tab.texts(css(".standing")) == ["This beats your 50 of this view."]
+  tab.press("b")
+  tab.click(css(".postcard"))
+  tab.click("Throw away")
+  tab.click("Close")
+  expect tab.texts(css(".standing")) == ["A new view. Press the red shutter."]
+  tab.click("Take postcard")
+  expect tab.count(css(".flash")) == 1
+  tab.click("Undo")
+  expect tab.is_visible("The album now has one that's as good.")
+  expect saved_cards(tab) == [beside(0, 71)]
+}
+
+test "a tab that missed another's postcard doesn't lose it, or save a worse one beside it" {
+  set_time_limit(5m)
+  cards: List<Postcard> = [beside(10, 90), beside(90, 40)]
+  theirs = come_back(cards, browser: "other").stored(:local, "album")
+  tab = set_out()
+  tab.store(:local, "album", theirs, is_heard: false)
+  tab.click("Take postcard")
+  expect tab.is_visible("Your album keeps the 90 that it has of this view.")
+  expect saved_cards(tab) == cards
+}
+
+test "she's told when the album can't be saved, and keeps the postcard for now" {
+  set_time_limit(5m)
+  tab = set_out()
+  tab.set_storage_full(true)
+  tab.click("Take postcard")
+  expect tab.is_visible("Your changes couldn't be saved on this device.") and saved_cards(tab) == []
+  expect open_album(tab) == ["71 {old_man}"]
 }

@@ -2,7 +2,7 @@
 import storage
 import widgets/toasts
 import ./hike
-import ./rules/album { Album }
+import ./rules/album { Album, Standing }
 import ./rules/framing { Framing }
 import ./rules/postcard { Postcard }
 
@@ -21,19 +21,17 @@ pub var exposures = 0
 pub fn take_postcard() {
   if hike.are_years_passing { return toasts.show("Wait for the years to settle.") }
   card = @prospect else return toasts.show("There's no face in the frame to take.")
-  (rivals, is_kept) = @saved.change(it => (it.rivals(card), it.offer(card)))
+  (standing, is_kept) = @saved.change(it => (it.standing(card), it.offer(card)))
   if is_kept { @exposures += 1 }
-  toasts.show(news(card, rivals, is_kept), kind: if is_kept { :success } else { :info })
+  toasts.show(news(card, standing), kind: if is_kept { :success } else { :info })
 }
 
-fn news(card: Postcard, rivals: [Postcard], is_kept: Bool) -> Text {
-  best = rivals.max_by(it => it.score)?.score else return "{card.name} is in your album."
-  if not is_kept {
-    "Your album keeps the {best} that it has of this view."
-  } else if rivals.size == 1 {
-    "This {card.score} takes the place of your {best}."
-  } else {
-    "This {card.score} takes the place of both postcards beside it."
+fn news(card: Postcard, standing: Standing) -> Text {
+  match standing {
+    :new_view => "{card.name} is in your album."
+    :outdone(best) => "Your album keeps the {best} that it has of this view."
+    :replaces_one(score) => "This {card.score} takes the place of your {score}."
+    :replaces_two => "This {card.score} takes the place of both postcards beside it."
   }
 }
 

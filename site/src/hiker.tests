@@ -1,5 +1,11 @@
 // Helpers for the page's tests.
-import test_tabs { BrowserTab, css, open_tab }
+import json
+import test_tabs { BrowserTab, css, open_blank_tab, open_tab }
+import ./land/district { District }
+import ./rules/album { Album }
+import ./rules/camera { sight }
+import ./rules/framing { Framing }
+import ./rules/postcard { Postcard }
 
 pub const finder = css(".viewfinder")
 
@@ -8,6 +14,31 @@ pub fn set_out() -> BrowserTab {
   tab = open_tab("/")
   tab.set_frame_rate(10)
   tab
+}
+
+// Opens the page as it was left on an earlier day, with these postcards and perhaps another view.
+pub fn come_back(cards: [Postcard], view: Framing? = none, browser: Str = "tab") -> BrowserTab {
+  var album = Album()
+  for card in cards {
+    if not album.offer(card) { panic("two of these postcards are alike") }
+  }
+
+  tab = open_blank_tab(browser: browser)
+  tab.store(:local, "album", json.encode(album))
+  tab.store(:local, "last rest", view.map(it => json.encode(it)))
+  tab.visit("/")
+  tab.set_frame_rate(10)
+  tab
+}
+
+pub fn postcard_of(shot: Framing) -> Postcard {
+  district = District(shot.district)
+  Postcard(district, shot, sight(district, shot) else panic("no face"))
+}
+
+pub fn saved_cards(tab: BrowserTab) -> List<Postcard> {
+  text = tab.stored(:local, "album") else return []
+  json.try_decode<Album>(text)?.cards else panic("the album can't be read")
 }
 
 pub data Bearings { pace: Int, pan: Int, tilt: Int, zoom: Text }

@@ -2,11 +2,11 @@
 import ./collection
 import ./hike
 import ./rules/ageing { fate }
+import ./rules/album { Standing }
 import ./rules/camera { Sighting, sight }
 import ./rules/marks { Feature, full_mark }
 import ./rules/names { local_name, renown }
 import ./rules/outline { scan_lines }
-import ./rules/postcard { Postcard }
 
 pub view Readout() {
   <section class="readout paper" aria-label="The camera's reading">
@@ -49,7 +49,7 @@ view Verdict(seen: Sighting) {
   </ul>
   <p class="advice">{advice(seen)}</p>
   if collection.prospect is some(card) {
-    <p class="standing">{standing(card, collection.kept.rivals(card))}</p>
+    <p class="standing">{forecast(collection.kept.standing(card))}</p>
   }
 }
 
@@ -72,13 +72,11 @@ fn advice(seen: Sighting) -> Text {
 }
 
 // What the shutter would do.
-fn standing(card: Postcard, rivals: [Postcard]) -> Text {
-  best = rivals.max_by(it => it.score)?.score else return "A new view. Press the red shutter."
-  if best >= card.score {
-    "Your album has this view, at {best}."
-  } else if rivals.size == 1 {
-    "This beats your {best} of this view."
-  } else {
-    "This would replace two postcards, one from each side of here."
+fn forecast(standing: Standing) -> Text {
+  match standing {
+    :new_view => "A new view. Press the red shutter."
+    :outdone(best) => "Your album has this view, at {best}."
+    :replaces_one(score) => "This beats your {score} of this view."
+    :replaces_two => "This would replace two postcards, one from each side of here."
   }
 }

@@ -2,6 +2,7 @@
 import json { Json }
 import ../land/district { DistrictNumber }
 import ./framing { Framing, degree, full_turn }
+import ./marks { Score }
 import ./postcard { Postcard }
 
 const same_side = 25 * degree
@@ -32,8 +33,28 @@ pub Album is Json
 pub fn Album.new() -> Album { Album { cards: [] } }
 
 // The postcards that a new one has to beat. There are two if it was taken between them.
-pub fn Album.rivals(self, card: Postcard) -> List<Postcard> {
+fn Album.rivals(self, card: Postcard) -> List<Postcard> {
+  claim result == @cards.filter(other => nearly_identical(other, card))
+  claim result.size <= 2
+
   @cards.filter(other => share_a_place(other, card))
+}
+
+// What offering a postcard would do. A score is that of the best postcard like it.
+pub type Standing = new_view | outdone(by: Score) | replaces_one(score: Score) | replaces_two
+
+pub fn Album.standing(self, card: Postcard) -> Standing {
+  claim if result is :outdone(best) | :replaces_one(best) {
+    (any other in @cards { nearly_identical(other, card) and other.score == best })
+      and every other in @cards {
+        if nearly_identical(other, card) { other.score <= best }
+      }
+  }
+
+  rivals = @rivals(card)
+  best = rivals.max_by(it => it.score)?.score else return :new_view
+  if best >= card.score { return :outdone(best) }
+  if rivals.size == 1 { :replaces_one(best) } else { :replaces_two }
 }
 
 // Keeps a postcard in place of its rivals, if it beats them all, and says whether it did.
@@ -50,8 +71,17 @@ pub fn Album.offer(edit self, card: Postcard) -> Bool {
     @cards.has(other) or (result and nearly_identical(other, card) and card.score > other.score)
   }
 
+  // It does just what she was told that it would.
+  claim match (old self).standing(card) {
+    :new_view => result and @cards.size == old @cards.size + 1
+    :outdone(_) => not result
+    :replaces_one(_) => result and @cards.size == old @cards.size
+    :replaces_two => result and @cards.size == old @cards.size - 1
+  }
+
   if @cards.any(other => share_a_place(other, card) and other.score >= card.score) { return false }
   @cards.retain(other => not share_a_place(other, card))
+  prove @cards.size + (old self).rivals(card).size == old @cards.size
   @cards.push(card)
   true
 }
@@ -63,10 +93,21 @@ pub fn Album.remove(edit self, shot: Framing) {
 }
 
 pub fn Album.mark_revisited(edit self, shot: Framing) {
+  claim @cards.size == old @cards.size
+  claim every i, card in old @cards {
+    @cards[i] == card
+      or (card.shot == shot and @cards[i] == Postcard { ..card, is_revisited: true })
+  }
+
   if @cards.find_where(card => card.shot == shot) is some(at) { @cards[at].is_revisited = true }
 }
 
 pub fn Album.districts(self) -> List<DistrictNumber> {
+  // Every postcard has a page to be found on.
+  claim every number: DistrictNumber {
+    result.has(number) == any card in @cards { card.shot.district == number }
+  }
+
   var numbers = List<DistrictNumber>()
   for card in @cards {
     if not numbers.has(card.shot.district) { numbers.push(card.shot.district) }

@@ -56,3 +56,12 @@ test "only the postcard that she returns to is marked" {
   expect album.cards.map(it => it.is_revisited) == [false, true, false]
   expect album.districts() == [1, 3]
 }
+
+test "the album says beforehand what a postcard would do" {
+  album = album_of([card(0, 50), card(40, 70), card(200, 90)])
+  expect album.standing(card(100, 10)) == :new_view
+  expect album.standing(card(340, 51)) == :replaces_one(50)
+  expect album.standing(card(340, 50)) == :outdone(50)
+  expect album.standing(card(20, 60)) == :outdone(70)
+  expect album.standing(card(20, 71)) == :replaces_two
+}
