@@ -19,11 +19,19 @@ pub fn develop(
   has_pencil: Bool,
   density: F64,
 ) {
+  claim before Scene.paint(_, _, _, framing) { framing == shot }
+
   paint(fresh_pen(canvas, layout, density) else return, land, shot, has_pencil)
 }
 
 // The whole postcard, with a border and a caption, to send to someone.
 pub fn print(canvas: HTMLCanvasElement, land: Scene, card: Postcard, has_pencil: Bool) {
+  claim before Scene.paint(_, _, _, framing) { framing == card.shot }
+  claim before letter(_, words, _) {
+    words == card.name
+      or words == "Greetings from {place_names.district(card.shot.district)} · {card.score} of 100"
+  }
+
   sheet = Layout { ..layout, width: layout.width + 32.0, height: layout.height + 80.0 }
   pen = fresh_pen(canvas, sheet, 3.0) else return
   pen.fill_style = "#fffdf8"
@@ -32,14 +40,19 @@ pub fn print(canvas: HTMLCanvasElement, land: Scene, card: Postcard, has_pencil:
   pen.text_align = :center
   pen.fill_style = "#33291f"
   pen.font = "italic 21px Georgia, 'Liberation Serif', serif"
-  pen.fill_text(card.name, layout.middle.x, layout.height + 29.0)
+  letter(pen, card.name, 29.0)
   pen.fill_style = "#a8452f"
   pen.font = "12px Georgia, 'Liberation Serif', serif"
   greeting = "Greetings from {place_names.district(card.shot.district)} · {card.score} of 100"
-  pen.fill_text(greeting, layout.middle.x, layout.height + 49.0)
+  letter(pen, greeting, 49.0)
   pen.rect(0, 0, layout.width, layout.height)
   pen.clip()
   paint(pen, land, card.shot, has_pencil)
+}
+
+// Writes one line of the caption, this far below the picture.
+fn letter(pen: CanvasRenderingContext2D, words: Str, drop: F64) {
+  pen.fill_text(words, layout.middle.x, layout.height + drop)
 }
 
 fn paint(pen: CanvasRenderingContext2D, land: Scene, shot: Framing, has_pencil: Bool) {
