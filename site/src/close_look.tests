@@ -1,5 +1,7 @@
 import test_tabs { becomes_true, css, role, wait }
-import ./hiker { bearings, finder, score, set_out }
+import ./hiker {
+  bearings, come_back, far_off, finder, postcard_of, resting_view, saved_cards, score, set_out,
+}
 import ./land/district { District }
 import ./rules/walk { trailhead }
 
@@ -64,4 +66,57 @@ test "a postcard is saved as a picture, under its name" {
   file = tab.downloads()[0]
   expect file.name == "The Old Man of Beacon Crag.png" and file.body[1..4] == "PNG"
   expect file.body.be32(16) == 1536 and file.body.be32(20) == 1320
+}
+
+test "standing at a postcard again restores its very framing and its score, from either age" {
+  set_time_limit(5m)
+  (shot, marks) = each((far_off, "59"), (far_off.after(0), "74"))
+  tab = come_back([postcard_of(shot)], view: trailhead(District(1)).after(10_000 - shot.years))
+  tab.press("b")
+  tab.click(css(".postcard"))
+  tab.click("Stand here again")
+  expect resting_view(tab) == shot and score(tab) == marks
+  expect tab.texts(css(".standing")) == ["Your album has this view, at {marks}."]
+  expect tab.texts(css(".years")) == [if shot.years > 0 { "Today" } else { "10,000 years" }]
+}
+
+test "standing at a postcard again ends a glide, and the passing of the years" {
+  set_time_limit(5m)
+  shot = far_off.after(0)
+  tab = come_back([postcard_of(shot)])
+  tab.click("Walk to {District(1).crags[4].name}")
+  tab.press("t")
+  wait(300ms)
+  tab.press("b")
+  tab.click(css(".postcard"))
+  tab.click("Stand here again")
+  expect resting_view(tab) == shot
+}
+
+test "a postcard taken in 10,000 years records that year, and gives way to a better one of today" {
+  set_time_limit(5m)
+  tab = come_back([], view: far_off)
+  tab.click("Take postcard")
+  expect saved_cards(tab).map(it => (it.shot, it.crag, it.score, it.is_revisited))
+    == [(far_off, 10, 59, true)]
+  tab.set_reduced_motion(true)
+  tab.click("Today")
+  wait(500ms)
+  tab.click("Take postcard")
+  expect tab.is_visible("This 74 takes the place of your 59.")
+  expect saved_cards(tab) == [postcard_of(far_off.after(0))]
+}
+
+test "returning to a postcard's future goes to its own district, and tells how the face has aged" {
+  set_time_limit(5m)
+  tab = come_back([postcard_of(far_off.after(0))])
+  tab.set_reduced_motion(true)
+  tab.press("b")
+  tab.click(css(".postcard"))
+  tab.click("Return in 10,000 years")
+  wait(500ms)
+  expect resting_view(tab) == far_off and score(tab) == "59"
+  tab.press("b")
+  tab.click(css(".postcard"))
+  expect tab.texts(css(".fate")) == ["The frost has been at its nose."]
 }

@@ -1,6 +1,6 @@
 // Helpers for the page's tests.
 import json
-import test_tabs { BrowserTab, css, open_blank_tab, open_tab }
+import test_tabs { BrowserTab, css, open_blank_tab, open_tab, wait }
 import ./land/district { District }
 import ./rules/album { Album }
 import ./rules/camera { sight }
@@ -8,6 +8,16 @@ import ./rules/framing { Framing }
 import ./rules/postcard { Postcard }
 
 pub const finder = css(".viewfinder")
+
+// This has nothing in common with the page's first view. Its face scores 74 today, and 59 by then.
+pub const far_off = Framing {
+  district: 2,
+  years: 10_000,
+  pace: 2360,
+  pan: 259_864,
+  tilt: 26_520,
+  field: 35_907,
+}
 
 // Painting is slow in a test's browser, so the page gets few frames.
 pub fn set_out() -> BrowserTab {
@@ -39,6 +49,12 @@ pub fn postcard_of(shot: Framing) -> Postcard {
 pub fn saved_cards(tab: BrowserTab) -> List<Postcard> {
   text = tab.stored(:local, "album") else return []
   json.try_decode<Album>(text)?.cards else panic("the album can't be read")
+}
+
+// The exact framing, which the page saves once she has stood still for a moment.
+pub fn resting_view(tab: BrowserTab) -> Framing? {
+  wait(1s)
+  json.try_decode<Framing>(try tab.stored(:local, "last rest"))
 }
 
 pub data Bearings { pace: Int, pan: Int, tilt: Int, zoom: Text }

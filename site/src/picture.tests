@@ -1,7 +1,7 @@
 // Every picture of a postcard has to be the view that she had when she took it.
 import test_tabs { BrowserTab, TestColor, becomes_true, css, role }
 import vectors { Vec2, vec2 }
-import ./hiker { come_back, postcard_of }
+import ./hiker { come_back, far_off, postcard_of }
 import ./land/district { District }
 import ./png_reader { Bitmap, read_png }
 import ./rules/camera { Sighting, sight }
@@ -9,16 +9,6 @@ import ./rules/lens { Point }
 import ./rules/postcard { Postcard }
 
 with test_tabs
-
-// It has nothing in common with the page's first view. Its face scores 74 today, and 59 by then.
-const far_off = Framing {
-  district: 2,
-  years: 10_000,
-  pace: 2360,
-  pan: 259_864,
-  tilt: 26_520,
-  field: 35_907,
-}
 
 fn face_in(shot: Framing) -> Sighting { sight(District(shot.district), shot) else panic("no face") }
 

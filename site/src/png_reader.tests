@@ -1,6 +1,6 @@
 // Reads a PNG that the page has saved, so that a test can look at its pixels.
-import cursor/low_bits { Reader }
 import test_tabs { TestColor }
+import cursor/low_bits { Reader }
 
 pub type Bitmap { width: Int, channels: Int, bytes: List<u8> }
 
@@ -76,7 +76,7 @@ fn inflated(packed: [u8]) -> List<u8> {
 table fixed_length(symbol: Int) -> Int {
   144..=255 => 9
   256..=279 => 7
-  else => 8
+  else      => 8
 }
 
 fn unpack(edit bits: Reader, edit out: List<u8>, literals: Code, distances: Code) {

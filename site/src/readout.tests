@@ -1,5 +1,5 @@
 import test_tabs { css, wait }
-import ./hiker { finder, set_out }
+import ./hiker { come_back, finder, resting_view, set_out }
 import ./land/district { District }
 import ./rules/camera { sight }
 import ./rules/walk
@@ -42,4 +42,30 @@ test "the sky has no face and no score" {
   tab = set_out()
   for _ in 0..12 { tab.press("up") }
   expect tab.texts(css(".readout h2")) == ["No face in the frame"] and tab.count(css(".score")) == 0
+}
+
+// The page runs as JavaScript and this test as native code, so their floats have to agree too.
+test "however she comes by a framing, the page shows the marks that the rules give it" {
+  set_time_limit(5m)
+  tab = come_back([], view: walk.trailhead(District(76)))
+  tab.set_reduced_motion(true)
+  var faces = 0
+  for control in [
+    "Zoom in", "Walk on", "10,000 years", "Next district", "Zoom in", "Today", "Walk back",
+  ] {
+    tab.click(control)
+    shot = resting_view(tab) else panic("nothing was saved")
+    marks = sight(District(shot.district), shot)?.likeness.marks
+    expected = if marks is some(it) {
+      [it.brow, it.nose, it.lips, it.chin, it.framing].map(mark => "{mark}/20")
+    } else {
+      []
+    }
+
+    expect tab.texts(css(".marks .number")) == expected
+    if marks is not none { faces += 1 }
+  }
+
+  expect faces >= 5
+  expect resting_view(tab)?.district == 77 and tab.is_disabled("Next district")
 }

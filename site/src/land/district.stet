@@ -25,7 +25,9 @@ pub data District {
   solids: List<Solid>,
 }
 
-pub fn District.new(number: DistrictNumber) -> District {
+pub fn District.new(number: DistrictNumber) -> District uses nothing {
+  claim result.number == number
+
   var rng = random.new(number)
   var district = District { number, trail: Trail(edit rng), trailhead: 0, crags: [], solids: [] }
   path = district.trail.spots(300)

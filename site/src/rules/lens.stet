@@ -15,6 +15,9 @@ pub type Point = Vec2<F64>
 pub data Lens { eye: Spot, pan: F64, tilt: F64, field: F64 }
 
 pub fn Lens.new(district: District, framing: Framing) -> Lens {
+  // Otherwise one framing could earn two scores.
+  require district.number == framing.district
+
   Lens {
     eye: district.trail.spot(framing.pace),
     pan: radians(framing.pan),
