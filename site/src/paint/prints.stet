@@ -43,11 +43,14 @@ pub fn print(canvas: HTMLCanvasElement, land: Scene, card: Postcard, has_pencil:
   letter(pen, card.name, 29.0)
   pen.fill_style = "#a8452f"
   pen.font = "12px Georgia, 'Liberation Serif', serif"
-  greeting = "Greetings from {place_names.district(card.shot.district)} · {card.score} of 100"
-  letter(pen, greeting, 49.0)
+  letter(pen, greeting(card), 49.0)
   pen.rect(0, 0, layout.width, layout.height)
   pen.clip()
   paint(pen, land, card.shot, has_pencil)
+}
+
+fn greeting(card: Postcard) -> Text {
+  "Greetings from {place_names.district(card.shot.district)} · {card.score} of 100"
 }
 
 // Writes one line of the caption, this far below the picture.
