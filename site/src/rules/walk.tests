@@ -1,6 +1,8 @@
 import vectors { vec2 }
 import ../land/district { district_count }
 import ./camera { sight }
+import ./marks { Likeness }
+import ./names { local_name }
 
 test "a close-up from a crag's lookout is trained on that crag" {
   district = District(each(1, 2, 3))
@@ -49,4 +51,51 @@ test "known framings earn the scores that they always have" {
   shot = close_up(district, trailhead(district), 0)
   expect sight(district, shot)?.score() == today
   expect sight(district, shot.after(10_000))?.score() == later
+}
+
+fn stirred(digest: Int, numbers: [Int]) -> Int {
+  var mixed = digest
+  for number in numbers { mixed = (mixed * 31 + number).floor_mod(1_000_000_007) }
+  mixed
+}
+
+test "every crag and pine of every district stands as it always has, to the centimeter" {
+  set_time_limit(5m)
+  var digest = 0
+  for number in 1..=district_count {
+    district = District(number)
+    for solid in district.solids {
+      for corner in solid.today + solid.weathered {
+        spot = corner.xy() + solid.foot - district.trail.spot(0)
+        digest = stirred(digest, [spot.x, spot.y, corner.z].map(it => part(100, it)))
+      }
+    }
+  }
+
+  expect digest == 204_421_016
+}
+
+test "views of every crag, all round a trail, are read and named as they always have been" {
+  set_time_limit(5m)
+  district = District(1)
+  var faces = 0, digest = 0
+  for step in 0..600 {
+    start = Framing { ..trailhead(district), pace: step * 4, years: step / 12 % 2 * 10_000 }
+    seen = sight(district, close_up(district, start, step % 12)) else continue
+    Likeness { face, marks, .. } = seen.likeness
+    faces += 1
+    digest = stirred(digest, [
+      step,
+      seen.crag,
+      Int(seen.gaze),
+      face.brow,
+      face.nose,
+      face.mouth,
+      face.chin,
+    ])
+    digest = stirred(digest, [marks.brow, marks.nose, marks.lips, marks.chin, marks.framing])
+    digest = stirred(digest, local_name(district, seen).bytes.map(it => Int(it)))
+  }
+
+  expect faces == 231 and digest == 451_353_524
 }
