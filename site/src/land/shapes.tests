@@ -21,3 +21,10 @@ test "weather takes rock away, and never adds any" (seed: u16) {
   for at, height in later.heights { expect height <= today.heights[at] }
   expect later.heights != today.heights
 }
+
+test "the weather works evenly through the years" {
+  var rng = random.new(1)
+  tree = pine(edit rng, vec2(0.0, 0.0), 8.0, 12.0)
+  (years, height) = each((0, 8.0), (2500, 9.0), (10_000, 12.0))
+  expect tree.corners(years).last()?.z == height
+}

@@ -1,3 +1,5 @@
+import vectors { vec2 }
+import ../land/solid { Solid }
 import ./camera { sight }
 import ./framing { Framing }
 import ./profiles { altered, handsome }
@@ -32,4 +34,27 @@ test "a face that looks the other way is another face" {
   east = sight(district_of([statue(handsome, handsome)]), portrait)
   west = sight(district_of([statue(handsome, handsome, east: -1.0)]), portrait)
   expect fate(east, west) == :upstaged
+}
+
+test "it's the same face only on the same crag, looking the same way, from about the same place" {
+  face = statue(handsome, handsome)
+
+  // The face is 0.31 of this frame long, and its nose is in the middle.
+  shot = portrait.turned(0.2227, 0.0).zoomed(0.5)
+  young = sight(district_of([face]), shot)
+  expect fate(young, sight(district_of([face]), shot.turned(0.09, 0.0))) == :steadfast
+  expect fate(young, sight(district_of([face]), shot.turned(0.12, 0.0))) == :upstaged
+
+  on_another = district_of([Solid { ..face, foot: vec2(0.0, -100.0) }, face])
+  expect fate(young, sight(on_another, shot)) == :upstaged
+
+  facing_west = district_of([statue(handsome, handsome, east: -1.0)])
+  expect fate(young, sight(facing_west, portrait.turned(-0.2227, 0.0).zoomed(0.5))) == :upstaged
+}
+
+test "a change of three marks is worth a remark, and one of two isn't" {
+  // These brows have 90 and 85 percent of the overhang that they need, so they earn 18 and 17.
+  (two_less, three_less) = (altered(42, 1405), altered(42, 1411))
+  expect fate_of(handsome, two_less) == :steadfast and fate_of(two_less, handsome) == :steadfast
+  expect fate_of(handsome, three_less) == :brow_worn and fate_of(three_less, handsome) == :improved
 }

@@ -24,3 +24,12 @@ test "a face along a skyline is asleep, whichever end its head is at" {
   expect sight(district_of([sleeper]), portrait)?.gaze == gaze
   expect name_in([sleeper]) == "The Sleeping Old Man of Test Tor"
 }
+
+test "a face is named for its boldest feature, and for its own crag" {
+  (line, reach, title) = each((30, 1580, "King"), (94, 1690, "Duchess"), (115, 1280, "Squire"))
+  face = statue(altered(line, reach), handsome)
+  var district = district_of([Solid { ..face, foot: vec2(0.0, -100.0) }, face])
+  district.crags[1].name = "Second Scar"
+  seen = sight(district, portrait) else panic("no face")
+  expect local_name(district, seen) == "The {title} of Second Scar"
+}

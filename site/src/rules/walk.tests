@@ -1,8 +1,11 @@
 import vectors { vec2 }
 import ../land/district { district_count }
+import ../land/solid { Solid }
 import ./camera { sight }
 import ./marks { Likeness }
 import ./names { local_name }
+import ./profiles { handsome }
+import ./statues { district_of, portrait, statue }
 
 test "a close-up from a crag's lookout is trained on that crag" {
   district = District(each(1, 2, 3))
@@ -18,6 +21,33 @@ test "the sky above a crag isn't the crag" {
   district = District(1)
   expect crag_at(district, trailhead(district), vec2(0.0, 0.0)) == 0
   expect crag_at(district, trailhead(district), vec2(0.0, -0.7)) is none
+}
+
+test "of two crags in line the nearer is chosen, and it's the subject only once it's large" {
+  face = statue(handsome, handsome)
+  district = district_of([
+    Solid { ..face, foot: vec2(0.0, 200.0) },
+    Solid { ..face, foot: vec2(0.0, 150.0) },
+  ])
+  shot = Framing { ..portrait, tilt: 5000 }
+  expect crag_at(district, shot, vec2(0.0, 0.0)) == 1
+
+  // At 150 meters, a frame of 53.5 degrees is 140 meters wide.
+  expect subject(district, Framing { ..shot, field: 53_000 }) == 1
+  expect subject(district, Framing { ..shot, field: 54_000 }) is none
+}
+
+test "with no crag to follow, the camera turns as the trail does" {
+  // However the trail winds, going once round it clockwise is one whole turn to the right.
+  district = District(1)
+  var from = trailhead(district), turned = 0
+  for _ in 0..paces / 10 {
+    to = walked(district, from, 10, none)
+    turned += (to.pan - from.pan + 180 * degree).floor_mod(360 * degree) - 180 * degree
+    from = to
+  }
+
+  expect turned == 360 * degree
 }
 
 test "the top of a followed crag stays put in the frame" {
