@@ -52,6 +52,14 @@ fn has_pencil_on(seen: Sighting, color_at: fn(Vec2<F64>) -> TestColor) -> Bool {
   })
 }
 
+// The dots have gaps between them, so this looks along the whole of the former nose.
+fn has_dots_on(young: Sighting, color_at: fn(Vec2<F64>) -> TestColor) -> Bool {
+  face = young.likeness.face
+  List
+    .filled_by(face.under_nose - face.bridge, i => on_picture(young.point(face.bridge + i)))
+    .any(pixel => difference(color_at(pixel), TestColor { r: 210, g: 69, b: 42 }) <= 12)
+}
+
 fn canvas_color(tab: BrowserTab, target: Str, pixel: Vec2<F64>) -> TestColor {
   box = tab.bounding_box(target)
   tab.color_at(target, pixel.x * box.width / 480.0, pixel.y * box.height / 360.0)
@@ -113,6 +121,7 @@ test "the saved picture is the view in the year that she took it, with the penci
   saved = save_picture(tab)
   expect shows(samples, pixel => saved_color(saved, pixel))
   expect has_pencil_on(face_in(shot), pixel => saved_color(saved, pixel)) == has_pencil
+  expect has_dots_on(face_in(shot.after(0)), pixel => saved_color(saved, pixel)) == has_pencil
 }
 
 // A claim in paint/prints.stet says what the words are.

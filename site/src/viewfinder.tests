@@ -1,7 +1,10 @@
-import test_tabs { TestColor, css, wait }
-import ./hiker { set_out }
+import test_tabs { BrowserTab, TestColor, css, wait }
+import ./hiker { come_back, far_off, set_out }
 import ./land/district { District }
 import ./rules/camera { sight }
+import ./rules/framing { Framing }
+import ./rules/lens { Point }
+import ./rules/rays { solids_at }
 import ./rules/walk
 
 with test_tabs
@@ -48,4 +51,70 @@ test "in ten thousand years, a dotted line shows where the nose was" {
 
   air = tab.color_at(css("#landscape"), tip.x - 5.0, tip.y)
   expect air.b > air.r
+}
+
+fn painted(tab: BrowserTab, point: Point) -> TestColor {
+  pixel = vec2(640.0, 400.0) + point * 544.0
+  tab.color_at(css("#landscape"), pixel.x, pixel.y)
+}
+
+// Whether something holds for a few pixels all round a point, so that no edge runs through it.
+fn all_round(point: Point, holds: fn(Point) -> Bool) -> Bool {
+  [(0.0, 0.0), (1.0, 1.0), (1.0, -1.0), (-1.0, 1.0), (-1.0, -1.0)].all(
+    ((x, y)) => holds(point + vec2(x, y) * 0.006)
+  )
+}
+
+fn grid(count: Int) -> List<Point> {
+  List.filled_by(
+    count * count,
+    i => vec2(F64(i % count), F64(i / count)) * (0.98 / F64(count - 1)) - vec2(0.49, 0.49),
+  )
+}
+
+// What hides a face from the camera has to hide it from her too. Below these heights are the pines'
+// trunks and the grass on the crags.
+test "pines are painted in front of the crags that they hide, right across the frame" {
+  set_time_limit(5m)
+  district = District(1)
+  shot = Framing { district: 1, years: 0, pace: 448, pan: 235_000, tilt: 5545, field: 17_175 }
+  tab = come_back([], view: shot)
+  pines = grid(15).filter(point => all_round(point, near => {
+    met = solids_at(district, shot, near)
+    met.first() is some((first, height))
+      and first >= 12
+      and height > 4.0
+      and met.any(it => it.0 < 12)
+  }))
+
+  rocks = grid(7).filter(point => all_round(point, near => {
+    solids_at(district, shot, near).first() is some((first, height))
+      and first < 12
+      and height > 14.0
+  }))
+
+  expect pines.size >= 8 and pines.any(it => it.x.abs() > 0.3) and rocks.size >= 8
+  expect pines.map(it => painted(tab, it)).all(it => it.g > it.r)
+  expect rocks.map(it => painted(tab, it)).all(it => it.r > it.g)
+}
+
+// Stone is dark in the shade, and warm in the sun.
+fn is_sky(color: TestColor) -> Bool { color.b > 170 and color.b > color.r }
+
+test "where the weather has taken rock away, the sky is painted" {
+  set_time_limit(5m)
+  later = far_off.zoomed(2.5)
+  (district, today) = (District(2), later.after(0))
+  gone = grid(50).filter(
+    point => point.y < 0.1 and all_round(point, near => {
+      not solids_at(district, today, near).is_empty()
+        and solids_at(district, later, near).is_empty()
+    })
+  )
+
+  expect gone.size >= 8
+  before = come_back([], view: today)
+  expect gone.count(it => is_sky(painted(before, it))) == 0
+  after = come_back([], view: later, browser: "later")
+  expect gone.count(it => is_sky(painted(after, it))) == gone.size
 }

@@ -4,6 +4,7 @@ import browser
 import math { tau }
 import vectors { vec2 }
 import ../rules/camera { Sighting }
+import ../rules/face { Face }
 import ../rules/marks { Feature }
 import ../rules/names { character_of }
 import ./costumes { Anchor, Doodle, doodles }
@@ -155,7 +156,7 @@ fn Sketch.shade(self, path: Path2D, tint: Str, strength: F64) {
 // is.
 fn Sketch.label(self, feature: Feature) {
   face = @seen.likeness.face
-  spot = @at([face.brow, face.nose, face.upper_lip, face.chin][Int(feature)])
+  spot = @at(landmark(face, feature))
   gap = max(@down.length() / 3.0, if @seen.gaze.is_lying_down() { 52.0 } else { 25.0 })
   row = @at(face.nose) + @out.normalize_or_zero() * 48.0
   tag = @inside_frame(row + @down.normalize_or_zero() * (gap * (F64(Int(feature)) - 1.2)))
@@ -172,6 +173,15 @@ fn Sketch.label(self, feature: Feature) {
   @pen.font = "italic 15px Georgia, 'Liberation Serif', serif"
   @pen.text_align = :center
   @pen.fill_text(feature.name, tag.x, tag.y + 4.5)
+}
+
+fn landmark(face: Face, feature: Feature) -> Size {
+  match feature {
+    :brow => face.brow
+    :nose => face.nose
+    :lips => face.upper_lip
+    :chin => face.chin
+  }
 }
 
 fn Sketch.inside_frame(self, pixel: Pixel) -> Pixel {

@@ -46,18 +46,25 @@ fn Ray.crosses(self, a: Corner, b: Corner, c: Corner) -> F64? {
   if distance > 0.0 { distance } else { none }
 }
 
+// The solids that a point of the view looks through, nearest first, each with how high up it's met.
+pub fn solids_at(district: District, shot: Framing, point: Point) -> List<(Int, F64)> {
+  ray = ray_through(district, shot, point)
+  var met = List<(F64, Int)>()
+  for i, solid in district.solids {
+    if ray.meets(solid, shot.years > 0) is some(distance) { met.push((distance, i)) }
+  }
+
+  met.sorted().map(((distance, i)) => (i, ray.from.z + ray.way.z * distance))
+}
+
 type Finding = clear | hidden | missed
 
 fn look(district: District, shot: Framing, point: Point, crag: Int) -> Finding {
-  (ray, is_later) = (ray_through(district, shot, point), shot.years > 0)
-  distance = ray.meets(district.solids[crag], is_later) else return :missed
-  for i, other in district.solids {
-    if i != crag and ray.meets(other, is_later) is some(nearer) and nearer < distance {
-      return :hidden
-    }
+  match solids_at(district, shot, point).find_where(it => it.0 == crag) {
+    none => :missed
+    some(0) => :clear
+    else => :hidden
   }
-
-  :clear
 }
 
 // Points on every side, up to half a scan line away. The camera rounds its reaches, and draws a
