@@ -1,5 +1,7 @@
 import test_tabs { BrowserTab, css, open_tab, wait }
-import ./hiker { bearings, come_back, postcard_of, saved_cards, score, set_out }
+import ./hiker {
+  bearings, come_back, far_off, postcard_of, resting_view, saved_cards, score, set_out,
+}
 import ./land/district { District }
 import ./rules/postcard { Postcard }
 import ./rules/walk { trailhead }
@@ -165,4 +167,18 @@ test "she's told when the album can't be saved, and keeps the postcard for now" 
   tab.click("Take postcard")
   expect tab.is_visible("Your changes couldn't be saved on this device.") and saved_cards(tab) == []
   expect open_album(tab) == ["71 {old_man}"]
+}
+
+test "a page lists its postcards best first, and each button acts on the one that's open" {
+  set_time_limit(5m)
+  (least, chosen, best) = (beside(-40, 40), beside(40, 60), beside(0, 71))
+  tab = come_back([least, best, chosen, postcard_of(far_off)])
+  expect open_album(tab) == ["71 {old_man}", "60 {old_man}", "40 {old_man}"]
+  tab.click("{old_man}, 60")
+  tab.click("Stand here again")
+  expect resting_view(tab) == chosen.shot
+  tab.press("b")
+  tab.click("{old_man}, 60")
+  tab.click("Throw away")
+  expect saved_cards(tab) == [least, best, postcard_of(far_off)]
 }

@@ -1,6 +1,7 @@
 import test_tabs { css, wait }
-import ./hiker { bearings, score, set_out }
+import ./hiker { bearings, come_back, far_off, postcard_of, resting_view, score, set_out }
 import ./land/district { District }
+import ./rules/walk { trailhead }
 
 with test_tabs
 
@@ -48,4 +49,13 @@ test "a reload finds her where she last stood still" {
   (spot, before) = (bearings(tab), score(tab))
   tab.reload()
   expect bearings(tab) == spot and score(tab) == before
+}
+
+test "the map marks the crag that a postcard is of, and the next district is in the same year" {
+  set_time_limit(5m)
+  tab = come_back([postcard_of(far_off)], view: far_off)
+  expect tab.name_of(css(".collected")) == "Walk to Rowan Pike"
+  tab.click("Next district")
+  expect tab.texts(css(".year")) == ["10,000 years later"]
+  expect resting_view(tab) == trailhead(District(3)).after(10_000)
 }

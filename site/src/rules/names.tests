@@ -33,3 +33,12 @@ test "a face is named for its boldest feature, and for its own crag" {
   seen = sight(district, portrait) else panic("no face")
   expect local_name(district, seen) == "The {title} of Second Scar"
 }
+
+test renown {
+  59 => "It helps if you squint."
+  60 => "The locals all see it."
+  74 => "The locals all see it."
+  75 => "Worth a line in the guidebook."
+  89 => "Worth a line in the guidebook."
+  90 => "Coaches would stop for this."
+}
