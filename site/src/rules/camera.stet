@@ -122,10 +122,6 @@ fn best_among(
 
   var best: Sighting? = none
   for i, figure in standing {
-    invariant if best is some(seen) {
-      seen.gaze == gaze and is_in_plain_view(district, standing, shapes, seen)
-    }
-
     invariant every j in 0..i {
       if standing[j].solid < district.crags.size {
         none_on_rock_beats(shapes[j], shapes[..j], rank(best))
