@@ -149,6 +149,40 @@ test "a view is new once the postcard of it is thrown away, and Undo doesn't dis
   expect saved_cards(tab) == [beside(0, 71)]
 }
 
+test "Undo asks before it displaces a postcard that she has taken since" {
+  set_time_limit(5m)
+  tab = come_back([beside(10, 90)])
+  tab.press("b")
+  tab.click(css(".postcard"))
+  tab.click("Throw away")
+  tab.click("Close")
+  tab.click("Take postcard")
+  tab.click("Undo")
+  expect saved_cards(tab) == [beside(0, 71)]
+  expect tab.is_visible("This 90 would take the place of your 71.")
+  if each(true, false) {
+    tab.click("Replace")
+    expect saved_cards(tab) == [beside(10, 90)]
+  } else {
+    wait(11s)
+    expect tab.count(css(".toast")) == 0 and saved_cards(tab) == [beside(0, 71)]
+  }
+}
+
+test "a shutter that promised a new view asks before it displaces another tab's postcards" {
+  set_time_limit(5m)
+  cards: List<Postcard> = [beside(-20, 50), beside(20, 70)]
+  theirs = come_back(cards, browser: "other").stored(:local, "album")
+  tab = set_out()
+  tab.store(:local, "album", theirs, is_heard: false)
+  expect tab.texts(css(".standing")) == ["A new view. Press the red shutter."]
+  tab.click("Take postcard")
+  expect saved_cards(tab) == cards and tab.count(css(".flash")) == 0
+  expect tab.is_visible("This 71 would take the place of both postcards beside it.")
+  tab.click("Replace")
+  expect saved_cards(tab) == [beside(0, 71)]
+}
+
 test "a tab that missed another's postcard doesn't lose it, or save a worse one beside it" {
   set_time_limit(5m)
   cards: List<Postcard> = [beside(10, 90), beside(90, 40)]
