@@ -21,7 +21,8 @@ pub var exposures = 0
 pub fn take_postcard() {
   if hike.are_years_passing { return toasts.show("Wait for the years to settle.") }
   card = @prospect else return toasts.show("There's no face in the frame to take.")
-  (standing, is_kept) = @saved.change(it => (it.standing(card), it.offer(card)))
+  told = @kept.standing(card)
+  (standing, is_kept) = @saved.change(it => (it.standing(card), it.offer(card, told)))
   if is_kept { @exposures += 1 }
   toasts.show(news(card, standing), kind: if is_kept { :success } else { :info })
 }
@@ -42,7 +43,7 @@ pub action discard(card: Postcard) {
 
   @saved.change(it => it.remove(card.shot))
   if await toasts.show_with_button("{card.name} is out of the album.", "Undo") {
-    if not @saved.change(it => it.offer(card)) {
+    if not @saved.change(it => it.offer(card, :new_view)) {
       toasts.show("The album now has one that's as good.")
     }
   }

@@ -57,8 +57,9 @@ pub fn Album.standing(self, card: Postcard) -> Standing {
   if rivals.size == 1 { :replaces_one(best) } else { :replaces_two }
 }
 
-// Keeps a postcard in place of its rivals, if it beats them all, and says whether it did.
-pub fn Album.offer(edit self, card: Postcard) -> Bool {
+// Keeps a postcard in place of its rivals, if it beats them all, and says whether it did. `told` is
+// what she was told that this would do.
+pub fn Album.offer(edit self, card: Postcard, told: Standing) -> Bool {
   claim result == every other in old @cards {
     if nearly_identical(other, card) { other.score < card.score }
   }
@@ -69,6 +70,11 @@ pub fn Album.offer(edit self, card: Postcard) -> Bool {
   // Taking a picture never costs her a postcard, except for a better one of the same view.
   claim every other in old @cards {
     @cards.has(other) or (result and nearly_identical(other, card) and card.score > other.score)
+  }
+
+  // Nor does she lose one without warning.
+  claim if told != (old self).standing(card) {
+    every other in old @cards { @cards.has(other) }
   }
 
   // It does just what she was told that it would.

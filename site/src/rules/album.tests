@@ -12,7 +12,7 @@ fn card(degrees: Int, score: Int, crag: Int = 0, district: Int = 1) -> Postcard 
 
 fn album_of(cards: [Postcard]) -> Album {
   var album = Album()
-  for offered in cards { _ = album.offer(offered) }
+  for offered in cards { _ = album.offer(offered, album.standing(offered)) }
   album
 }
 
