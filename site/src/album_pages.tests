@@ -164,6 +164,8 @@ test "Undo asks before it displaces a postcard that she has taken since" {
     tab.click("Replace")
     expect saved_cards(tab) == [beside(10, 90)]
   } else {
+    // A toast stays for as long as the pointer is on it.
+    tab.hover("Walk on")
     wait(11s)
     expect tab.count(css(".toast")) == 0 and saved_cards(tab) == [beside(0, 71)]
   }

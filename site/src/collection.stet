@@ -18,13 +18,30 @@ pub live prospect = if hike.sighting is some(seen) and not hike.are_years_passin
 
 pub var exposures = 0
 
-pub fn take_postcard() {
+pub action take_postcard() {
+  overlap if running
+
   if hike.are_years_passing { return toasts.show("Wait for the years to settle.") }
   card = @prospect else return toasts.show("There's no face in the frame to take.")
-  told = @kept.standing(card)
-  (standing, is_kept) = @saved.change(it => (it.standing(card), it.offer(card, told)))
+  standing = await offer(card, @kept.standing(card)) else return
+  is_kept = standing is not :outdone(_)
   if is_kept { @exposures += 1 }
   toasts.show(news(card, standing), kind: if is_kept { :success } else { :info })
+}
+
+// Returns what became of the postcard. If it would displace any that she wasn't `told` of, she's
+// asked first, and the answer is none unless she agrees.
+fn offer(card: Postcard, told: Standing) -> Standing? {
+  (standing, is_kept) = @saved.change(it => (it.standing(card), it.offer(card, told)))
+  if is_kept or standing is :outdone(_) { return standing }
+  rivals = if standing is :replaces_one(score) {
+    "your {score}"
+  } else {
+    "both postcards beside it"
+  }
+
+  warning = "This {card.score} would take the place of {rivals}."
+  if await toasts.show_with_button(warning, "Replace") { await offer(card, standing) } else { none }
 }
 
 fn news(card: Postcard, standing: Standing) -> Text {
@@ -43,7 +60,7 @@ pub action discard(card: Postcard) {
 
   @saved.change(it => it.remove(card.shot))
   if await toasts.show_with_button("{card.name} is out of the album.", "Undo") {
-    if not @saved.change(it => it.offer(card, :new_view)) {
+    if await offer(card, :new_view) is some(:outdone(_)) {
       toasts.show("The album now has one that's as good.")
     }
   }

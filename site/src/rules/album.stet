@@ -44,6 +44,7 @@ fn Album.rivals(self, card: Postcard) -> List<Postcard> {
 pub type Standing = new_view | outdone(by: Score) | replaces_one(score: Score) | replaces_two
 
 pub fn Album.standing(self, card: Postcard) -> Standing {
+  claim (result == :new_view) == every other in @cards { not nearly_identical(other, card) }
   claim if result is :outdone(best) | :replaces_one(best) {
     (any other in @cards { nearly_identical(other, card) and other.score == best })
       and every other in @cards {
@@ -57,11 +58,13 @@ pub fn Album.standing(self, card: Postcard) -> Standing {
   if rivals.size == 1 { :replaces_one(best) } else { :replaces_two }
 }
 
-// Keeps a postcard in place of its rivals, if it beats them all, and says whether it did. `told` is
-// what she was told that this would do.
+// Keeps a postcard in place of its rivals, if it beats them all and she was `told` that they would
+// go. It says whether it did.
 pub fn Album.offer(edit self, card: Postcard, told: Standing) -> Bool {
+  spec is_foretold = told == (old self).standing(card)
+
   claim result == every other in old @cards {
-    if nearly_identical(other, card) { other.score < card.score }
+    if nearly_identical(other, card) { other.score < card.score and is_foretold }
   }
 
   claim if result { @cards.has(card) } else { identical(self, old self) }
@@ -73,19 +76,22 @@ pub fn Album.offer(edit self, card: Postcard, told: Standing) -> Bool {
   }
 
   // Nor does she lose one without warning.
-  claim if told != (old self).standing(card) {
+  claim if not is_foretold {
     every other in old @cards { @cards.has(other) }
   }
 
   // It does just what she was told that it would.
-  claim match (old self).standing(card) {
-    :new_view => result and @cards.size == old @cards.size + 1
-    :outdone(_) => not result
-    :replaces_one(_) => result and @cards.size == old @cards.size
-    :replaces_two => result and @cards.size == old @cards.size - 1
+  claim if is_foretold {
+    match told {
+      :new_view => result and @cards.size == old @cards.size + 1
+      :outdone(_) => not result
+      :replaces_one(_) => result and @cards.size == old @cards.size
+      :replaces_two => result and @cards.size == old @cards.size - 1
+    }
   }
 
-  if @cards.any(other => share_a_place(other, card) and other.score >= card.score) { return false }
+  standing = @standing(card)
+  if standing is :outdone(_) or (standing != :new_view and standing != told) { return false }
   @cards.retain(other => not share_a_place(other, card))
   prove @cards.size + (old self).rivals(card).size == old @cards.size
   @cards.push(card)
