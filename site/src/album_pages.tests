@@ -174,9 +174,9 @@ test "Undo asks before it displaces a postcard that she has taken since" {
 test "a shutter that promised a new view asks before it displaces another tab's postcards" {
   set_time_limit(5m)
   cards: List<Postcard> = [beside(-20, 50), beside(20, 70)]
-  theirs = come_back(cards, browser: "other").stored(:local, "album")
+  theirs = come_back(cards, browser: "other").stored(:unsent, "album")
   tab = set_out()
-  tab.store(:local, "album", theirs, is_heard: false)
+  tab.store(:unsent, "album", theirs, is_heard: false)
   expect tab.texts(css(".standing")) == ["A new view. Press the red shutter."]
   tab.click("Take postcard")
   expect saved_cards(tab) == cards and tab.count(css(".flash")) == 0
@@ -188,12 +188,29 @@ test "a shutter that promised a new view asks before it displaces another tab's 
 test "a tab that missed another's postcard doesn't lose it, or save a worse one beside it" {
   set_time_limit(5m)
   cards: List<Postcard> = [beside(10, 90), beside(90, 40)]
-  theirs = come_back(cards, browser: "other").stored(:local, "album")
+  theirs = come_back(cards, browser: "other").stored(:unsent, "album")
   tab = set_out()
-  tab.store(:local, "album", theirs, is_heard: false)
+  tab.store(:unsent, "album", theirs, is_heard: false)
   tab.click("Take postcard")
   expect tab.is_visible("Your album keeps the 90 that it has of this view.")
   expect saved_cards(tab) == cards
+}
+
+test "an album from an earlier version is carried on, and what she throws out of it stays out" {
+  set_time_limit(5m)
+  tab = set_out()
+  tab.store(:local, "album", come_back([beside(90, 40)], browser: "old").stored(:unsent, "album"))
+  tab.reload()
+  tab.click("Take postcard")
+  expect saved_cards(tab) == [beside(90, 40), beside(0, 71)]
+  tab.click("Album 2")
+  for marks in [40, 71] {
+    tab.click("{old_man}, {marks}")
+    tab.click("Throw away")
+  }
+
+  tab.reload()
+  expect tab.is_visible("Album 0")
 }
 
 test "she's told when the album can't be saved, and keeps the postcard for now" {

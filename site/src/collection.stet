@@ -6,7 +6,11 @@ import ./rules/album { Album, Standing }
 import ./rules/framing { Framing }
 import ./rules/postcard { Postcard }
 
-live saved = storage.slot("album", Album())
+// Earlier versions of the page kept the album here. It stands in until her next change.
+live inherited = storage.slot("album", Album())
+
+// Only this area outlasts a browser that's killed.
+live saved = storage.slot("album", @inherited.value, area: :unsent)
 pub live kept = @saved.value
 
 // The postcard that the shutter would take now.

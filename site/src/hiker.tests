@@ -34,9 +34,12 @@ pub fn come_back(cards: [Postcard], view: Framing? = none, browser: Str = "tab")
   }
 
   tab = open_blank_tab(browser: browser)
-  tab.store(:local, "album", json.encode(album))
   tab.store(:local, "last rest", view.map(it => json.encode(it)))
+
+  // A test can reach the album's area only once the page is open.
   tab.visit("/")
+  tab.store(:unsent, "album", json.encode(album), is_heard: false)
+  tab.reload()
   tab.set_frame_rate(10)
   tab
 }
@@ -47,7 +50,7 @@ pub fn postcard_of(shot: Framing) -> Postcard {
 }
 
 pub fn saved_cards(tab: BrowserTab) -> List<Postcard> {
-  text = tab.stored(:local, "album") else return []
+  text = tab.stored(:unsent, "album") else return []
   json.try_decode<Album>(text)?.cards else panic("the album can't be read")
 }
 
