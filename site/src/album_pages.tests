@@ -222,6 +222,18 @@ test "she's told when the album can't be saved, and keeps the postcard for now" 
   expect open_album(tab) == ["71 {old_man}"]
 }
 
+test "a postcard that can't be saved isn't called safe, and is saved once there's room" {
+  set_time_limit(5m)
+  tab = set_out()
+  tab.set_storage_full(true)
+  tab.click("Take postcard")
+  expect tab.texts(css(".toast")) == ["{old_man} isn't saved yet, and will be lost if you leave. ×"]
+  tab.set_storage_full(false)
+  wait(5s)
+  tab.reload()
+  expect open_album(tab) == ["71 {old_man}"]
+}
+
 test "a page lists its postcards best first, and each button acts on the one that's open" {
   set_time_limit(5m)
   (least, chosen, best) = (beside(-40, 40), beside(40, 60), beside(0, 71))
