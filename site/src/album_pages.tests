@@ -234,6 +234,32 @@ test "a postcard that can't be saved isn't called safe, and is saved once there'
   expect open_album(tab) == ["71 {old_man}"]
 }
 
+test "whatever she does while storage is full is saved as it would have been, once there's room" {
+  set_time_limit(5m)
+  open_one = ["Album 1", css(".postcard")]
+  steps: List<Text> = match each(0..4) {
+    0 => ["Take postcard"]
+    1 => ["Next district", "Take postcard", "Next district", "Take postcard"]
+    2 => open_one + ["Return in 10,000 years"]
+    else => open_one + ["Throw away", "Undo", "Close", "Take postcard"]
+  }
+
+  var albums = List<List<Postcard>>()
+  for is_full in [false, true] {
+    tab = come_back([beside(10, 50)], browser: "full: {is_full}")
+    tab.set_reduced_motion(true)
+    tab.set_storage_full(is_full)
+    for step in steps { tab.click(step) }
+    wait(1m)
+    tab.set_storage_full(false)
+    wait(5s)
+    albums.push(saved_cards(tab))
+    tab.close()
+  }
+
+  expect albums[0] != [beside(10, 50)] and albums[1] == albums[0]
+}
+
 test "a page lists its postcards best first, and each button acts on the one that's open" {
   set_time_limit(5m)
   (least, chosen, best) = (beside(-40, 40), beside(40, 60), beside(0, 71))
