@@ -30,7 +30,11 @@ pub action take_postcard() {
   standing = await offer(card, @kept.standing(card)) else return
   is_kept = standing is not :outdone(_)
   if is_kept { @exposures += 1 }
-  toasts.show(news(card, standing), kind: if is_kept { :success } else { :info })
+  if is_kept and @saved.has_failed {
+    toasts.show("{card.name} isn't saved yet, and will be lost if you leave.", kind: :warning)
+  } else {
+    toasts.show(news(card, standing), kind: if is_kept { :success } else { :info })
+  }
 }
 
 // Returns what became of the postcard. If it would displace any that she wasn't `told` of, she's
@@ -67,5 +71,15 @@ pub action discard(card: Postcard) {
     if await offer(card, :new_view) is some(:outdone(_)) {
       toasts.show("The album now has one that's as good.")
     }
+  }
+}
+
+// A slot holds on to a change that it couldn't save, but doesn't try again by itself.
+task save_when_there_is_room {
+  run while @saved.has_failed
+
+  loop {
+    await sleep(2s)
+    @saved.change(_ => {})
   }
 }
