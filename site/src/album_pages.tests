@@ -260,6 +260,20 @@ test "whatever she does while storage is full is saved as it would have been, on
   expect albums[0] != [beside(10, 50)] and albums[1] == albums[0]
 }
 
+const unreadable = "The album that's saved in this browser can't be read, and has been set aside."
+
+test "she's told if her album can't be read, and its text is kept" {
+  set_time_limit(5m)
+  tab = come_back([beside(0, 50), beside(90, 60)])
+  expect not tab.is_visible(unreadable)
+  damaged = (tab.stored(:unsent, "album") else panic("no album")).replace(":60,", ":160,")
+  tab.store(:unsent, "album", damaged, is_heard: false)
+  tab.reload()
+  expect tab.is_visible(unreadable)
+  tab.click("Take postcard")
+  expect tab.stored(:unsent, "album.unread") == damaged
+}
+
 test "a page lists its postcards best first, and each button acts on the one that's open" {
   set_time_limit(5m)
   (least, chosen, best) = (beside(-40, 40), beside(40, 60), beside(0, 71))
