@@ -1,4 +1,4 @@
-import test_tabs { BrowserTab, css, open_tab, wait }
+import test_tabs { BrowserTab, TabStorageArea, css, open_tab, wait }
 import ./hiker {
   bearings, come_back, far_off, postcard_of, resting_view, saved_cards, score, set_out,
 }
@@ -272,6 +272,31 @@ test "she's told if her album can't be read, and its text is kept" {
   expect tab.is_visible(unreadable)
   tab.click("Take postcard")
   expect tab.stored(:unsent, "album.unread") == damaged
+}
+
+test "whatever is saved, and wherever, she either gets her postcards or is told" {
+  set_time_limit(5m)
+  tab = come_back([beside(0, 50), beside(90, 60)])
+  whole = tab.stored(:unsent, "album") else panic("no album")
+  area = each(TabStorageArea.local, :unsent)
+  tab.store(:unsent, "album", none)
+  for text in [
+    whole,
+    whole.first_bytes(200),
+    whole.replace("\"district\":1", "\"district\":78"),
+    whole.replace("{beside(90, 60).side}", "{beside(0, 50).side}"),
+    whole.replace("cards", "pages"),
+  ] {
+    tab.store(area, "album", text, is_heard: false)
+    tab.reload()
+    expect tab.is_visible("Album 2") == (text == whole)
+    expect tab.is_visible(unreadable) == (text != whole)
+  }
+
+  // Once she has begun another album, the old one is no longer news.
+  tab.click("Take postcard")
+  tab.reload()
+  expect tab.is_visible("Album 1") and not tab.is_visible(unreadable)
 }
 
 test "a page lists its postcards best first, and each button acts on the one that's open" {
