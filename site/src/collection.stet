@@ -83,3 +83,14 @@ task save_when_there_is_room {
     @saved.change(_ => {})
   }
 }
+
+// Storage keeps the text of an album that it can't read, but says nothing.
+task warn_if_unreadable {
+  run while @saved.is_unreadable or (@saved.found is none and @inherited.is_unreadable)
+
+  toasts.show(
+    "The album that's saved in this browser can't be read, and has been set aside.",
+    kind: :error,
+    duration: 0s,
+  )
+}
