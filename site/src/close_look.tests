@@ -3,6 +3,7 @@ import ./hiker {
   bearings, come_back, far_off, finder, postcard_of, resting_view, saved_cards, score, set_out,
 }
 import ./land/district { District }
+import ./rules/framing { Framing }
 import ./rules/walk { trailhead }
 
 with test_tabs
@@ -119,4 +120,33 @@ test "returning to a postcard's future goes to its own district, and tells how t
   tab.press("b")
   tab.click(css(".postcard"))
   expect tab.texts(css(".fate")) == ["The frost has been at its nose."]
+}
+
+// What the readout and the album each say of a view, once she has come back to it.
+fn news_of(shot: Framing) -> (Text, Text) {
+  later = shot.after(10_000)
+  taken = if sight(District(shot.district), shot) is none { later } else { shot }
+  tab = come_back([Postcard { ..postcard_of(taken), is_revisited: true }], view: later)
+  history = tab.texts(css(".history"))[0].cut_text(" The dotted line").0
+  tab.press("b")
+  tab.click(css(".postcard"))
+  (history, tab.texts(css(".fate"))[0])
+}
+
+test "the weather isn't blamed for a face that pines have hidden, or have laid bare" {
+  set_time_limit(5m)
+
+  // With no pines, the first of these would score 89 and then 76, and the second 85 and then 64.
+  (shot, news) = each(
+    (
+      Framing { district: 17, years: 0, pace: 596, pan: 97_337, tilt: 6575, field: 28_234 },
+      "Pines now stand in the way.",
+    ),
+    (
+      Framing { district: 3, years: 0, pace: 396, pan: 227_501, tilt: 15_173, field: 28_002 },
+      "Pines no longer stand in the way.",
+    ),
+  )
+
+  expect news_of(shot) == (news, news)
 }
