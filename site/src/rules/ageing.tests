@@ -3,7 +3,7 @@ import ../land/solid { Solid }
 import ./camera { sight }
 import ./framing { Framing }
 import ./profiles { altered, handsome }
-import ./statues { district_of, portrait, statue }
+import ./statues { district_of, portrait, statue, trunk }
 
 const wall: List<(Int, Int)> = [(0, 1000), (159, 1000)]
 
@@ -57,4 +57,31 @@ test "a change of three marks is worth a remark, and one of two isn't" {
   (two_less, three_less) = (altered(42, 1405), altered(42, 1411))
   expect fate_of(handsome, two_less) == :steadfast and fate_of(two_less, handsome) == :steadfast
   expect fate_of(handsome, three_less) == :brow_worn and fate_of(three_less, handsome) == :improved
+}
+
+fn fate_among(solids: [Solid]) -> Fate {
+  district = district_of(solids)
+  fate(sight(district, portrait), sight(district, portrait.after(10_000)))
+}
+
+const weathers_work = [
+  Fate.emerged,
+  :vanished,
+  :upstaged,
+  :improved,
+  :brow_worn,
+  :nose_worn,
+  :lips_worn,
+  :chin_worn,
+]
+
+// The trunk stands at each place across the profile, and reaches to its throat, its nose or its
+// brow.
+test "a rock that hasn't changed is never said to have, whatever the pines do" {
+  (today, later) = (each(0.0, 11.0, 14.0, 30.0), each(0.0, 11.0, 14.0, 30.0))
+  face = statue(handsome, handsome)
+  for step in -12..=20 {
+    pine = trunk(F64(step) / 10.0, today: today, later: later)
+    expect not weathers_work.has(fate_among([face, pine]))
+  }
 }
