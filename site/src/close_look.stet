@@ -50,7 +50,9 @@ pub view CloseLook(card: Postcard, on.discard) {
       </div>
     }
   </div>
-  if card.is_revisited { <p class="fate">{fate(@young, @aged).news}</p> }
+  if card.is_revisited {
+    <p class="fate">{fate(@land.district, card.shot, @young, @aged).news}</p>
+  }
   <footer class="row">
     <label><input type="checkbox" role="switch" checked={edit @has_pencil}/>"Pencil lines"</label>
     <button class="ghost" on.click={on.discard()}>"Throw away"</button>

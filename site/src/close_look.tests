@@ -22,8 +22,9 @@ test "she returns to a postcard's very framing, and the album then shows both ag
   tab.click("Return in 10,000 years")
   wait(4s)
   expect bearings(tab) == spot and tab.texts(css(".year")) == ["10,000 years later"]
-  expect tab.texts(css(".history"))
-    == ["{fate(young, aged).news} The dotted line once scored {first}."]
+  expect tab.texts(css(".history")) == [
+    "{fate(district, trailhead(district), young, aged).news} The dotted line once scored {first}.",
+  ]
 
   tab.press("b")
   tab.click(css(".postcard"))

@@ -29,7 +29,7 @@ pub view Readout() {
 
 view History() {
   <p class="history">
-    {fate(hike.former_face, hike.sighting).news}
+    {fate(hike.land.district, hike.shot, hike.former_face, hike.sighting).news}
     if hike.former_face is some(seen) { " The dotted line once scored {seen.score()}." }
   </p>
 }

@@ -82,6 +82,16 @@ fn District.plant_copse(edit self, edit rng: Rng, path: [Spot]) {
   }
 }
 
+pub fn District.without_pines(self) -> District {
+  District {
+    number: @number,
+    trail: @trail,
+    trailhead: @trailhead,
+    crags: @crags,
+    solids: @solids.filter(solid => solid.kind != :pine),
+  }
+}
+
 pub fn District.has_room(self, spot: Spot, radius: F64) -> Bool {
   @solids.all(solid => (solid.foot - spot).length() > solid.radius + radius)
 }

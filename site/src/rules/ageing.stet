@@ -1,5 +1,8 @@
 // What became of a face, from the camera's readings of one framing before and after.
-import ./camera { Sighting }
+import ../land/district { District }
+import ../land/solid { long_sleep }
+import ./camera { Sighting, sight }
+import ./framing { Framing }
 import ./marks { Feature }
 
 pub table Fate | news: Str {
@@ -13,12 +16,26 @@ pub table Fate | news: Str {
   nose_worn    | "The frost has been at its nose."
   lips_worn    | "The wind has worn its lips."
   chin_worn    | "Its chin isn't what it was."
+  overgrown    | "Pines now stand in the way."
+  uncovered    | "Pines no longer stand in the way."
 }
 
 // A change in the score of less than this isn't worth a remark.
 const noticeable = 3
 
-pub fn fate(before: Sighting?, after: Sighting?) -> Fate {
+// The woods change too. So the weather is blamed only for what would also show with no pines there.
+pub fn fate(district: District, framing: Framing, young: Sighting?, aged: Sighting?) -> Fate {
+  apparent = change(young, aged)
+  if apparent == :blank { return :blank }
+
+  bare = district.without_pines()
+  (bare_young, bare_aged) = (sight(bare, framing.after(0)), sight(bare, framing.after(long_sleep)))
+  if apparent == change(bare_young, bare_aged) { return apparent }
+  is_cleared = young?.score() != bare_young?.score() and aged?.score() == bare_aged?.score()
+  if is_cleared { :uncovered } else { :overgrown }
+}
+
+fn change(before: Sighting?, after: Sighting?) -> Fate {
   young = before else return if after is none { :blank } else { :emerged }
   aged = after else return :vanished
   if not is_same_face(young, aged) { return :upstaged }

@@ -1,16 +1,17 @@
 import vectors { vec2 }
 import ../land/solid { Solid }
 import ./camera { sight }
-import ./framing { Framing }
 import ./profiles { altered, handsome }
 import ./statues { district_of, portrait, statue, trunk }
 
 const wall: List<(Int, Int)> = [(0, 1000), (159, 1000)]
 
-fn fate_of(today: [(Int, Int)], later: [(Int, Int)]) -> Fate {
-  district = district_of([statue(today, later)])
-  fate(sight(district, portrait), sight(district, Framing { ..portrait, years: 10_000 }))
+fn fate_among(solids: [Solid]) -> Fate {
+  district = district_of(solids)
+  fate(district, portrait, sight(district, portrait), sight(district, portrait.after(10_000)))
 }
+
+fn fate_of(today: [(Int, Int)], later: [(Int, Int)]) -> Fate { fate_among([statue(today, later)]) }
 
 test "faces come, go and stay" {
   expect fate_of(wall, wall) == :blank
@@ -33,7 +34,7 @@ test "the feature that lost the most is the one that's named" {
 test "a face that looks the other way is another face" {
   east = sight(district_of([statue(handsome, handsome)]), portrait)
   west = sight(district_of([statue(handsome, handsome, east: -1.0)]), portrait)
-  expect fate(east, west) == :upstaged
+  expect change(east, west) == :upstaged
 }
 
 test "it's the same face only on the same crag, looking the same way, from about the same place" {
@@ -42,14 +43,14 @@ test "it's the same face only on the same crag, looking the same way, from about
   // The face is 0.31 of this frame long, and its nose is in the middle.
   shot = portrait.turned(0.2227, 0.0).zoomed(0.5)
   young = sight(district_of([face]), shot)
-  expect fate(young, sight(district_of([face]), shot.turned(0.09, 0.0))) == :steadfast
-  expect fate(young, sight(district_of([face]), shot.turned(0.12, 0.0))) == :upstaged
+  expect change(young, sight(district_of([face]), shot.turned(0.09, 0.0))) == :steadfast
+  expect change(young, sight(district_of([face]), shot.turned(0.12, 0.0))) == :upstaged
 
   on_another = district_of([Solid { ..face, foot: vec2(0.0, -100.0) }, face])
-  expect fate(young, sight(on_another, shot)) == :upstaged
+  expect change(young, sight(on_another, shot)) == :upstaged
 
   facing_west = district_of([statue(handsome, handsome, east: -1.0)])
-  expect fate(young, sight(facing_west, portrait.turned(-0.2227, 0.0).zoomed(0.5))) == :upstaged
+  expect change(young, sight(facing_west, portrait.turned(-0.2227, 0.0).zoomed(0.5))) == :upstaged
 }
 
 test "a change of three marks is worth a remark, and one of two isn't" {
@@ -57,11 +58,6 @@ test "a change of three marks is worth a remark, and one of two isn't" {
   (two_less, three_less) = (altered(42, 1405), altered(42, 1411))
   expect fate_of(handsome, two_less) == :steadfast and fate_of(two_less, handsome) == :steadfast
   expect fate_of(handsome, three_less) == :brow_worn and fate_of(three_less, handsome) == :improved
-}
-
-fn fate_among(solids: [Solid]) -> Fate {
-  district = district_of(solids)
-  fate(sight(district, portrait), sight(district, portrait.after(10_000)))
 }
 
 const weathers_work = [
@@ -84,4 +80,13 @@ test "a rock that hasn't changed is never said to have, whatever the pines do" {
     pine = trunk(F64(step) / 10.0, today: today, later: later)
     expect not weathers_work.has(fate_among([face, pine]))
   }
+}
+
+test "pines are named only where they make the difference" {
+  (lasting, doomed) = (statue(handsome, handsome), statue(handsome, wall))
+  expect fate_among([lasting, trunk(1.78, today: 0.0)]) == :overgrown
+  expect fate_among([lasting, trunk(1.78, later: 0.0)]) == :uncovered
+  expect fate_among([lasting, trunk(1.78)]) == :blank
+  expect fate_among([lasting, trunk(1.95, today: 0.0)]) == :steadfast
+  expect fate_among([doomed, trunk(1.78, today: 0.0)]) == :vanished
 }
