@@ -151,3 +151,10 @@ test "the weather isn't blamed for a face that pines have hidden, or have laid b
 
   expect news_of(shot) == (news, news)
 }
+
+test "a face that has lasted isn't given up for gone because another now scores more" {
+  set_time_limit(5m)
+  shot = Framing { district: 2, years: 0, pace: 632, pan: 31_049, tilt: 12_361, field: 15_985 }
+  news = "The face is still there, but the camera now prefers another."
+  expect news_of(shot) == (news, news)
+}
