@@ -90,3 +90,14 @@ test "pines are named only where they make the difference" {
   expect fate_among([lasting, trunk(1.95, today: 0.0)]) == :steadfast
   expect fate_among([doomed, trunk(1.78, today: 0.0)]) == :vanished
 }
+
+// Her face is the best in the frame today, and the other rock's comes later.
+test "a face is said to be gone just when it would be with no other rock in the frame" {
+  plain = altered(42, 1448)
+  (later, rival) = (each(wall, plain, handsome), each(wall, plain, handsome))
+  (east, rival_east) = (each(1.0, -1.0), each(1.0, -1.0))
+  hers = Solid { ..statue(handsome, later, east), foot: vec2(-4.0 * east, 100.0) }
+  other = Solid { ..statue(wall, rival, rival_east), foot: vec2(4.0 * east, 103.0) }
+  is_gone = sight(district_of([hers]), portrait.after(10_000)) is none
+  expect (fate_among([hers, other]) is :vanished | :upstaged) == is_gone
+}
