@@ -1,7 +1,7 @@
 // What became of a face, from the camera's readings of one framing before and after.
 import ../land/district { District }
 import ../land/solid { long_sleep }
-import ./camera { Sighting, sight }
+import ./camera { Sighting, sight, sight_on }
 import ./framing { Framing }
 import ./marks { Feature }
 
@@ -10,6 +10,7 @@ pub table Fate | news: Str {
   emerged      | "The weather has carved a face where there was none."
   vanished     | "The face has weathered away."
   upstaged     | "Another face has taken its place."
+  outshone     | "The face is still there, but the camera now prefers another."
   steadfast    | "It has hardly aged a day."
   improved     | "It has improved with age."
   brow_worn    | "The rain has smoothed its brow."
@@ -25,14 +26,28 @@ const noticeable = 3
 
 // The woods change too. So the weather is blamed only for what would also show with no pines there.
 pub fn fate(district: District, framing: Framing, young: Sighting?, aged: Sighting?) -> Fate {
-  apparent = change(young, aged)
+  later = framing.after(long_sleep)
+  apparent = apparent_fate(district, later, young, aged)
   if apparent == :blank { return :blank }
 
   bare = district.without_pines()
-  (bare_young, bare_aged) = (sight(bare, framing.after(0)), sight(bare, framing.after(long_sleep)))
-  if apparent == change(bare_young, bare_aged) { return apparent }
+  (bare_young, bare_aged) = (sight(bare, framing.after(0)), sight(bare, later))
+  if apparent == apparent_fate(bare, later, bare_young, bare_aged) { return apparent }
   is_cleared = young?.score() != bare_young?.score() and aged?.score() == bare_aged?.score()
   if is_cleared { :uncovered } else { :overgrown }
+}
+
+// The camera reports only a frame's best face, so hers is looked for before it's given up.
+fn apparent_fate(district: District, later: Framing, young: Sighting?, aged: Sighting?) -> Fate {
+  by_best = change(young, aged)
+  if by_best == :upstaged
+      and young is some(hers)
+      and sight_on(district, later, hers.crag, hers.gaze) is some(survivor)
+      and is_same_face(hers, survivor) {
+    return :outshone
+  }
+
+  by_best
 }
 
 fn change(before: Sighting?, after: Sighting?) -> Fate {

@@ -64,6 +64,7 @@ const weathers_work = [
   Fate.emerged,
   :vanished,
   :upstaged,
+  :outshone,
   :improved,
   :brow_worn,
   :nose_worn,

@@ -75,6 +75,14 @@ pub fn sight(district: District, framing: Framing) -> Sighting? uses nothing {
   best
 }
 
+// The best face that looks one way from one crag, even if the frame has a better.
+pub fn sight_on(district: District, framing: Framing, crag: Size, gaze: Gaze) -> Sighting? {
+  standing = figures(district, framing, 0.5)
+  shapes = silhouettes(district, standing, gaze)
+  at = try standing.find_where(figure => figure.solid == crag)
+  best_on(crag, gaze, shapes[at], shapes[..at])
+}
+
 spec fn is_in_plain_view(
   district: District,
   standing: [Figure],
