@@ -58,7 +58,7 @@ fn District.raise_crags(edit self, edit rng: Rng, path: [Spot]) {
     @crags.push(Crag {
       name: place_names.crag(edit rng, stems[index], solid.kind),
       foot,
-      height: solid.today.max_by(corner => corner.z)?.z else 0.0,
+      height: solid.today.max_by(corner => corner.z)?.z else panic("a crag has corners"),
       lookout: @trail.nearest(foot),
     })
 

@@ -74,5 +74,6 @@ fn is_same_face(young: Sighting, aged: Sighting) -> Bool {
 
 fn most_worn(young: Sighting, aged: Sighting) -> Feature {
   (before, after) = (young.likeness.marks, aged.likeness.marks)
-  Feature.all.max_by(it => Int(before.of_feature(it)) - after.of_feature(it)) else :nose
+  Feature.all.max_by(it => Int(before.of_feature(it)) - after.of_feature(it))
+    else panic("there are four features")
 }

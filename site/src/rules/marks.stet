@@ -120,7 +120,7 @@ fn Profile.boldest(self) -> Feature {
     :nose => @height(nose) * 100 / 200
     :lips => @beyond(upper_lip, under_nose) * 100 / 65
     :chin => @beyond(chin, crease) * 100 / 80
-  }) else :nose
+  }) else panic("there are four features")
 }
 
 fn Profile.marks(self) -> Marks {
