@@ -111,6 +111,10 @@ pub fn Album.mark_revisited(edit self, shot: Framing) {
       or (card.shot == shot and @cards[i] == Postcard { ..card, is_revisited: true })
   }
 
+  claim if any card in old @cards { card.shot == shot } {
+    any card in @cards { card.shot == shot and card.is_revisited }
+  }
+
   if @cards.find_where(card => card.shot == shot) is some(at) { @cards[at].is_revisited = true }
 }
 
