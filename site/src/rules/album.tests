@@ -65,3 +65,11 @@ test "the album says beforehand what a postcard would do" {
   expect album.standing(card(20, 60)) == :outdone(70)
   expect album.standing(card(20, 71)) == :replaces_two
 }
+
+test "an album that the page has saved can still be read" {
+  sample = `{"cards":[{"shot":{"district":1,"years":0,"pace":222,"pan":178731,"tilt":19000,"field":60000},"crag":0,"side":358731,"name":"The Old Man of Beacon Crag","score":71,"is_revisited":true}]}`
+  district = District(1)
+  seen = sight(district, trailhead(district)) else panic("no face")
+  expect json.try_decode<Album>(sample)?.cards
+    == [Postcard { ..Postcard(district, trailhead(district), seen), is_revisited: true }]
+}
