@@ -158,3 +158,13 @@ test "a face that has lasted isn't given up for gone because another now scores 
   news = "The face is still there, but the camera now prefers another."
   expect news_of(shot) == (news, news)
 }
+
+test "nor is it given up when the better face is higher up the same edge" {
+  set_time_limit(5m)
+  shot = Framing { district: 3, years: 0, pace: 148, pan: 30_280, tilt: 19_064, field: 33_742 }
+  (hers, other) = (postcard_of(shot), postcard_of(shot.after(10_000)))
+  expect (hers.name, hers.score) == ("The Shepherd of Rowan Crag", 52)
+  expect (other.name, other.score) == ("The Bishop of Rowan Crag", 55)
+  news = "The face is still there, but the camera now prefers another."
+  expect news_of(shot) == (news, news)
+}
