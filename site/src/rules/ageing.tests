@@ -102,3 +102,21 @@ test "a face is said to be gone just when it would be with no other rock in the 
   is_gone = sight(district_of([hers]), portrait.after(10_000)) is none
   expect (fate_among([hers, other]) is :vanished | :upstaged) == is_gone
 }
+
+// Two profiles at half their size, on one edge. Hers is the upper one if `is_above`.
+fn edge_of(hers: [(Int, Int)], other: [(Int, Int)], is_above: Bool) -> List<(Int, Int)> {
+  (upper, lower) = if is_above { (hers, other) } else { (other, hers) }
+  upper.map(it => (it.0 / 2, it.1 / 2 + 600)) + lower.map(it => (it.0 / 2 + 80, it.1 / 2 + 600))
+}
+
+test "a face is said to be gone just when it would be with nothing else on its edge" {
+  faces = [wall, altered(130, 1440), altered(42, 1448), handsome]
+  (later, rival) = (faces[each(0..4)], faces[each(0..4)])
+  (is_above, east) = (each(true, false), each(1.0, -1.0))
+  today = edge_of(handsome, wall, is_above)
+  alone = district_of([statue(today, edge_of(later, wall, is_above), east)])
+  is_gone = sight(alone, portrait.after(10_000)) is none
+  expect is_gone == (later == wall)
+  news = fate_among([statue(today, edge_of(later, rival, is_above), east)])
+  expect (news is :vanished | :upstaged) == is_gone
+}
