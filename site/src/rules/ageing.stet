@@ -1,8 +1,9 @@
 // What became of a face, from the camera's readings of one framing before and after.
 import ../land/district { District }
 import ../land/solid { long_sleep }
-import ./camera { Sighting, sight, sight_on }
+import ./camera { Sighting, noses_on, sight }
 import ./framing { Framing }
+import ./lens { Point }
 import ./marks { Feature }
 
 pub table Fate | news: Str {
@@ -26,6 +27,12 @@ const noticeable = 3
 
 // The woods change too. So the weather is blamed only for what would also show with no pines there.
 pub fn fate(district: District, framing: Framing, young: Sighting?, aged: Sighting?) -> Fate {
+  // Her face is called gone only if the frame has none, or none that passes where hers was.
+  claim if result == :vanished { aged is none }
+  claim if result == :upstaged {
+    young is some(hers) and not still_passes(district, framing.after(long_sleep), hers)
+  }
+
   later = framing.after(long_sleep)
   apparent = apparent_fate(district, later, young, aged)
   if apparent == :blank { return :blank }
@@ -40,14 +47,15 @@ pub fn fate(district: District, framing: Framing, young: Sighting?, aged: Sighti
 // The camera reports only a frame's best face, so hers is looked for before it's given up.
 fn apparent_fate(district: District, later: Framing, young: Sighting?, aged: Sighting?) -> Fate {
   by_best = change(young, aged)
-  if by_best == :upstaged
-      and young is some(hers)
-      and sight_on(district, later, hers.crag, hers.gaze) is some(survivor)
-      and is_same_face(hers, survivor) {
+  if by_best == :upstaged and young is some(hers) and still_passes(district, later, hers) {
     return :outshone
   }
 
   by_best
+}
+
+fn still_passes(district: District, later: Framing, hers: Sighting) -> Bool {
+  noses_on(district, later, hers.crag, hers.gaze).any(nose => is_near_her_nose(hers, nose))
 }
 
 fn change(before: Sighting?, after: Sighting?) -> Fate {
@@ -66,10 +74,15 @@ fn change(before: Sighting?, after: Sighting?) -> Fate {
 }
 
 fn is_same_face(young: Sighting, aged: Sighting) -> Bool {
-  face = young.likeness.face
-  length = (young.point(face.chin) - young.point(face.brow)).length()
-  drift = (aged.point(aged.likeness.face.nose) - young.point(face.nose)).length()
-  young.crag == aged.crag and young.gaze == aged.gaze and drift < length / 3.0
+  young.crag == aged.crag
+    and young.gaze == aged.gaze
+    and is_near_her_nose(young, aged.point(aged.likeness.face.nose))
+}
+
+fn is_near_her_nose(hers: Sighting, point: Point) -> Bool {
+  face = hers.likeness.face
+  length = (hers.point(face.chin) - hers.point(face.brow)).length()
+  (point - hers.point(face.nose)).length() < length / 3.0
 }
 
 fn most_worn(young: Sighting, aged: Sighting) -> Feature {

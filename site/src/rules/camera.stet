@@ -5,7 +5,7 @@ import ../land/solid { Solid }
 import ./face { is_face }
 import ./framing { Framing }
 import ./lens { Figure, Point, figures }
-import ./marks { Likeness, Score, best_likeness }
+import ./marks { Likeness, Score, best_likeness, likenesses }
 import ./outline {
   Outline, Silhouette, Span, can_be_seen, frame_depth, scan_lines, visible_outlines,
 }
@@ -39,10 +39,12 @@ pub type Sighting {
 pub fn Sighting.score(self) -> Score { @likeness.marks.score() }
 
 // Where a position along the outline is in the view.
-pub fn Sighting.point(self, at: Int) -> Point {
-  (down, out) = @gaze.axes()
-  line = (F64(@outline.first_line + at) + 0.5) / F64(scan_lines)
-  down * (line - 0.5) + out * (F64(@outline.reaches[at]) / F64(frame_depth) - 0.5)
+pub fn Sighting.point(self, at: Int) -> Point { point_on(@outline, @gaze, at) }
+
+fn point_on(outline: Outline, gaze: Gaze, at: Int) -> Point {
+  (down, out) = gaze.axes()
+  line = (F64(outline.first_line + at) + 0.5) / F64(scan_lines)
+  down * (line - 0.5) + out * (F64(outline.reaches[at]) / F64(frame_depth) - 0.5)
 }
 
 // The middle of the head, which is a little way in from the outline.
@@ -75,12 +77,14 @@ pub fn sight(district: District, framing: Framing) -> Sighting? uses nothing {
   best
 }
 
-// The best face that looks one way from one crag, even if the frame has a better.
-pub fn sight_on(district: District, framing: Framing, crag: Size, gaze: Gaze) -> Sighting? {
+// The nose of every face that passes and looks one way from one crag, however good the others are.
+pub fn noses_on(district: District, framing: Framing, crag: Size, gaze: Gaze) -> List<Point> {
   standing = figures(district, framing, 0.5)
   shapes = silhouettes(district, standing, gaze)
-  at = try standing.find_where(figure => figure.solid == crag)
-  best_on(crag, gaze, shapes[at], shapes[..at])
+  at = standing.find_where(figure => figure.solid == crag) else return []
+  visible_outlines(shapes[at], shapes[..at]).flat_map(outline => {
+    likenesses(outline.reaches).map(it => point_on(outline, gaze, it.face.nose))
+  })
 }
 
 spec fn is_in_plain_view(

@@ -60,10 +60,12 @@ pub fn best_likeness(reaches: [Reach]) -> Likeness? {
     if marks.pass() { result is some(best) and best.marks.score() >= marks.score() }
   }
 
-  faces_in(reaches)
-    .map(face => Profile { reaches, face }.likeness())
-    .filter(it => it.marks.pass())
-    .max_by(it => it.marks.score())
+  likenesses(reaches).max_by(it => it.marks.score())
+}
+
+// Every face in an outline that passes.
+pub fn likenesses(reaches: [Reach]) -> List<Likeness> {
+  faces_in(reaches).map(face => Profile { reaches, face }.likeness()).filter(it => it.marks.pass())
 }
 
 // A measure earns everything from `low` to `high`, and falls to nothing at `least` and `most`.
