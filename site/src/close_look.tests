@@ -168,3 +168,28 @@ test "nor is it given up when the better face is higher up the same edge" {
   news = "The face is still there, but the camera now prefers another."
   expect news_of(shot) == (news, news)
 }
+
+test "a feature that has lost six marks is named, though the total has hardly changed" {
+  set_time_limit(5m)
+  (shot, scores, news) = each(
+    (
+      Framing { district: 50, years: 0, pace: 2322, pan: 167_953, tilt: 8119, field: 33_278 },
+      (62, 60),
+      "The frost has been at its nose.",
+    ),
+    (
+      Framing { district: 14, years: 0, pace: 1652, pan: 273_497, tilt: 9444, field: 37_107 },
+      (81, 79),
+      "The rain has smoothed its brow.",
+    ),
+    // This one's chin loses only five.
+    (
+      Framing { district: 12, years: 0, pace: 1002, pan: 121_143, tilt: 19_026, field: 28_433 },
+      (58, 58),
+      "It has hardly aged a day.",
+    ),
+  )
+
+  expect (postcard_of(shot).score, postcard_of(shot.after(10_000)).score) == scores
+  expect news_of(shot) == (news, news)
+}
