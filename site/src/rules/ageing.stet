@@ -33,6 +33,13 @@ pub fn fate(district: District, framing: Framing, young: Sighting?, aged: Sighti
     young is some(hers) and not still_passes(district, framing.after(long_sleep), hers)
   }
 
+  // A face has hardly aged only if each of its features has.
+  claim if result == :steadfast {
+    young is some(before) and aged is some(after) and every feature: Feature {
+      before.likeness.marks.of_feature(feature) - after.likeness.marks.of_feature(feature) < 6
+    }
+  }
+
   later = framing.after(long_sleep)
   apparent = apparent_fate(district, later, young, aged)
   if apparent == :blank { return :blank }
