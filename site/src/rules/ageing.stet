@@ -25,8 +25,13 @@ pub table Fate | news: Str {
 // A change in the score of less than this isn't worth a remark.
 const noticeable = 3
 
+// A feature that has lost this many marks is worth one, whatever the others have gained.
+const heavy_loss = 6
+
 // The woods change too. So the weather is blamed only for what would also show with no pines there.
 pub fn fate(district: District, framing: Framing, young: Sighting?, aged: Sighting?) -> Fate {
+  claim (result == :blank) == (young is none and aged is none)
+
   // Her face is called gone only if the frame has none, or none that passes where hers was.
   claim if result == :vanished { aged is none }
   claim if result == :upstaged {
@@ -46,9 +51,16 @@ pub fn fate(district: District, framing: Framing, young: Sighting?, aged: Sighti
 
   bare = district.without_pines()
   (bare_young, bare_aged) = (sight(bare, framing.after(0)), sight(bare, later))
-  if apparent == apparent_fate(bare, later, bare_young, bare_aged) { return apparent }
   is_cleared = young?.score() != bare_young?.score() and aged?.score() == bare_aged?.score()
-  if is_cleared { :uncovered } else { :overgrown }
+  by_pines: Fate = if is_cleared { :uncovered } else { :overgrown }
+  if apparent != apparent_fate(bare, later, bare_young, bare_aged) { return by_pines }
+  if apparent != :steadfast { return apparent }
+
+  (some(before), some(after), some(bare_before), some(bare_after)) =
+    (young, aged, bare_young, bare_aged) else panic("a steadfast face is seen in both ages")
+  feature = most_worn(before, after)
+  if loss(before, after, feature) < heavy_loss { return :steadfast }
+  if loss(bare_before, bare_after, feature) >= noticeable { worn(feature) } else { by_pines }
 }
 
 // The camera reports only a frame's best face, so hers is looked for before it's given up.
@@ -72,12 +84,14 @@ fn change(before: Sighting?, after: Sighting?) -> Fate {
   gain = Int(aged.score()) - young.score()
   if gain >= noticeable { return :improved }
   if gain > -noticeable { return :steadfast }
-  match most_worn(young, aged) {
-    :brow => :brow_worn
-    :nose => :nose_worn
-    :lips => :lips_worn
-    :chin => :chin_worn
-  }
+  worn(most_worn(young, aged))
+}
+
+table worn(feature: Feature) -> Fate {
+  :brow => :brow_worn
+  :nose => :nose_worn
+  :lips => :lips_worn
+  :chin => :chin_worn
 }
 
 fn is_same_face(young: Sighting, aged: Sighting) -> Bool {
@@ -93,7 +107,11 @@ fn is_near_her_nose(hers: Sighting, point: Point) -> Bool {
 }
 
 fn most_worn(young: Sighting, aged: Sighting) -> Feature {
-  (before, after) = (young.likeness.marks, aged.likeness.marks)
-  Feature.all.max_by(it => Int(before.of_feature(it)) - after.of_feature(it))
-    else panic("there are four features")
+  claim every other: Feature { loss(young, aged, other) <= loss(young, aged, result) }
+
+  Feature.all.max_by(it => loss(young, aged, it)) else panic("there are four features")
+}
+
+fn loss(young: Sighting, aged: Sighting, feature: Feature) -> Int {
+  Int(young.likeness.marks.of_feature(feature)) - aged.likeness.marks.of_feature(feature)
 }

@@ -120,3 +120,19 @@ test "a face is said to be gone just when it would be with nothing else on its e
   news = fate_among([statue(today, edge_of(later, rival, is_above), east)])
   expect (news is :vanished | :upstaged) == is_gone
 }
+
+// Each of these scores much the same in both ages, and has pines in front of it.
+test "a feature's heavy loss is put down to the pines only if it's their doing" {
+  (number, pace, pan, tilt, field, news) = each(
+    // The nose loses 6, and would lose 5 with no pines.
+    (19, 567, 254_373, 1911, 12_289, Fate.nose_worn),
+    // The chin loses 10, and would lose 1.
+    (11, 874, 294_363, 792, 7342, Fate.uncovered),
+    // With no pines, the score itself would have risen.
+    (19, 1828, 116_620, 1453, 26_974, Fate.uncovered),
+  )
+
+  (district, shot) =
+    (District(number), Framing { district: number, years: 0, pace, pan, tilt, field })
+  expect fate(district, shot, sight(district, shot), sight(district, shot.after(10_000))) == news
+}
