@@ -1,5 +1,5 @@
 import test_tabs { css, wait }
-import ./hiker { come_back, finder, resting_view, set_out }
+import ./hiker { come_back, finder, resting_view, score, set_out }
 import ./land/district { District }
 import ./rules/camera { sight }
 import ./rules/walk
@@ -68,4 +68,16 @@ test "however she comes by a framing, the page shows the marks that the rules gi
 
   expect faces >= 5
   expect resting_view(tab)?.district == 77 and tab.is_disabled("Next district")
+}
+
+test "a second message doesn't cover the close-up's score" {
+  set_time_limit(5m)
+  tab = set_out()
+  tab.resize(1280, 800)
+  tab.click("Take postcard")
+  tab.click(finder)
+  wait(1s)
+  tab.click("Take postcard")
+  expect score(tab) == "86" and tab.count(css(".toast")) == 2
+  expect not tab.bounding_box(css(".toasts")).overlaps(tab.bounding_box(css(".score")))
 }
