@@ -1,7 +1,9 @@
 import test_tabs { css, wait }
-import ./hiker { come_back, finder, resting_view, score, set_out }
+import ./hiker { come_back, finder, postcard_of, resting_view, score, set_out }
 import ./land/district { District }
 import ./rules/camera { sight }
+import ./rules/framing { Framing }
+import ./rules/postcard { Postcard }
 import ./rules/walk
 
 with test_tabs
@@ -80,4 +82,35 @@ test "a second message doesn't cover the close-up's score" {
   tab.click("Take postcard")
   expect score(tab) == "86" and tab.count(css(".toast")) == 2
   expect not tab.bounding_box(css(".toasts")).overlaps(tab.bounding_box(css(".score")))
+}
+
+test "no pile of messages and questions covers the reading or the controls, in any window" {
+  set_time_limit(5m)
+  card = postcard_of(walk.trailhead(District(1)))
+  tab = come_back(List.filled_by(6, i => Postcard {
+    ..card,
+    crag: i + 1,
+    shot: Framing { ..card.shot, pace: i },
+  }))
+
+  // Each of these leaves an Undo, which no later message replaces.
+  tab.press("b")
+  for _ in 0..6 {
+    tab.press_in(css(".postcards li:first-child .postcard"), "enter")
+    tab.press_in("Throw away", "enter")
+  }
+
+  tab.press_in("Close", "enter")
+  for _ in 0..3 { tab.press("p") }
+  for (width, height) in [
+    (1280, 800), (340, 640), (390, 800), (800, 700), (990, 600), (1920, 1080),
+  ] {
+    tab.resize(width, height)
+    wait(200ms)
+    pile = tab.bounding_box(css(".toasts"))
+    expect tab.count(css(".toast")) == 9 and pile.y >= 0.0 and pile.y + pile.height <= F64(height)
+    for panel in [".readout", ".controls"] {
+      expect not pile.overlaps(tab.bounding_box(css(panel)))
+    }
+  }
 }
