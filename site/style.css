@@ -7,6 +7,7 @@
   --ink: #33291f;
   --faded: #6d5f4e;
   --rust: #a8452f;
+  --stacked-view-height: max(16rem, 100dvh - 20.5rem);
   --panel-top: max(6rem, 16dvh);
   --panel-width: clamp(13rem, 50vw - 34dvh - 3rem, 16rem);
   --font-heading: "Iowan Old Style", Palatino, "Palatino Linotype", Georgia, "Liberation Serif", serif;
@@ -15,7 +16,6 @@
 .paper { background: var(--paper); color: var(--ink); }
 
 .picture { display: block; width: 100%; aspect-ratio: 4 / 3; }
-.toasts { --toasts-inset: 4rem 1rem auto auto; }
 
 dialog > header { display: flex; align-items: center; gap: 0.5rem; }
 dialog h2 { flex: 1; margin: 0; font: italic 600 1.6rem/1.15 var(--font-heading); }
@@ -30,7 +30,10 @@ dialog h2 { flex: 1; margin: 0; font: italic 600 1.6rem/1.15 var(--font-heading)
   color: var(--ink);
 }
 
-.viewfinder { height: max(16rem, 100dvh - 20.5rem); }
+.viewfinder { height: var(--stacked-view-height); }
+
+/* However many messages there are, they keep off the controls and the reading. The widget sets a height inline. */
+.toasts { --toasts-inset: 4rem 1rem auto auto; max-height: calc(var(--stacked-view-height) - 1.5rem) !important; }
 
 .masthead { display: flex; align-items: center; gap: 0.4rem; padding: 0.5rem 0.75rem; }
 .masthead hgroup { flex: 1; }
@@ -44,6 +47,7 @@ dialog h2 { flex: 1; margin: 0; font: italic 600 1.6rem/1.15 var(--font-heading)
   .hike > .paper { position: absolute; border-radius: 0.7rem; box-shadow: 0 6px 24px #1d162b4d; }
   .readout { top: var(--panel-top); right: 1.25rem; width: var(--panel-width); }
   .controls { bottom: 1rem; left: 50%; translate: -50%; }
+  .toasts { --toasts-inset: auto auto 5.75rem 0.75rem; max-height: calc(100dvh - 7rem) !important; }
 
   .masthead { position: absolute; inset: 0 0 auto; z-index: 1; padding: 1rem 1.25rem; pointer-events: none; }
   .masthead hgroup { text-shadow: 0 1px 10px #1d162b; }
