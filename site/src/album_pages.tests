@@ -111,16 +111,32 @@ fn beside(degrees: Int, marks: Int) -> Postcard {
   Postcard { ..card, shot, side: (card.side + degrees * 1000).floor_mod(360_000), score: marks }
 }
 
-test "she's warned before the shutter replaces two postcards, and then it does" {
+test "the shutter asks before it replaces two postcards, and then it does" {
   set_time_limit(5m)
-  far_side = beside(90, 40)
-  tab = come_back([beside(-20, 50), far_side, beside(20, 70)])
+  cards: List<Postcard> = [beside(-20, 50), beside(90, 40), beside(20, 70)]
+  tab = come_back(cards)
   expect tab.texts(css(".standing"))
-    == ["This would replace two postcards, one from each side of here."]
+    == ["This would replace 2 postcards. The shutter will ask first."]
   tab.click("Take postcard")
-  expect tab.is_visible("This 71 takes the place of both postcards beside it.")
-  expect saved_cards(tab) == [far_side, beside(0, 71)]
+  expect tab.is_visible("This 71 would take the place of {old_man} (50) and {old_man} (70).")
+  expect saved_cards(tab) == cards and tab.count(css(".flash")) == 0
+  tab.click("Replace")
+  expect tab.is_visible("This 71 takes the place of your 50 and your 70.")
+  expect saved_cards(tab) == [beside(90, 40), beside(0, 71)]
   expect tab.texts(css(".standing")) == ["Your album has this view, at 71."]
+}
+
+test "Replace asks again if another tab has since put in a postcard that wasn't named" {
+  set_time_limit(5m)
+  cards: List<Postcard> = each([beside(-20, 50), beside(21, 70)], [beside(1, 70)])
+  theirs = come_back(cards, browser: "other").stored(:unsent, "album")
+  tab = come_back([beside(-20, 50), beside(20, 70)])
+  tab.click("Take postcard")
+  tab.store(:unsent, "album", theirs, is_heard: each(true, false))
+  tab.click("Replace")
+  expect saved_cards(tab) == cards
+  tab.click("Replace")
+  expect saved_cards(tab) == [beside(0, 71)]
 }
 
 test "a view between two postcards replaces neither if it only ties with one" {
@@ -159,7 +175,7 @@ test "Undo asks before it displaces a postcard that she has taken since" {
   tab.click("Take postcard")
   tab.click("Undo")
   expect saved_cards(tab) == [beside(0, 71)]
-  expect tab.is_visible("This 90 would take the place of your 71.")
+  expect tab.is_visible("This 90 would take the place of {old_man} (71).")
   if each(true, false) {
     tab.click("Replace")
     expect saved_cards(tab) == [beside(10, 90)]
@@ -180,9 +196,18 @@ test "a shutter that promised a new view asks before it displaces another tab's 
   expect tab.texts(css(".standing")) == ["A new view. Press the red shutter."]
   tab.click("Take postcard")
   expect saved_cards(tab) == cards and tab.count(css(".flash")) == 0
-  expect tab.is_visible("This 71 would take the place of both postcards beside it.")
+  expect tab.is_visible("This 71 would take the place of {old_man} (50) and {old_man} (70).")
   tab.click("Replace")
   expect saved_cards(tab) == [beside(0, 71)]
+}
+
+test "a shutter that named one postcard asks before it displaces another with the same score" {
+  set_time_limit(5m)
+  theirs = come_back([beside(20, 50)], browser: "other").stored(:unsent, "album")
+  tab = come_back([beside(-20, 50)])
+  tab.store(:unsent, "album", theirs, is_heard: false)
+  tab.click("Take postcard")
+  expect saved_cards(tab) == [beside(20, 50)] and tab.is_visible("Replace")
 }
 
 test "a tab that missed another's postcard doesn't lose it, or save a worse one beside it" {

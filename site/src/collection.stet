@@ -27,7 +27,9 @@ pub action take_postcard() {
 
   if hike.are_years_passing { return toasts.show("Wait for the years to settle.") }
   card = @prospect else return toasts.show("There's no face in the frame to take.")
-  standing = await offer(card, @kept.standing(card)) else return
+  forecast = @kept.standing(card)
+  standing =
+    await offer(card, if forecast is :costly(_) { [] } else { forecast.losses() }) else return
   is_kept = standing is not :outdone(_)
   if is_kept { @exposures += 1 }
   if is_kept and @saved.has_failed {
@@ -39,25 +41,23 @@ pub action take_postcard() {
 
 // Returns what became of the postcard. If it would displace any that she wasn't `told` of, she's
 // asked first, and the answer is none unless she agrees.
-fn offer(card: Postcard, told: Standing) -> Standing? {
+fn offer(card: Postcard, told: [Postcard]) -> Standing? {
   (standing, is_kept) = @saved.change(it => (it.standing(card), it.offer(card, told)))
   if is_kept or standing is :outdone(_) { return standing }
-  rivals = if standing is :replaces_one(score) {
-    "your {score}"
-  } else {
-    "both postcards beside it"
-  }
-
-  warning = "This {card.score} would take the place of {rivals}."
-  if await toasts.show_with_button(warning, "Replace") { await offer(card, standing) } else { none }
+  losses = standing.losses()
+  named = losses.map(it => "{it.name} ({it.score})").join(" and ")
+  warning = "This {card.score} would take the place of {named}."
+  if await toasts.show_with_button(warning, "Replace") { await offer(card, losses) } else { none }
 }
 
 fn news(card: Postcard, standing: Standing) -> Text {
   match standing {
     :new_view => "{card.name} is in your album."
     :outdone(best) => "Your album keeps the {best} that it has of this view."
-    :replaces_one(score) => "This {card.score} takes the place of your {score}."
-    :replaces_two => "This {card.score} takes the place of both postcards beside it."
+    :replaces_one(_) | :costly(_) => {
+      scores = standing.losses().map(it => "your {it.score}").join(" and ")
+      "This {card.score} takes the place of {scores}."
+    }
   }
 }
 
@@ -68,7 +68,7 @@ pub action discard(card: Postcard) {
 
   @saved.change(it => it.remove(card.shot))
   if await toasts.show_with_button("{card.name} is out of the album.", "Undo") {
-    if await offer(card, :new_view) is some(:outdone(_)) {
+    if await offer(card, []) is some(:outdone(_)) {
       toasts.show("The album now has one that's as good.")
     }
   }

@@ -30,7 +30,7 @@ pub fn set_out() -> BrowserTab {
 pub fn come_back(cards: [Postcard], view: Framing? = none, browser: Str = "tab") -> BrowserTab {
   var album = Album()
   for card in cards {
-    if not album.offer(card, :new_view) { panic("two of these postcards are alike") }
+    if not album.offer(card, []) { panic("two of these postcards are alike") }
   }
 
   tab = open_blank_tab(browser: browser)

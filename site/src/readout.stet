@@ -76,7 +76,7 @@ fn forecast(standing: Standing) -> Text {
   match standing {
     :new_view => "A new view. Press the red shutter."
     :outdone(best) => "Your album has this view, at {best}."
-    :replaces_one(score) => "This beats your {score} of this view."
-    :replaces_two => "This would replace two postcards, one from each side of here."
+    :replaces_one(rival) => "This beats your {rival.score} of this view."
+    :costly(rivals) => "This would replace {rivals.size} postcards. The shutter will ask first."
   }
 }

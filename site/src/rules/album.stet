@@ -40,31 +40,53 @@ fn Album.rivals(self, card: Postcard) -> List<Postcard> {
   @cards.filter(other => share_a_place(other, card))
 }
 
-// What offering a postcard would do. A score is that of the best postcard like it.
-pub type Standing = new_view | outdone(by: Score) | replaces_one(score: Score) | replaces_two
+// What offering a postcard would do. The shutter asks before a `costly` replacement.
+pub type Standing =
+  | new_view
+  | outdone(by: Score)
+  | replaces_one(rival: Postcard)
+  | costly(rivals: List<Postcard>)
+
+// The postcards that would go.
+pub fn Standing.losses(self) -> List<Postcard> {
+  match self {
+    :new_view | :outdone(_) => []
+    :replaces_one(rival) => [rival]
+    :costly(rivals) => rivals
+  }
+}
 
 pub fn Album.standing(self, card: Postcard) -> Standing {
+  spec alike = @cards.filter(other => nearly_identical(other, card))
+
   claim (result == :new_view) == every other in @cards { not nearly_identical(other, card) }
-  claim if result is :outdone(best) | :replaces_one(best) {
-    (any other in @cards { nearly_identical(other, card) and other.score == best })
-      and every other in @cards {
-        if nearly_identical(other, card) { other.score <= best }
-      }
+  claim match result {
+    :new_view => true
+    :outdone(best) => best >= card.score
+      and (any other in alike { other.score == best })
+      and every other in alike { other.score <= best }
+    :replaces_one(rival) => alike == [rival]
+    :costly(rivals) => rivals == alike and rivals.size > 1
   }
+
+  claim every lost in result.losses() { lost.score < card.score }
 
   rivals = @rivals(card)
   best = rivals.max_by(it => it.score)?.score else return :new_view
   if best >= card.score { return :outdone(best) }
-  if rivals.size == 1 { :replaces_one(best) } else { :replaces_two }
+  if rivals is [rival] { :replaces_one(rival) } else { :costly(rivals) }
 }
 
-// Keeps a postcard in place of its rivals, if it beats them all and she was `told` that they would
+// A postcard is known by its framing, which stays the same if it's revisited meanwhile.
+fn is_among(card: Postcard, cards: [Postcard]) -> Bool { cards.any(it => it.shot == card.shot) }
+
+// Keeps a postcard in place of its rivals, if it beats them all and she was `told` that each would
 // go. It says whether it did.
-pub fn Album.offer(edit self, card: Postcard, told: Standing) -> Bool {
-  spec is_foretold = told == (old self).standing(card)
+pub fn Album.offer(edit self, card: Postcard, told: [Postcard]) -> Bool {
+  spec forecast = (old self).standing(card)
 
   claim result == every other in old @cards {
-    if nearly_identical(other, card) { other.score < card.score and is_foretold }
+    if nearly_identical(other, card) { other.score < card.score and is_among(other, told) }
   }
 
   claim if result { @cards.has(card) } else { identical(self, old self) }
@@ -75,23 +97,19 @@ pub fn Album.offer(edit self, card: Postcard, told: Standing) -> Bool {
     @cards.has(other) or (result and nearly_identical(other, card) and card.score > other.score)
   }
 
-  // Nor does she lose one without warning.
-  claim if not is_foretold {
-    every other in old @cards { @cards.has(other) }
+  // Nor does she lose one that wasn't named to her.
+  claim every other in old @cards {
+    @cards.has(other) or any it in told { it.shot == other.shot }
   }
 
-  // It does just what she was told that it would.
-  claim if is_foretold {
-    match told {
-      :new_view => result and @cards.size == old @cards.size + 1
-      :outdone(_) => not result
-      :replaces_one(_) => result and @cards.size == old @cards.size
-      :replaces_two => result and @cards.size == old @cards.size - 1
-    }
+  // It does just what was forecast.
+  claim if told == forecast.losses() { result == (forecast is not :outdone(_)) }
+  claim if result { @cards.size == old @cards.size + 1 - forecast.losses().size }
+
+  if @rivals(card).any(rival => rival.score >= card.score or not is_among(rival, told)) {
+    return false
   }
 
-  standing = @standing(card)
-  if standing is :outdone(_) or (standing != :new_view and standing != told) { return false }
   @cards.retain(other => not share_a_place(other, card))
   prove @cards.size + (old self).rivals(card).size == old @cards.size
   @cards.push(card)

@@ -12,7 +12,7 @@ fn card(degrees: Int, score: Int, crag: Int = 0, district: Int = 1) -> Postcard 
 
 fn album_of(cards: [Postcard]) -> Album {
   var album = Album()
-  for offered in cards { _ = album.offer(offered, album.standing(offered)) }
+  for offered in cards { _ = album.offer(offered, album.standing(offered).losses()) }
   album
 }
 
@@ -60,10 +60,19 @@ test "only the postcard that she returns to is marked" {
 test "the album says beforehand what a postcard would do" {
   album = album_of([card(0, 50), card(40, 70), card(200, 90)])
   expect album.standing(card(100, 10)) == :new_view
-  expect album.standing(card(340, 51)) == :replaces_one(50)
+  expect album.standing(card(340, 51)) == :replaces_one(card(0, 50))
   expect album.standing(card(340, 50)) == :outdone(50)
   expect album.standing(card(20, 60)) == :outdone(70)
-  expect album.standing(card(20, 71)) == :replaces_two
+  expect album.standing(card(20, 71)) == :costly([card(0, 50), card(40, 70)])
+}
+
+test "only the postcards that were named may go, even if another has the same score" {
+  (west, east, between) = (card(0, 50), card(40, 50), card(20, 71))
+  var album = album_of([west, east])
+  expect not album.offer(between, [west]) and not album.offer(between, [west, card(41, 50)])
+  expect album.cards == [west, east]
+  album.mark_revisited(east.shot)
+  expect album.offer(between, [west, east]) and album.cards == [between]
 }
 
 test "an album that the page has saved can still be read" {

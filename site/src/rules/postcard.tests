@@ -61,8 +61,8 @@ test "two real pictures share a place just when they're of one crag from within 
   for i, one in taken {
     for other in taken[..i] {
       var album = Album()
-      _ = album.offer(one.card, :new_view)
-      _ = album.offer(other.card, album.standing(other.card))
+      _ = album.offer(one.card, [])
+      _ = album.offer(other.card, [one.card])
       is_alike = one.crag == other.crag and one.way.dot(other.way) > 25.0.to_radians().cos()
       expect album.cards.size == (if is_alike { 1 } else { 2 })
       if is_alike { shared += 1 } else if one.crag == other.crag { apart += 1 }
