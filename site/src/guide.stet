@@ -25,7 +25,8 @@ pub view Guide(on.close) {
         <p>
           <b>"Collect. "</b>
           "The camera wants a brow, a nose, lips and a chin, in that order, inside its frame. "
-          "Views from the same side of a rock share a place in the album, and the best one keeps it."
+          "Views from the same side of a rock share a place in the album, and the best one keeps it. "
+          "A face that looks another way gets its own, if you aim well away from the first."
         </p>
         <p>
           <b>"Return. "</b>

@@ -77,6 +77,7 @@ fn forecast(standing: Standing) -> Text {
     :new_view => "A new view. Press the red shutter."
     :outdone(best) => "Your album has this view, at {best}."
     :replaces_one(rival) => "This beats your {rival.score} of this view."
+    :costly([_]) => "This would replace a face that looks another way. The shutter will ask first."
     :costly(rivals) => "This would replace {rivals.size} postcards. The shutter will ask first."
   }
 }

@@ -8,18 +8,32 @@ import ./postcard { Postcard }
 const same_side = 25 * degree
 
 // Two views are nearly identical if they see one rock from within 25 degrees, going either way
-// round. Aim, zoom and year make no difference, so fiddling with those can't earn a second place.
+// round, unless they're pictures of different faces. Tilt, year and name make no difference.
 spec fn nearly_identical(a: Postcard, b: Postcard) -> Bool {
   a.shot.district == b.shot.district
     and a.crag == b.crag
-    and any turns in -1..=1 { -25_000 <= a.side - b.side + turns * 360_000 <= 25_000 }
+    and (any turns in -1..=1 { -25_000 <= a.side - b.side + turns * 360_000 <= 25_000 })
+    and not (look_different_ways(a, b) and aims_differ(a, b))
+}
+
+spec fn look_different_ways(a: Postcard, b: Postcard) -> Bool {
+  a.gaze is some(one) and b.gaze is some(other) and one != other
+}
+
+// A nudge that makes the camera pick another face is still the same picture.
+spec fn aims_differ(a: Postcard, b: Postcard) -> Bool {
+  gap = (a.shot.pan - a.side).floor_mod(360_000) - (b.shot.pan - b.side).floor_mod(360_000)
+  4 * gap.abs() > a.shot.field and 4 * gap.abs() > b.shot.field
 }
 
 fn share_a_place(a: Postcard, b: Postcard) -> Bool {
   claim result == nearly_identical(a, b)
 
+  if a.shot.district != b.shot.district or a.crag != b.crag { return false }
   gap = (Int(a.side) - b.side).abs()
-  a.shot.district == b.shot.district and a.crag == b.crag and min(gap, full_turn - gap) <= same_side
+  if min(gap, full_turn - gap) > same_side { return false }
+  if a.gaze is none or b.gaze is none or a.gaze == b.gaze { return true }
+  4 * (a.aim() - b.aim()).abs() <= max(a.shot.field, b.shot.field)
 }
 
 pub type Album { pub readonly cards: List<Postcard> }
@@ -32,15 +46,15 @@ pub Album is Json
 
 pub fn Album.new() -> Album { Album { cards: [] } }
 
-// The postcards that a new one has to beat. There are two if it was taken between them.
+// The postcards that a new one has to beat.
 fn Album.rivals(self, card: Postcard) -> List<Postcard> {
   claim result == @cards.filter(other => nearly_identical(other, card))
-  claim result.size <= 2
 
   @cards.filter(other => share_a_place(other, card))
 }
 
-// What offering a postcard would do. The shutter asks before a `costly` replacement.
+// What offering a postcard would do. It's `costly` to replace several, or a face that looks another
+// way, so the shutter asks first.
 pub type Standing =
   | new_view
   | outdone(by: Score)
@@ -65,8 +79,9 @@ pub fn Album.standing(self, card: Postcard) -> Standing {
     :outdone(best) => best >= card.score
       and (any other in alike { other.score == best })
       and every other in alike { other.score <= best }
-    :replaces_one(rival) => alike == [rival]
-    :costly(rivals) => rivals == alike and rivals.size > 1
+    :replaces_one(rival) => alike == [rival] and rival.gaze == card.gaze
+    :costly(rivals) =>
+      rivals == alike and (rivals.size > 1 or any it in rivals { it.gaze != card.gaze })
   }
 
   claim every lost in result.losses() { lost.score < card.score }
@@ -74,7 +89,7 @@ pub fn Album.standing(self, card: Postcard) -> Standing {
   rivals = @rivals(card)
   best = rivals.max_by(it => it.score)?.score else return :new_view
   if best >= card.score { return :outdone(best) }
-  if rivals is [rival] { :replaces_one(rival) } else { :costly(rivals) }
+  if rivals is [rival] and rival.gaze == card.gaze { :replaces_one(rival) } else { :costly(rivals) }
 }
 
 // A postcard is known by its framing, which stays the same if it's revisited meanwhile.

@@ -1,13 +1,13 @@
 import json
 import ../land/district { District }
 import ../land/trail { Pace, paces }
-import ./camera { sight }
+import ./camera { Gaze, sight }
 import ./statues { portrait }
 import ./walk { close_up, trailhead }
 
 fn card(degrees: Int, score: Int, crag: Int = 0, district: Int = 1) -> Postcard {
   shot = Framing { ..portrait, district, pace: degrees }
-  Postcard { shot, crag, side: degrees * degree, name: "The Old Man", score }
+  Postcard { shot, crag, side: degrees * degree, gaze: :right, name: "The Old Man", score }
 }
 
 fn album_of(cards: [Postcard]) -> Album {
@@ -79,6 +79,32 @@ test "an album that the page has saved can still be read" {
   sample = `{"cards":[{"shot":{"district":1,"years":0,"pace":222,"pan":178731,"tilt":19000,"field":60000},"crag":0,"side":358731,"name":"The Old Man of Beacon Crag","score":71,"is_revisited":true}]}`
   district = District(1)
   seen = sight(district, trailhead(district)) else panic("no face")
-  expect json.try_decode<Album>(sample)?.cards
-    == [Postcard { ..Postcard(district, trailhead(district), seen), is_revisited: true }]
+  expect json.try_decode<Album>(sample)?.cards == [
+    Postcard { ..Postcard(district, trailhead(district), seen), gaze: none, is_revisited: true },
+  ]
+}
+
+// A view from `degrees` round the rock, with the camera pointed `aim` to the right of it.
+fn aimed(degrees: Int, gaze: Gaze, aim: Int, field: Int = 40_000) -> Postcard {
+  plain = card(degrees, 50)
+  Postcard { ..plain, gaze, shot: plain.shot.aimed(plain.side + 180_000 + aim, 0, field) }
+}
+
+test "two faces get two places only if they look different ways and the aims are well apart" {
+  (one, other) = (Gaze.all[each(0..4)], Gaze.all[each(0..4)])
+
+  // These have the camera, and then the hiker, on either side of north.
+  (here, there) = each((90, 90), (90, 115), (175, 185), (355, 5))
+  for (gap, is_apart) in [
+    (0, false), (10_000, false), (10_001, true), (-10_000, false), (-10_001, true),
+  ] {
+    (wide, narrow) = (aimed(here, one, -3000), aimed(there, other, gap - 3000, field: 4000))
+    places = if is_apart and one != other { 2 } else { 1 }
+    expect scores([wide, narrow]).size == places and scores([narrow, wide]).size == places
+  }
+}
+
+test "one wide view can share a place with a face that looks each way" {
+  faces = Gaze.all.map(gaze => aimed(90, gaze, Int(gaze) * 2000, field: 4000))
+  expect album_of(faces).standing(Postcard { ..aimed(90, :left, 0), score: 51 }) == :costly(faces)
 }

@@ -1,4 +1,5 @@
 // Reads every rock's outline in the frame, and reports the best face.
+import json { Json }
 import vectors { vec2 }
 import ../land/district { District }
 import ../land/solid { Solid }
@@ -12,6 +13,8 @@ import ./outline {
 
 // Which way a face looks. One that looks at the sky has its head to the left or to the right.
 pub type Gaze = left | right | up_from_left | up_from_right
+
+pub Gaze is Json
 
 // The ways in the view from brow to chin, and from cheek to nose.
 pub fn Gaze.axes(self) -> (Point, Point) {

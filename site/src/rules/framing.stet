@@ -64,7 +64,7 @@ pub fn Framing.toward(self, goal: Framing, share: F64) -> Framing {
   )
 }
 
-fn short_way(from: Int, to: Int, round: Int) -> Int {
+pub fn short_way(from: Int, to: Int, round: Int) -> Int {
   (to - from + round / 2).floor_mod(round) - round / 2
 }
 

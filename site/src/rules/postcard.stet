@@ -1,8 +1,8 @@
 import json { Json }
 import ../land/district { District }
 import ../land/trail { Pace, bearing_of }
-import ./camera { Sighting }
-import ./framing { Bearing, Framing, angle_of, full_turn }
+import ./camera { Gaze, Sighting }
+import ./framing { Bearing, Framing, angle_of, full_turn, short_way }
 import ./marks { Score }
 import ./names { local_name }
 
@@ -12,6 +12,8 @@ pub data Postcard {
   crag: Size,
   // The bearing from the crag to where the hiker stood.
   side: Bearing,
+  // Which way the face looks. Earlier versions of the page didn't save this.
+  gaze: Gaze? = none,
   name: Text,
   score: Score,
   // Whether she has seen it in the far future.
@@ -22,19 +24,23 @@ pub Postcard is Json
 
 pub fn Postcard.new(district: District, shot: Framing, seen: Sighting) -> Postcard {
   claim result.shot == shot and result.crag == seen.crag and result.score == seen.score()
-  claim result.side == side_of(district, seen.crag, shot.pace)
+  claim result.side == side_of(district, seen.crag, shot.pace) and result.gaze == seen.gaze
 
   Postcard {
     shot,
     crag: seen.crag,
     side: side_of(district, seen.crag, shot.pace),
+    gaze: seen.gaze,
     name: local_name(district, seen),
     score: seen.score(),
     is_revisited: shot.years > 0,
   }
 }
 
-// This isn't given the aim, the zoom or the year, so none of those can make a view a new one.
+// How far right of the crag's bearing the camera points.
+pub fn Postcard.aim(self) -> Int { short_way(@side + full_turn / 2, @shot.pan, full_turn) }
+
+// This isn't given the aim, the zoom or the year, so none of those can make a side a new one.
 fn side_of(district: District, crag: Size, pace: Pace) -> Bearing {
   way_back = district.trail.spot(pace) - district.crags[crag].foot
   angle_of(bearing_of(way_back)).floor_mod(full_turn)

@@ -16,6 +16,7 @@ test "a postcard of a rock to the north is of its south side" {
     shot,
     crag: 0,
     side: 180_000,
+    gaze: :right,
     name: "The Old Man of Test Tor",
     score: 99,
     is_revisited,
@@ -42,10 +43,22 @@ test "a crag's side is the compass bearing from it to the hiker" {
   expect side_of(district_of([face, Solid { ..face, foot: vec2(east, north) }]), 1, 0) == side
 }
 
+test "a postcard's aim is how far the camera points right of its crag, from anywhere" {
+  district = District(1)
+  seen = sight(district, trailhead(district)) else panic("no face")
+  for pace in 0..2400 by 50 {
+    for aim in [-20_000, 0, 20_000] {
+      middle = close_up(district, Framing { ..trailhead(district), pace }, seen.crag)
+      shot = middle.aimed(middle.pan + aim, middle.tilt, middle.field)
+      expect Postcard(district, shot, seen).aim() == aim
+    }
+  }
+}
+
 // A picture, with the way from its crag to the hiker as a step of one meter.
 data Taken { card: Postcard, crag: Int, way: Spot }
 
-test "two real pictures share a place just when they're of one crag from within 25 degrees" {
+test "two real close-ups share a place just when they're of one crag from within 25 degrees" {
   set_time_limit(5m)
   district = District(each(1, 2))
   var taken = List<Taken>()

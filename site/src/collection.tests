@@ -1,0 +1,92 @@
+import test_tabs { BrowserTab, css, wait }
+import ./hiker { come_back, postcard_of, saved_cards }
+
+with test_tabs
+
+// Curlew Pike has the Squire on its left edge, and the Viking on its right.
+fn curlew(pan: Int, field: Int, tilt: Int = 21_000) -> Framing {
+  Framing { district: 1, years: 0, pace: 328, pan, tilt, field }
+}
+
+const squire_42 = curlew(14_000, 40_000)
+const squire_53 = curlew(14_000, 18_000, tilt: 14_000)
+const viking_69 = curlew(38_000, 40_000)
+const viking_75 = curlew(26_000, 26_000)
+
+const new_view = "A new view. Press the red shutter."
+
+// Opens the page at a view, with postcards of some others.
+fn standing_at(view: Framing, taken: [Framing]) -> BrowserTab {
+  come_back(taken.map(it => postcard_of(it)), view: view)
+}
+
+fn forecast(tab: BrowserTab) -> Text { tab.texts(css(".standing"))[0] }
+
+fn album(tab: BrowserTab) -> List<Text> {
+  saved_cards(tab).map(it => "{it.name.replace(" of Curlew Pike", "")}, {it.score}").sorted()
+}
+
+test "close-ups of the Squire and the Viking each get a place, in either order" {
+  set_time_limit(5m)
+  (first, second) = each((squire_53, viking_75), (viking_75, squire_53))
+  tab = standing_at(second, [first])
+  expect forecast(tab) == new_view
+  tab.click("Take postcard")
+  expect not tab.is_visible("Replace") and album(tab) == ["The Squire, 53", "The Viking, 75"]
+  tab.reload()
+  expect tab.is_visible("Album 2")
+}
+
+test "an aim that differs by just over a quarter of the frame earns the Viking his own place" {
+  set_time_limit(5m)
+  tab = standing_at(curlew(24_001, 40_000), [squire_42])
+  expect forecast(tab) == new_view
+  tab.click("Take postcard")
+  expect album(tab) == ["The Squire, 42", "The Viking, 69"]
+}
+
+test "the shutter asks before a nudge replaces the Squire with the Viking" {
+  set_time_limit(5m)
+  tab = standing_at(curlew(each(24_000, 17_000), 40_000), [squire_42])
+  expect forecast(tab)
+    == "This would replace a face that looks another way. The shutter will ask first."
+  tab.click("Take postcard")
+  expect tab.is_visible("This 69 would take the place of The Squire of Curlew Pike (42).")
+  tab.click("Dismiss")
+  expect album(tab) == ["The Squire, 42"]
+  tab.click("Take postcard")
+  wait(11s)
+  expect not tab.is_visible("Replace") and album(tab) == ["The Squire, 42"]
+  tab.click("Take postcard")
+  tab.click("Replace")
+  expect album(tab) == ["The Viking, 69"]
+}
+
+test "a view that would replace both faces names both" {
+  set_time_limit(5m)
+  tab = standing_at(curlew(23_000, 30_000), [squire_42, viking_69])
+  expect forecast(tab) == "This would replace 2 postcards. The shutter will ask first."
+  tab.click("Take postcard")
+  named = "The Squire of Curlew Pike (42) and The Viking of Curlew Pike (69)"
+  expect tab.is_visible("This 74 would take the place of {named}.")
+  expect album(tab) == ["The Squire, 42", "The Viking, 69"]
+  tab.click("Replace")
+  expect album(tab) == ["The Viking, 74"]
+}
+
+test "a better Viking replaces the Viking at once, and the Squire stays" {
+  set_time_limit(5m)
+  tab = standing_at(viking_75, [squire_42, viking_69])
+  expect forecast(tab) == "This beats your 69 of this view."
+  tab.click("Take postcard")
+  expect not tab.is_visible("Replace") and album(tab) == ["The Squire, 42", "The Viking, 75"]
+}
+
+test "the Judge looks the same way as the Viking, so 10,000 years don't earn him a place" {
+  set_time_limit(5m)
+  tab = standing_at(viking_75.after(10_000), [viking_75])
+  expect tab.texts(css(".readout h2, .score strong")) == ["70", "The Judge of Curlew Pike"]
+  expect forecast(tab) == "Your album has this view, at 75."
+  tab.click("Take postcard")
+  expect album(tab) == ["The Viking, 75"]
+}
