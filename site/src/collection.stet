@@ -4,7 +4,7 @@ import widgets/toasts
 import ./hike
 import ./rules/album { Album, Standing }
 import ./rules/framing { Framing }
-import ./rules/postcard { Postcard }
+import ./rules/postcard { Postcard, with_gazes }
 
 // Earlier versions of the page kept the album here. It stands in until her next change.
 live inherited = storage.slot("album", Album())
@@ -20,16 +20,21 @@ pub live prospect = if hike.sighting is some(seen) and not hike.are_years_passin
   none
 }
 
+live comparable = @kept.with_gazes(hike.district_number)
+
+// What the shutter would do with it.
+pub live forecast = @prospect.map(card => @comparable.standing(card))
+
 pub var exposures = 0
 
 pub action take_postcard() {
   overlap if running
 
   if hike.are_years_passing { return toasts.show("Wait for the years to settle.") }
-  card = @prospect else return toasts.show("There's no face in the frame to take.")
-  forecast = @kept.standing(card)
+  (some(card), some(foretold)) =
+    (@prospect, @forecast) else return toasts.show("There's no face in the frame to take.")
   standing =
-    await offer(card, if forecast is :costly(_) { [] } else { forecast.losses() }) else return
+    await offer(card, if foretold is :costly(_) { [] } else { foretold.losses() }) else return
   is_kept = standing is not :outdone(_)
   if is_kept { @exposures += 1 }
   if is_kept and @saved.has_failed {
@@ -42,7 +47,13 @@ pub action take_postcard() {
 // Returns what became of the postcard. If it would displace any that she wasn't `told` of, she's
 // asked first, and the answer is none unless she agrees.
 fn offer(card: Postcard, told: [Postcard]) -> Standing? {
-  (standing, is_kept) = @saved.change(it => (it.standing(card), it.offer(card, told)))
+  (standing, is_kept) = @saved.change(it => {
+    var album = it.with_gazes(card.shot.district)
+    outcome = (album.standing(card), album.offer(card, told))
+    if outcome.1 { it = album }
+    outcome
+  })
+
   if is_kept or standing is :outdone(_) { return standing }
   losses = standing.losses()
   named = losses.map(it => "{it.name} ({it.score})").join(" and ")
@@ -68,7 +79,7 @@ pub action discard(card: Postcard) {
 
   @saved.change(it => it.remove(card.shot))
   if await toasts.show_with_button("{card.name} is out of the album.", "Undo") {
-    if await offer(card, []) is some(:outdone(_)) {
+    if await offer(with_gazes([card], card.shot.district)[0], []) is some(:outdone(_)) {
       toasts.show("The album now has one that's as good.")
     }
   }

@@ -15,22 +15,23 @@ const viking_75 = curlew(26_000, 26_000)
 
 const new_view = "A new view. Press the red shutter."
 
-// Opens the page at a view, with postcards of some others.
-fn standing_at(view: Framing, taken: [Framing]) -> BrowserTab {
-  come_back(taken.map(it => postcard_of(it)), view: view)
+// Opens the page at a view, with postcards of some others. Earlier versions saved no gaze.
+fn standing_at(view: Framing, taken: [Framing], is_old: Bool = false) -> BrowserTab {
+  cards = taken.map(it => postcard_of(it))
+  come_back(if is_old { cards.map(it => Postcard { ..it, gaze: none }) } else { cards }, view: view)
 }
 
-fn forecast(tab: BrowserTab) -> Text { tab.texts(css(".standing"))[0] }
+fn shown_forecast(tab: BrowserTab) -> Text { tab.texts(css(".standing"))[0] }
 
 fn album(tab: BrowserTab) -> List<Text> {
   saved_cards(tab).map(it => "{it.name.replace(" of Curlew Pike", "")}, {it.score}").sorted()
 }
 
-test "close-ups of the Squire and the Viking each get a place, in either order" {
+test "close-ups of the Squire and the Viking each get a place, in either order, old or new" {
   set_time_limit(5m)
   (first, second) = each((squire_53, viking_75), (viking_75, squire_53))
-  tab = standing_at(second, [first])
-  expect forecast(tab) == new_view
+  tab = standing_at(second, [first], is_old: each(false, true))
+  expect shown_forecast(tab) == new_view
   tab.click("Take postcard")
   expect not tab.is_visible("Replace") and album(tab) == ["The Squire, 53", "The Viking, 75"]
   tab.reload()
@@ -40,7 +41,7 @@ test "close-ups of the Squire and the Viking each get a place, in either order" 
 test "an aim that differs by just over a quarter of the frame earns the Viking his own place" {
   set_time_limit(5m)
   tab = standing_at(curlew(24_001, 40_000), [squire_42])
-  expect forecast(tab) == new_view
+  expect shown_forecast(tab) == new_view
   tab.click("Take postcard")
   expect album(tab) == ["The Squire, 42", "The Viking, 69"]
 }
@@ -48,7 +49,7 @@ test "an aim that differs by just over a quarter of the frame earns the Viking h
 test "the shutter asks before a nudge replaces the Squire with the Viking" {
   set_time_limit(5m)
   tab = standing_at(curlew(each(24_000, 17_000), 40_000), [squire_42])
-  expect forecast(tab)
+  expect shown_forecast(tab)
     == "This would replace a face that looks another way. The shutter will ask first."
   tab.click("Take postcard")
   expect tab.is_visible("This 69 would take the place of The Squire of Curlew Pike (42).")
@@ -65,7 +66,7 @@ test "the shutter asks before a nudge replaces the Squire with the Viking" {
 test "a view that would replace both faces names both" {
   set_time_limit(5m)
   tab = standing_at(curlew(23_000, 30_000), [squire_42, viking_69])
-  expect forecast(tab) == "This would replace 2 postcards. The shutter will ask first."
+  expect shown_forecast(tab) == "This would replace 2 postcards. The shutter will ask first."
   tab.click("Take postcard")
   named = "The Squire of Curlew Pike (42) and The Viking of Curlew Pike (69)"
   expect tab.is_visible("This 74 would take the place of {named}.")
@@ -77,7 +78,7 @@ test "a view that would replace both faces names both" {
 test "a better Viking replaces the Viking at once, and the Squire stays" {
   set_time_limit(5m)
   tab = standing_at(viking_75, [squire_42, viking_69])
-  expect forecast(tab) == "This beats your 69 of this view."
+  expect shown_forecast(tab) == "This beats your 69 of this view."
   tab.click("Take postcard")
   expect not tab.is_visible("Replace") and album(tab) == ["The Squire, 42", "The Viking, 75"]
 }
@@ -86,7 +87,29 @@ test "the Judge looks the same way as the Viking, so 10,000 years don't earn him
   set_time_limit(5m)
   tab = standing_at(viking_75.after(10_000), [viking_75])
   expect tab.texts(css(".readout h2, .score strong")) == ["70", "The Judge of Curlew Pike"]
-  expect forecast(tab) == "Your album has this view, at 75."
+  expect shown_forecast(tab) == "Your album has this view, at 75."
   tab.click("Take postcard")
   expect album(tab) == ["The Viking, 75"]
+}
+
+test "a postcard from an earlier version is replaced like a new one" {
+  set_time_limit(5m)
+  (old_view, asks) = each((viking_69, false), (squire_42, true))
+  tab = standing_at(curlew(23_000, 30_000), [old_view], is_old: true)
+  tab.click("Take postcard")
+  expect tab.is_visible("Replace") == asks
+  expect album(tab) == [if asks { "The Squire, 42" } else { "The Viking, 74" }]
+}
+
+test "Undo puts an earlier version's Viking back beside the Squire, from another district" {
+  set_time_limit(5m)
+  tab = standing_at(squire_53, [viking_75], is_old: true)
+  for step in [
+    "Album 1", css(".postcard"), "Throw away", "Close", "Take postcard", "Next district",
+  ] {
+    tab.click(step)
+  }
+
+  tab.click("Undo")
+  expect album(tab) == ["The Squire, 53", "The Viking, 75"]
 }

@@ -28,7 +28,7 @@ pub live are_years_passing = @shot.years != (if @is_later { long_sleep } else { 
 // It's chosen as a walk begins, so that a crag that passes in front doesn't steal the camera.
 var following: Size? = none
 
-live district_number = @shot.district
+pub live district_number = @shot.district
 pub live land = Scene(@district_number)
 pub live sighting = camera.sight(@land.district, @shot)
 

@@ -48,8 +48,8 @@ view Verdict(seen: Sighting) {
     <MarkRow label="Framing" mark={marks.framing}/>
   </ul>
   <p class="advice">{advice(seen)}</p>
-  if collection.prospect is some(card) {
-    <p class="standing">{forecast(collection.kept.standing(card))}</p>
+  if collection.forecast is some(standing) {
+    <p class="standing">{forecast(standing)}</p>
   }
 }
 

@@ -3,7 +3,7 @@ import json { Json }
 import ../land/district { DistrictNumber }
 import ./framing { Framing, degree, full_turn }
 import ./marks { Score }
-import ./postcard { Postcard }
+import ./postcard { Postcard, with_gazes }
 
 const same_side = 25 * degree
 
@@ -45,6 +45,13 @@ pub type Album { pub readonly cards: List<Postcard> }
 pub Album is Json
 
 pub fn Album.new() -> Album { Album { cards: [] } }
+
+// A postcard with no gaze shares a place with every view from its side, until this has found one.
+pub fn Album.with_gazes(self, district: DistrictNumber) -> Album {
+  claim result.cards == with_gazes(@cards, district)
+
+  Album { cards: with_gazes(@cards, district) }
+}
 
 // The postcards that a new one has to beat.
 fn Album.rivals(self, card: Postcard) -> List<Postcard> {

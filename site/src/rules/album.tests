@@ -79,9 +79,10 @@ test "an album that the page has saved can still be read" {
   sample = `{"cards":[{"shot":{"district":1,"years":0,"pace":222,"pan":178731,"tilt":19000,"field":60000},"crag":0,"side":358731,"name":"The Old Man of Beacon Crag","score":71,"is_revisited":true}]}`
   district = District(1)
   seen = sight(district, trailhead(district)) else panic("no face")
-  expect json.try_decode<Album>(sample)?.cards == [
-    Postcard { ..Postcard(district, trailhead(district), seen), gaze: none, is_revisited: true },
-  ]
+  taken = Postcard { ..Postcard(district, trailhead(district), seen), is_revisited: true }
+  album = json.try_decode<Album>(sample) else panic("it can't be read")
+  expect album.cards == [Postcard { ..taken, gaze: none }] and album.with_gazes(2) == album
+  expect album.with_gazes(1).cards == [taken]
 }
 
 // A view from `degrees` round the rock, with the camera pointed `aim` to the right of it.

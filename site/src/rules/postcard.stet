@@ -1,7 +1,7 @@
 import json { Json }
-import ../land/district { District }
+import ../land/district { District, DistrictNumber }
 import ../land/trail { Pace, bearing_of }
-import ./camera { Gaze, Sighting }
+import ./camera { Gaze, Sighting, sight }
 import ./framing { Bearing, Framing, angle_of, full_turn, short_way }
 import ./marks { Score }
 import ./names { local_name }
@@ -44,4 +44,26 @@ pub fn Postcard.aim(self) -> Int { short_way(@side + full_turn / 2, @shot.pan, f
 fn side_of(district: District, crag: Size, pace: Pace) -> Bearing {
   way_back = district.trail.spot(pace) - district.crags[crag].foot
   angle_of(bearing_of(way_back)).floor_mod(full_turn)
+}
+
+// Reads the framing again of each postcard from one district that was saved with no gaze. Building
+// a district is slow, so it's done only for those that are about to be compared.
+pub fn with_gazes(cards: [Postcard], number: DistrictNumber) -> List<Postcard> {
+  claim result.size == cards.size
+  claim every i, card in cards {
+    result[i] == Postcard { ..card, gaze: result[i].gaze }
+      and (card.gaze is none or result[i].gaze == card.gaze)
+  }
+
+  if not cards.any(card => card.lacks_gaze_in(number)) { return cards }
+  district = District(number)
+  cards.map(card => if card.lacks_gaze_in(number) {
+    Postcard { ..card, gaze: sight(district, card.shot)?.gaze }
+  } else {
+    card
+  })
+}
+
+fn Postcard.lacks_gaze_in(self, number: DistrictNumber) -> Bool {
+  @gaze is none and @shot.district == number
 }
