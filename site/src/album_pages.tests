@@ -291,7 +291,7 @@ test "she's told if her album can't be read, and its text is kept" {
   set_time_limit(5m)
   tab = come_back([beside(0, 50), beside(90, 60)])
   expect not tab.is_visible(unreadable)
-  damaged = (tab.stored(:unsent, "album") else panic("no album")).replace(":60,", ":160,")
+  damaged = (tab.stored(:unsent, "album") else panic("no album")).first_bytes(200)
   tab.store(:unsent, "album", damaged, is_heard: false)
   tab.reload()
   expect tab.is_visible(unreadable)
@@ -299,23 +299,28 @@ test "she's told if her album can't be read, and its text is kept" {
   expect tab.stored(:unsent, "album.unread") == damaged
 }
 
+fn left_out(some_were: Str) -> Text { "Your saved album is damaged, and {some_were} left out." }
+
 test "whatever is saved, and wherever, she either gets her postcards or is told" {
   set_time_limit(5m)
   tab = come_back([beside(0, 50), beside(90, 60)])
   whole = tab.stored(:unsent, "album") else panic("no album")
   area = each(TabStorageArea.local, :unsent)
   tab.store(:unsent, "album", none)
-  for text in [
-    whole,
-    whole.first_bytes(200),
-    whole.replace("\"district\":1", "\"district\":78"),
-    whole.replace("{beside(90, 60).side}", "{beside(0, 50).side}"),
-    whole.replace("cards", "pages"),
-  ] {
+  cases: List<(Text, Int, Text?)> = [
+    (whole, 2, none),
+    (whole.first_bytes(200), 0, unreadable),
+    (whole.replace("\"district\":1", "\"district\":78"), 0, left_out("2 postcards were")),
+    (whole.replace("{beside(90, 60).side}", "{beside(0, 50).side}"), 1, left_out("1 postcard was")),
+    (whole.replace("cards", "pages"), 0, unreadable),
+  ]
+
+  for (text, count, notice) in cases {
     tab.store(area, "album", text, is_heard: false)
     tab.reload()
-    expect tab.is_visible("Album 2") == (text == whole)
-    expect tab.is_visible(unreadable) == (text != whole)
+    expect tab.is_visible("Album {count}")
+    expect tab.count(css(".toast")) == (if notice is none { 0 } else { 1 })
+    if notice is some(words) { expect tab.is_visible(words) }
   }
 
   // Once she has begun another album, the old one is no longer news.

@@ -5,13 +5,36 @@ import ./hike
 import ./rules/album { Album, Standing }
 import ./rules/framing { Framing }
 import ./rules/postcard { Postcard, with_gazes }
+import ./rules/salvage { salvage }
 
 // Earlier versions of the page kept the album here. It stands in until her next change.
-live inherited = storage.slot("album", Album())
+live inherited_text = storage.slot("album", "", from_text: as_found, to_text: as_it_is)
+live inherited = salvage(@inherited_text.value)
 
-// Only this area outlasts a browser that's killed.
-live saved = storage.slot("album", @inherited.value, area: :unsent)
-pub live kept = @saved.value
+// Only this area outlasts a browser that's killed. The slot reads only a whole album, so that it
+// keeps any other text under "album.unread" when it next saves.
+live saved = storage.slot("album", @inherited?.album else Album(), area: :unsent)
+live saved_text = storage.slot("album", "", from_text: as_found, to_text: as_it_is, area: :unsent)
+
+fn as_found(text: Str) -> Text? { text }
+fn as_it_is(text: Text) -> Text { text }
+
+live salvaged = if @saved.is_unreadable { salvage(@saved_text.value) } else { none }
+
+// Once she has changed what was salvaged, the slot has it, even if there's no room to save it.
+live stand_in = if @saved.has_failed { none } else { @salvaged }
+pub live kept = @stand_in?.album else @saved.value
+
+// Changes the newest album, or what can be salvaged of it. Nothing is saved if the change fails.
+fn change<R: Owned, E>(make_change: pure fn(edit Album) -> R fails E) -> R fails E {
+  @saved_text.read_again()
+  @saved.read_again()
+  start = @stand_in
+  @saved.change(it => {
+    if start is some(rescued) { it = rescued.album }
+    make_change(edit it)
+  })
+}
 
 // The postcard that the shutter would take now.
 pub live prospect = if hike.sighting is some(seen) and not hike.are_years_passing {
@@ -44,21 +67,23 @@ pub action take_postcard() {
   }
 }
 
+data Refused { standing: Standing }
+
 // Returns what became of the postcard. If it would displace any that she wasn't `told` of, she's
 // asked first, and the answer is none unless she agrees.
 fn offer(card: Postcard, told: [Postcard]) -> Standing? {
-  (standing, is_kept) = @saved.change(it => {
-    var album = it.with_gazes(card.shot.district)
-    outcome = (album.standing(card), album.offer(card, told))
-    if outcome.1 { it = album }
-    outcome
-  })
-
-  if is_kept or standing is :outdone(_) { return standing }
-  losses = standing.losses()
-  named = losses.map(it => "{it.name} ({it.score})").join(" and ")
-  warning = "This {card.score} would take the place of {named}."
-  if await toasts.show_with_button(warning, "Replace") { await offer(card, losses) } else { none }
+  change(album => {
+    album = album.with_gazes(card.shot.district)
+    standing = album.standing(card)
+    if not album.offer(card, told) { fail Refused { standing } }
+    standing
+  }) catch refused {
+    if refused.standing is :outdone(_) { return refused.standing }
+    losses = refused.standing.losses()
+    named = losses.map(it => "{it.name} ({it.score})").join(" and ")
+    warning = "This {card.score} would take the place of {named}."
+    if await toasts.show_with_button(warning, "Replace") { await offer(card, losses) } else { none }
+  }
 }
 
 fn news(card: Postcard, standing: Standing) -> Text {
@@ -72,12 +97,12 @@ fn news(card: Postcard, standing: Standing) -> Text {
   }
 }
 
-pub fn mark_revisited(shot: Framing) { @saved.change(it => it.mark_revisited(shot)) }
+pub fn mark_revisited(shot: Framing) { change(it => it.mark_revisited(shot)) }
 
 pub action discard(card: Postcard) {
   overlap if running
 
-  @saved.change(it => it.remove(card.shot))
+  change(it => it.remove(card.shot))
   if await toasts.show_with_button("{card.name} is out of the album.", "Undo") {
     if await offer(with_gazes([card], card.shot.district)[0], []) is some(:outdone(_)) {
       toasts.show("The album now has one that's as good.")
@@ -95,13 +120,32 @@ task save_when_there_is_room {
   }
 }
 
+live is_inheriting = @saved.found is none and @salvaged is none
+
 // Storage keeps the text of an album that it can't read, but says nothing.
 task warn_if_unreadable {
-  run while @saved.is_unreadable or (@saved.found is none and @inherited.is_unreadable)
+  run while (@saved.is_unreadable and @salvaged is none)
+    or (@is_inheriting and @inherited_text.found is not none and @inherited is none)
 
   toasts.show(
     "The album that's saved in this browser can't be read, and has been set aside.",
     kind: :error,
+    duration: 0s,
+  )
+}
+
+live left_out = (if @is_inheriting { @inherited?.left_out } else { @stand_in?.left_out }) else 0
+
+// A toast with a button is the kind that goes when its task is stopped.
+task tell_what_was_left_out {
+  run while @left_out > 0
+  restart on @left_out
+
+  were = @left_out.with_noun("postcard was", "postcards were")
+  _ = await toasts.show_with_button(
+    "Your saved album is damaged, and {were} left out.",
+    "OK",
+    kind: :warning,
     duration: 0s,
   )
 }

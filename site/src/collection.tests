@@ -1,5 +1,8 @@
-import test_tabs { BrowserTab, css, wait }
+import json
+import test_tabs { BrowserTab, TabStorageArea, css, wait }
 import ./hiker { come_back, postcard_of, saved_cards }
+import ./land/district { District }
+import ./rules/walk { close_up, trailhead }
 
 with test_tabs
 
@@ -112,4 +115,83 @@ test "Undo puts an earlier version's Viking back beside the Squire, from another
 
   tab.click("Undo")
   expect album(tab) == ["The Squire, 53", "The Viking, 75"]
+}
+
+const one_left_out = "Your saved album is damaged, and 1 postcard was left out."
+
+const opening = trailhead(District(1))
+
+// An album's text as an earlier version wrote it, whether or not these belong in one.
+fn text_of(shots: [Framing]) -> Text {
+  "\{\"cards\":{json.encode(shots.map(it => Postcard { ..postcard_of(it), gaze: none }))}}"
+}
+
+// Postcards of three crags, with the second one's 42 changed to 160.
+fn damaged() -> Text {
+  text_of([trailhead(District(2)), squire_42, opening]).replace(":42,", ":160,")
+}
+
+fn open_with(text: Str, view: Framing, area: TabStorageArea = :unsent) -> BrowserTab {
+  tab = come_back([], view: view)
+  tab.store(:unsent, "album", none)
+  tab.store(area, "album", text, is_heard: false)
+  tab.reload()
+  tab
+}
+
+test "one bad postcard doesn't cost her the rest, and she's told until she changes the album" {
+  set_time_limit(5m)
+  (area, key) = each((TabStorageArea.unsent, "album.unread"), (TabStorageArea.local, "album"))
+  tab = open_with(damaged(), trailhead(District(3)), area: area)
+  expect tab.is_visible("Album 2") and tab.is_visible(one_left_out)
+  tab.reload()
+  wait(1m)
+  expect tab.is_visible(one_left_out)
+  tab.click("Take postcard")
+  expect not tab.is_visible(one_left_out)
+  tab.reload()
+  expect tab.is_visible("Album 3") and tab.count(css(".toast")) == 0
+  expect saved_cards(tab).map(it => it.shot)
+    == [opening, trailhead(District(2)), trailhead(District(3))]
+  for step in ["Album 3", css(".postcard"), "Throw away"] { tab.click(step) }
+  expect tab.stored(area, key) == damaged()
+}
+
+test "a saved album that holds one view twice opens with the better" {
+  set_time_limit(5m)
+  tab = open_with(text_of([opening, close_up(District(1), opening, 0)]), opening)
+  expect tab.is_visible(one_left_out)
+  tab.click("Album 1")
+  expect tab.texts(css(".postcard")) == ["86 The Old Man of Beacon Crag"]
+}
+
+test "a shutter that changes nothing leaves a damaged album, and the news of it, as they are" {
+  set_time_limit(5m)
+  tab = open_with(damaged(), opening)
+  tab.click("Take postcard")
+  expect tab.is_visible("Your album keeps the 71 that it has of this view.")
+  expect tab.is_visible(one_left_out) and tab.stored(:unsent, "album") == damaged()
+}
+
+test "an album that's damaged behind this tab's back is salvaged before it's changed" {
+  set_time_limit(5m)
+  tab = come_back([postcard_of(opening)], view: trailhead(District(3)))
+  if each(true, false) { tab.store(:unsent, "album", none) }
+  is_heard = each(true, false)
+  tab.store(:unsent, "album", damaged(), is_heard: is_heard)
+  expect tab.is_visible(one_left_out) == is_heard and tab.count(css(".toast")) <= 1
+  tab.click("Take postcard")
+  expect saved_cards(tab).size == 3 and tab.stored(:unsent, "album.unread") == damaged()
+}
+
+test "a damaged album's text and its postcards outlast a spell of full storage" {
+  set_time_limit(5m)
+  tab = open_with(damaged(), trailhead(District(3)))
+  tab.set_storage_full(true)
+  tab.click("Take postcard")
+  tab.click("Take postcard")
+  expect tab.is_visible("Album 3") and not tab.is_visible(one_left_out)
+  tab.set_storage_full(false)
+  wait(5s)
+  expect saved_cards(tab).size == 3 and tab.stored(:unsent, "album.unread") == damaged()
 }

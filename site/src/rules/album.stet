@@ -46,6 +46,28 @@ pub Album is Json
 
 pub fn Album.new() -> Album { Album { cards: [] } }
 
+// Takes postcards best first, the earlier on a tie, and leaves out any that's like one it has kept.
+pub fn Album.best_of(found: [Postcard]) -> Album {
+  claim every kept in result.cards { found.has(kept) }
+
+  // A postcard is left out only for one of the same view that's at least as good.
+  claim every card in found {
+    any kept in result.cards {
+      kept == card or (nearly_identical(kept, card) and kept.score >= card.score)
+    }
+  }
+
+  var album = Album()
+  for card in found.sorted_by(it => 100 - it.score) { _ = album.offer(card, []) }
+  album
+}
+
+// The districts in which some of these postcards would have to share a place.
+pub fn crowded_districts(cards: [Postcard]) -> Set<DistrictNumber> {
+  crowded = cards.filter(card => cards.count(other => share_a_place(other, card)) > 1)
+  Set.of(crowded.map(card => card.shot.district))
+}
+
 // A postcard with no gaze shares a place with every view from its side, until this has found one.
 pub fn Album.with_gazes(self, district: DistrictNumber) -> Album {
   claim result.cards == with_gazes(@cards, district)

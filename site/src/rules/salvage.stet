@@ -1,0 +1,17 @@
+// What can be kept of a saved album that may be damaged.
+import json { Json, RawJson }
+import ./album { Album, crowded_districts }
+import ./postcard { Postcard, with_gazes }
+
+pub data Salvage { album: Album, left_out: Size }
+
+data Entries is Json { cards: List<RawJson> }
+
+// It's none if the text isn't a list of postcards at all.
+pub fn salvage(text: Str) -> Salvage? {
+  Entries { cards: entries } = try json.try_decode<Entries>(text)
+  var cards = entries.filter_map(entry => json.try_decode<Postcard>(entry.text()))
+  for district in crowded_districts(cards) { cards = with_gazes(cards, district) }
+  album = Album.best_of(cards)
+  Salvage { album, left_out: entries.size - album.cards.size }
+}
