@@ -58,7 +58,18 @@ pub fn Album.best_of(found: [Postcard]) -> Album {
   }
 
   var album = Album()
-  for card in found.sorted_by(it => 100 - it.score) { _ = album.offer(card, []) }
+  ranked = found.sorted_by(it => 100 - it.score)
+  for at, card in ranked {
+    invariant every kept in album.cards { ranked[..at].has(kept) }
+    invariant every earlier in ranked[..at] {
+      any kept in album.cards {
+        kept == earlier or (nearly_identical(kept, earlier) and kept.score >= earlier.score)
+      }
+    }
+
+    _ = album.offer(card, [])
+  }
+
   album
 }
 
