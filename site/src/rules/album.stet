@@ -1,7 +1,7 @@
 // The album, in which nearly identical views of one rock share a place.
 import json { Json }
 import ../land/district { DistrictNumber }
-import ./framing { Framing, degree, full_turn }
+import ./framing { Framing, degree, full_turn, short_way }
 import ./marks { Score }
 import ./postcard { Postcard, with_gazes }
 
@@ -34,6 +34,14 @@ fn share_a_place(a: Postcard, b: Postcard) -> Bool {
   if min(gap, full_turn - gap) > same_side { return false }
   if a.gaze is none or b.gaze is none or a.gaze == b.gaze { return true }
   4 * (a.aim() - b.aim()).abs() <= max(a.shot.field, b.shot.field)
+}
+
+// With a rock in front of her, a nudge never earns a second place, whichever face it picks.
+pub proof fn a_nudge_is_the_same_picture(card: Postcard, nudged: Postcard) {
+  require card.shot.district == nudged.shot.district and card.crag == nudged.crag
+  require card.side == nudged.side and card.aim().abs() <= 90 * degree
+  require 4 * short_way(card.shot.pan, nudged.shot.pan, full_turn).abs() <= card.shot.field
+  claim share_a_place(card, nudged) and share_a_place(nudged, card)
 }
 
 pub type Album { pub readonly cards: List<Postcard> }
