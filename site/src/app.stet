@@ -4,7 +4,7 @@ import widgets/tooltips
 import ./album_pages { AlbumPages }
 import ./collection
 import ./controls { Controls }
-import ./guide { Guide }
+import ./help { Help }
 import ./keys
 import ./readout { Readout }
 import ./sheets
@@ -19,9 +19,9 @@ view Page() {
       </hgroup>
       <button
         class="paper icon"
-        aria-label="Field guide"
-        data-tip="Field guide"
-        on.click={sheets.show(:guide)}
+        aria-label="Help"
+        data-tip="Help"
+        on.click={sheets.show(:help)}
       >
         <Icon name={icons.info}/>
       </button>
@@ -36,7 +36,7 @@ view Page() {
     <Readout/>
     <TrailMap/>
     if sheets.open == :album { <AlbumPages on.close={sheets.close()}/> }
-    if sheets.open == :guide { <Guide on.close={sheets.close()}/> }
+    if sheets.open == :help { <Help on.close={sheets.close()}/> }
     <toasts.ToastList/>
     <tooltips.Tooltips/>
   </main>

@@ -16,7 +16,7 @@ pub type Order =
   | shutter
   | album
   | years
-  | guide
+  | help
 
 pub const commands: List<Command<Order>> = [
   Command { id: :left, label: "Look left", keys: "left" },
@@ -29,7 +29,7 @@ pub const commands: List<Command<Order>> = [
   Command { id: :shutter, label: "Take a postcard", keys: "p" },
   Command { id: :album, label: "Open the album", keys: "b" },
   Command { id: :years, label: "Go on 10,000 years, or back to today", keys: "t" },
-  Command { id: :guide, label: "Open this guide", keys: "?" },
+  Command { id: :help, label: "Open this help", keys: "?" },
 ]
 
 // How much of the frame an arrow key turns by.
@@ -69,6 +69,6 @@ fn obey(order: Order) {
     :shutter => collection.take_postcard()
     :album => sheets.show(:album)
     :years => hike.travel_in_time()
-    :guide => sheets.show(:guide)
+    :help => sheets.show(:help)
   }
 }

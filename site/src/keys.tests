@@ -3,14 +3,14 @@ import ./hiker { bearings, set_out }
 
 with test_tabs
 
-test "the guide lists the keys, and they rest while it's open" {
+test "Help lists the keys, and they rest while it's open" {
   set_time_limit(5m)
   tab = set_out()
   start = bearings(tab)
   tab.press("?")
-  expect tab.has_text(css(".guide"), "Take a postcard")
+  expect tab.texts(css(".help h2")) == ["Help"] and tab.has_text(css(".help"), "Take a postcard")
   for key in ["w", "e", "p", "escape"] { tab.press(key) }
-  expect tab.count(css(".guide")) == 0 and bearings(tab) == start and tab.is_visible("Album 0")
+  expect tab.count(css(".help")) == 0 and bearings(tab) == start and tab.is_visible("Album 0")
 }
 
 test "a held key goes on aiming, but doesn't go on pressing the shutter or the hourglass" {

@@ -1,7 +1,7 @@
 // Which dialog is open over the landscape.
 import ./hike
 
-pub type Sheet = album | guide
+pub type Sheet = album | help
 
 pub var open: Sheet? = none
 

@@ -4,10 +4,10 @@ import widgets/dialog
 import widgets/shortcuts
 import ./keys
 
-pub view Guide(on.close) {
-  <dialog.Dialog class="guide paper" aria-label="Field guide" on.close={on.close()}>
+pub view Help(on.close) {
+  <dialog.Dialog class="help paper" aria-label="Help" on.close={on.close()}>
     <header>
-      <h2>"Field guide"</h2>
+      <h2>"Help"</h2>
       <button class="ghost icon" aria-label="Close" on.click={on.close()}>
         <Icon name={icons.x}/>
       </button>

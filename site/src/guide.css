@@ -1,3 +1,0 @@
-.guide { width: min(50rem, 100vw - 1rem); max-width: none; }
-p { margin: 0; }
-b { color: var(--rust); }
