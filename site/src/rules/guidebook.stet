@@ -1,5 +1,5 @@
 // The guidebook, which says where each of a district's better crags looks its best.
-import ../land/district { District, DistrictNumber }
+import ../land/district { District, DistrictNumber, district_count }
 import ../land/trail { Pace }
 import ./camera { sight }
 import ./framing { Framing }
@@ -9,6 +9,21 @@ import ./walk { close_up, trailhead }
 
 // The `pace` is where the author stood, and the `par` is what the camera gave there.
 pub data Entry { district: DistrictNumber, crag: Size, pace: Pace, par: Score }
+
+// A line for each district, with the crag, pace and par of each entry. survey.stet works those out.
+const printed: Str = embed "guidebook.txt"
+const chapters = List.filled_by(district_count, i => read_line(i + 1, printed.lines()[i]))
+
+fn read_line(district: DistrictNumber, line: Str) -> List<Entry> {
+  line.words().list().map(word => {
+    [crag, pace, par] =
+      word.split(',').list().filter_map(it => it.to_int()) else panic("can't read {word}")
+    Entry { district, crag, pace, par }
+  })
+}
+
+// Highest par first, and then by the crag's name. They depend on nothing but the district.
+pub fn entries_in(number: DistrictNumber) -> List<Entry> uses nothing { chapters[number - 1] }
 
 // What tapping a crag gives, today, from a pace of the trail.
 pub fn close_up_from(district: District, pace: Pace, crag: Size) -> Framing {

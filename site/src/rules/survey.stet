@@ -1,5 +1,6 @@
-// How the guidebook's author found its entries.
-import ../land/district { District }
+// How the guidebook's author found its entries. That takes 720 readings for each district, so the
+// page never does it. It has the results in guidebook.txt, which a test compares with these.
+import ../land/district { District, DistrictNumber }
 import ../land/trail { Pace, paces }
 import ./camera { sight }
 import ./framing { short_way }
@@ -61,4 +62,9 @@ fn best_stop(district: District, crag: Size) -> Entry? {
 fn reading(district: District, pace: Pace, crag: Size) -> Score? {
   seen = try sight(district, close_up_from(district, pace, crag))
   if seen.crag == crag { seen.score() } else { none }
+}
+
+// A district's line of guidebook.txt.
+pub fn printed_line(number: DistrictNumber) -> Text {
+  survey(District(number)).map(it => "{it.crag},{it.pace},{it.par}").join(" ")
 }

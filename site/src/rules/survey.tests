@@ -1,3 +1,5 @@
+import ../land/district { district_count }
+import ./guidebook { entries_in }
 import ./names { local_name }
 
 fn crag_named(district: District, name: Str) -> Size {
@@ -47,4 +49,10 @@ test "entries with the same par are in the order of their crags' names" {
   expect entries.size == 11
   expect entries.filter(it => it.par == 82).map(it => district.crags[it.crag].name)
     == ["Beacon Tor", "Hart Scar", "Wether Rigg"]
+}
+
+test "the printed guidebook is just what a survey of each district finds" {
+  set_time_limit(10m)
+  number = each(1..=district_count)
+  expect entries_in(number) == survey(District(number))
 }
