@@ -5,6 +5,7 @@ import ./land/district { District }
 import ./rules/album { Album }
 import ./rules/camera { sight }
 import ./rules/framing { Framing }
+import ./rules/guidebook { entries_in }
 import ./rules/postcard { Postcard }
 
 pub const finder = css(".viewfinder")
@@ -71,3 +72,15 @@ pub fn bearings(tab: BrowserTab) -> Bearings {
 }
 
 pub fn score(tab: BrowserTab) -> Text { tab.texts(css(".score strong"))[0] }
+
+pub fn authors_view(number: Int, crag: Str) -> Framing {
+  district = District(number)
+  entry = entries_in(number).first_where(it => district.crags[it.crag].name == crag)
+  (entry else panic("{crag} is unlisted")).shot(district)
+}
+
+pub fn tally(tab: BrowserTab) -> Text { tab.texts(css(".map .tally"))[0] }
+
+pub fn state_on_map(tab: BrowserTab, crag: Str) -> Text? {
+  tab.attribute("Walk to {crag}", "aria-description")
+}

@@ -24,12 +24,14 @@ p { margin: 0; color: var(--faded); font-size: 0.8rem; text-align: center; }
   min-height: 0;
   padding: 0;
   border-radius: 50%;
-  color: var(--faded);
   translate: -50% -50%;
 }
 
 .crag:hover { background: #fff; }
-.crag.collected { background: var(--rust); color: #fff; }
+
+.tally { color: var(--ink); font-size: 0.95rem; font-weight: 600; }
+.legend { display: grid; grid-template-columns: auto auto; justify-content: center; gap: 0.2rem 1rem; margin: 0.5rem 0 0; padding: 0; }
+.legend li { display: flex; align-items: center; gap: 0.3rem; margin: 0; color: var(--faded); font-size: 0.75rem; }
 
 @media (width > 980px) {
   .map { top: var(--panel-top); left: 1.25rem; width: var(--panel-width); }

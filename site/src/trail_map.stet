@@ -5,14 +5,19 @@ import ./hike
 import ./land/district { Crag, district_count }
 import ./land/place_names
 import ./land/trail { Spot, toward }
+import ./progress_mark { ProgressMark, label_of }
 import ./rules/framing { radians }
+import ./rules/guidebook { entries_in }
+import ./rules/matching { Progress, Tally, progress }
 
 // How many meters the map shows on each side of its middle.
 const reach = 360.0
 
 pub view TrailMap() {
   live number = hike.shot.district
-  live collected = Set.of(collection.kept.page(@number).map(card => Int(card.crag)))
+  live entries = entries_in(@number)
+  live listed = Map.of(@entries, entry => (Int(entry.crag), progress(entry, collection.kept)))
+  live tally = Tally(@entries, collection.kept)
 
   <nav class="map paper" aria-label="Map">
     <header>
@@ -37,14 +42,17 @@ pub view TrailMap() {
     <div class="chart">
       <Route/>
       for i, crag in hike.land.district.crags key i {
-        <CragButton crag={crag} is_collected={@collected.has(i)} on.choose={hike.visit(i)}/>
+        <CragButton crag={crag} state={@listed.get(i)} on.choose={hike.visit(i)}/>
       }
     </div>
-    <p>
-      "Postcards of {@collected.size} of {hike.land.district.crags.size} crags."
-      <br/>
-      "Choose one to walk there."
-    </p>
+    <p class="tally">{@tally.summary()}</p>
+    <p>"Choose a crag to walk there."</p>
+    <ul class="legend">
+      <li><ProgressMark state={none}/>{label_of(none)}</li>
+      for state in Progress.all {
+        <li><ProgressMark state={state}/>{state.label}</li>
+      }
+    </ul>
   </nav>
 }
 
@@ -71,16 +79,16 @@ view Route() {
 // North is up, which is the negative way in SVG.
 fn svg_points(spots: [Spot]) -> Text { spots.map(it => "{it.x.round()},{-it.y.round()}").join(" ") }
 
-view CragButton(crag: Crag, is_collected: Bool, on.choose) {
+view CragButton(crag: Crag, state: Progress?, on.choose) {
   <button
     class="plain crag"
-    class.collected={is_collected}
     aria-label="Walk to {crag.name}"
-    data-tip={if is_collected { "{crag.name}, in your album" } else { crag.name }}
+    aria-description={label_of(state)}
+    data-tip="{crag.name}: {label_of(state)}"
     style.left="{50.0 + 50.0 * crag.foot.x / reach}%"
     style.top="{50.0 - 50.0 * crag.foot.y / reach}%"
     on.click={on.choose()}
   >
-    <Icon name={if is_collected { icons.smile } else { icons.mountain }}/>
+    <ProgressMark state={state}/>
   </button>
 }

@@ -1,6 +1,10 @@
 import test_tabs { css, wait }
-import ./hiker { bearings, come_back, far_off, postcard_of, resting_view, score, set_out }
+import ./hiker {
+  authors_view, state_on_map, tally, bearings, come_back, far_off, postcard_of, resting_view, score,
+  set_out,
+}
 import ./land/district { District }
+import ./rules/postcard { Postcard }
 import ./rules/walk { trailhead }
 
 with test_tabs
@@ -18,17 +22,51 @@ test "choosing a crag walks to it, and the map shows her looking its way" {
   expect east.atan2(north).to_degrees().floor_mod(360.0).is_near(F64(bearings(tab).pan), 3.0)
 }
 
-test "each district counts its own postcards" {
+test "the map starts with none matched, and tells the unlisted crags from the open ones" {
   set_time_limit(5m)
   tab = set_out()
+  expect tally(tab) == "0 of 9 matched"
+  for crag in District(1).crags {
+    is_unlisted = crag.name is "Kestrel Pike" | "Rowan Pike" | "Raven Crag"
+    expect state_on_map(tab, crag.name) == (if is_unlisted { "Unlisted" } else { "Open" })
+  }
+}
+
+test "each district counts its own matches" {
+  set_time_limit(5m)
+  tab = come_back([], view: authors_view(1, "Beacon Crag"))
   expect tab.is_disabled("Previous district")
   tab.press("p")
-  expect tab.has_text(css(".map"), "Postcards of 1 of 12 crags.")
-  expect tab.name_of(css(".collected")) == "Walk to Beacon Crag"
+  expect tally(tab) == "1 of 9 matched"
+  expect tab.name_of(css(".crag:has(.matched)")) == "Walk to Beacon Crag"
   tab.click("Next district")
-  expect tab.texts(css(".map h2")) == ["Mickle Moor"] and tab.count(css(".collected")) == 0
+  expect tab.texts(css(".map h2")) == ["Mickle Moor"] and tab.count(css(".crag .matched")) == 0
+  expect tally(tab) == "0 of 9 matched"
   tab.click("Previous district")
-  expect tab.texts(css(".map h2")) == ["Winder Fells"] and tab.count(css(".collected")) == 1
+  expect tab.texts(css(".map h2")) == ["Winder Fells"] and tab.count(css(".crag .matched")) == 1
+}
+
+test "each state of a crag has a shape of its own" {
+  set_time_limit(5m)
+  (hob, fox) = (postcard_of(authors_view(1, "Hob Edge")), postcard_of(authors_view(1, "Fox Scar")))
+  tab = come_back([hob, Postcard { ..fox, score: 79 }])
+  crags = ["Raven Crag", "Beacon Crag", "Hob Edge", "Fox Scar"]
+  expect crags.map(it => state_on_map(tab, it)) == ["Unlisted", "Open", "Matched", "Bettered"]
+  shapes =
+    crags.map(it => tab.attribute(css("[aria-label='Walk to {it}'] path:first-of-type"), "d"))
+  expect Set.of(shapes).size == 4 and tally(tab) == "2 of 9 matched"
+}
+
+test "a postcard from an earlier version counts, and so does one that's salvaged" {
+  set_time_limit(5m)
+  cards =
+    ["Hob Edge", "Fox Scar"].map(it => Postcard { ..postcard_of(authors_view(1, it)), gaze: none })
+  whole = come_back(cards, browser: "old").stored(:unsent, "album") else panic("no album")
+  tab = set_out()
+  tab.store(:local, "album", whole)
+  expect tally(tab) == "2 of 9 matched"
+  tab.store(:unsent, "album", whole.replace("\"score\":78", "\"score\":178"))
+  expect tally(tab) == "1 of 9 matched" and state_on_map(tab, "Fox Scar") == "Open"
 }
 
 test "leaving for another district ends a walk to a crag" {
@@ -51,10 +89,10 @@ test "a reload finds her where she last stood still" {
   expect bearings(tab) == spot and score(tab) == before
 }
 
-test "the map marks the crag that a postcard is of, and the next district is in the same year" {
+test "the map marks the crag that a postcard matches, and the next district is in the same year" {
   set_time_limit(5m)
-  tab = come_back([postcard_of(far_off)], view: far_off)
-  expect tab.name_of(css(".collected")) == "Walk to Rowan Pike"
+  tab = come_back([Postcard { ..postcard_of(far_off), score: 75 }], view: far_off)
+  expect tab.name_of(css(".crag:has(.matched)")) == "Walk to Rowan Pike"
   tab.click("Next district")
   expect tab.texts(css(".year")) == ["10,000 years later"]
   expect resting_view(tab) == trailhead(District(3)).after(10_000)
