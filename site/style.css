@@ -40,6 +40,15 @@ dialog h2 { flex: 1; margin: 0; font: italic 600 1.6rem/1.15 var(--font-heading)
 .masthead p { display: none; }
 .masthead h1 { margin: 0; font: italic 600 1.25rem/1.1 var(--font-heading); }
 
+@media (width < 520px) {
+  .masthead { gap: 0.2rem; }
+  .masthead button:not(.icon) { gap: 0.25rem; padding-inline: 0.3rem; }
+}
+
+@media (width < 360px) {
+  .masthead .word { display: none; }
+}
+
 /* In a wide one, they float over the landscape. */
 @media (width > 980px) {
   .hike { position: relative; display: block; }

@@ -4,6 +4,7 @@ import widgets/tooltips
 import ./album_pages { AlbumPages }
 import ./collection
 import ./controls { Controls }
+import ./guidebook_pages { GuidebookPages }
 import ./help { Help }
 import ./keys
 import ./readout { Readout }
@@ -25,6 +26,10 @@ view Page() {
       >
         <Icon name={icons.info}/>
       </button>
+      <button class="paper" aria-label="Guidebook" on.click={sheets.show(:guidebook)}>
+        <Icon name={icons.book_open_text}/>
+        <span class="word">"Guidebook"</span>
+      </button>
       <button class="paper" on.click={sheets.show(:album)}>
         <Icon name={icons.book_image}/>
         "Album "
@@ -36,6 +41,7 @@ view Page() {
     <Readout/>
     <TrailMap/>
     if sheets.open == :album { <AlbumPages on.close={sheets.close()}/> }
+    if sheets.open == :guidebook { <GuidebookPages on.close={sheets.close()}/> }
     if sheets.open == :help { <Help on.close={sheets.close()}/> }
     <toasts.ToastList/>
     <tooltips.Tooltips/>

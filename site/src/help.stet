@@ -29,6 +29,12 @@ pub view Help(on.close) {
           "A face that looks another way gets its own, if you aim well away from the first."
         </p>
         <p>
+          <b>"Match. "</b> "The guidebook (" <kbd>"G"</kbd>
+          ") lists a district's best crags, each with a par, which is its author's best score. "
+          "Any postcard of that crag matches the entry if it reaches par, and betters it if it beats par. "
+          "“Show me” puts you in the author's very framing."
+        </p>
+        <p>
           <b>"Return. "</b>
           "Open a postcard, and come back in ten thousand years. Some faces last, and new ones appear."
         </p>

@@ -15,6 +15,7 @@ pub type Order =
   | pencil
   | shutter
   | album
+  | guidebook
   | years
   | help
 
@@ -28,6 +29,7 @@ pub const commands: List<Command<Order>> = [
   Command { id: :pencil, label: "Show or hide the pencil", keys: "o" },
   Command { id: :shutter, label: "Take a postcard", keys: "p" },
   Command { id: :album, label: "Open the album", keys: "b" },
+  Command { id: :guidebook, label: "Open the guidebook", keys: "g" },
   Command { id: :years, label: "Go on 10,000 years, or back to today", keys: "t" },
   Command { id: :help, label: "Open this help", keys: "?" },
 ]
@@ -47,7 +49,8 @@ table way_for(key: Str) -> Way? {
 pub fn press(event: KeyEvent) {
   if sheets.open is not none { return }
   if way_for(event.key) is some(way) and not (event.ctrl or event.meta or event.alt) {
-    hike.start_walking(way)
+    // A key that's held all through a dialog mustn't walk her off the spot that it sent her to.
+    if not event.repeat { hike.start_walking(way) }
   } else if @listener.press(event, commands) is some(order) {
     if not (event.repeat and order is :pencil | :shutter | :years) { obey(order) }
   }
@@ -68,6 +71,7 @@ fn obey(order: Order) {
     :pencil => viewfinder.toggle_pencil()
     :shutter => collection.take_postcard()
     :album => sheets.show(:album)
+    :guidebook => sheets.show(:guidebook)
     :years => hike.travel_in_time()
     :help => sheets.show(:help)
   }

@@ -9,8 +9,9 @@ test "Help lists the keys, and they rest while it's open" {
   start = bearings(tab)
   tab.press("?")
   expect tab.texts(css(".help h2")) == ["Help"] and tab.has_text(css(".help"), "Take a postcard")
-  for key in ["w", "e", "p", "escape"] { tab.press(key) }
-  expect tab.count(css(".help")) == 0 and bearings(tab) == start and tab.is_visible("Album 0")
+  expect tab.has_text(css(".help"), "Open the guidebook")
+  for key in ["w", "e", "p", "g", "escape"] { tab.press(key) }
+  expect tab.count(css("dialog")) == 0 and bearings(tab) == start and tab.is_visible("Album 0")
 }
 
 test "a held key goes on aiming, but doesn't go on pressing the shutter or the hourglass" {

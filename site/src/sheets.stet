@@ -1,7 +1,7 @@
 // Which dialog is open over the landscape.
 import ./hike
 
-pub type Sheet = album | help
+pub type Sheet = album | guidebook | help
 
 pub var open: Sheet? = none
 

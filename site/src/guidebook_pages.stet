@@ -1,0 +1,75 @@
+// The guidebook, open at the present district's entries.
+import icons { Icon }
+import widgets/dialog
+import ./collection
+import ./hike
+import ./land/place_names
+import ./picture { Picture }
+import ./progress_mark { ProgressMark }
+import ./rules/guidebook { Entry, entries_in }
+import ./rules/matching { Tally, best_for, progress }
+
+pub view GuidebookPages(on.close) {
+  <dialog.Dialog class="guidebook paper" aria-label="Guidebook" on.close={on.close()}>
+    <header>
+      <h2>"Guidebook"</h2>
+      <button class="ghost icon" aria-label="Close" on.click={on.close()}>
+        <Icon name={icons.x}/>
+      </button>
+    </header>
+    <Entries on.close={on.close()}/>
+  </dialog.Dialog>
+}
+
+view Entries(on.close) {
+  live entries = entries_in(hike.district_number)
+
+  <p class="tally">
+    "{place_names.district(hike.district_number)}: {Tally(@entries, collection.kept).summary()}"
+  </p>
+  <ol class="entries">
+    for entry in @entries key (entry.district, entry.crag) {
+      <EntryRow entry={entry} on.close={on.close()}/>
+    }
+  </ol>
+}
+
+view EntryRow(entry: Entry, on.close) {
+  live shot = entry.shot(hike.land.district)
+  live name = entry.face_name(hike.land.district)
+  live state = progress(entry, collection.kept)
+
+  crag = hike.land.district.crags[entry.crag].name
+
+  <li class="entry">
+    <Picture
+      land={hike.land}
+      shot={@shot}
+      label="The author's view of {crag}"
+      has_pencil={@state != :open}
+    />
+    <div class="words">
+      <h3>{@name}</h3>
+      <p class="par"><ProgressMark state={@state}/>"{@state.label} · " <b>"Par {entry.par}"</b></p>
+      <p class="best">
+        if best_for(entry, collection.kept) is some(best) {
+          "Your best: {best.score}"
+        } else {
+          "No postcard yet"
+        }
+      </p>
+    </div>
+    <div class="row">
+      <button
+        class="small"
+        aria-label="Show me {crag}"
+        on.click={
+          hike.jump(@shot)
+          on.close()
+        }
+      >
+        <Icon name={icons.eye}/>"Show me"
+      </button>
+    </div>
+  </li>
+}
