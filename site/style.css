@@ -17,6 +17,8 @@
 
 .picture { display: block; width: 100%; aspect-ratio: 4 / 3; }
 
+.far-future { padding: 0.1rem 0.5rem; border-radius: 1rem; background: #e4e0f2; color: #37356b; font-size: 0.8rem; white-space: nowrap; }
+
 dialog > header { display: flex; align-items: center; gap: 0.5rem; }
 dialog h2 { flex: 1; margin: 0; font: italic 600 1.6rem/1.15 var(--font-heading); }
 

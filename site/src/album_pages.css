@@ -35,3 +35,5 @@ li:hover { rotate: 0deg; }
   color: #fff;
   font: 700 1.15rem var(--font-heading);
 }
+
+.far-future { position: absolute; top: 1rem; left: 1rem; }

@@ -82,11 +82,12 @@ view DistrictPage(number: DistrictNumber, on.choose: Framing) {
       <li>
         <button
           class="plain postcard"
-          aria-label="{card.name}, {card.score}"
+          aria-label="{card.name}, {card.score}{if card.is_of_far_future() { ", far future" } else { "" }}"
           on.click={on.choose(card.shot)}
         >
           <Picture land={@land} shot={card.shot} label={card.name}/>
           <span class="stamp">"{card.score}"</span>
+          if card.is_of_far_future() { <span class="far-future">"Far future"</span> }
           <span class="caption">{card.name}</span>
         </button>
       </li>

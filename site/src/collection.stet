@@ -4,6 +4,8 @@ import widgets/toasts
 import ./hike
 import ./rules/album { Album, Standing }
 import ./rules/framing { Framing }
+import ./rules/guidebook { entries_in }
+import ./rules/matching { promise }
 import ./rules/postcard { Postcard, with_gazes }
 import ./rules/salvage { salvage }
 
@@ -47,6 +49,14 @@ live comparable = @kept.with_gazes(hike.district_number)
 
 // What the shutter would do with it.
 pub live forecast = @prospect.map(card => @comparable.standing(card))
+
+// What it would newly earn in the guidebook.
+live entries = entries_in(hike.district_number)
+pub live promised = if @prospect is some(card) {
+  @entries.filter_map(entry => promise(entry, @kept, card)).first()
+} else {
+  none
+}
 
 pub var exposures = 0
 

@@ -53,7 +53,8 @@ view EntryRow(entry: Entry, on.close) {
       <p class="par"><ProgressMark state={@state}/>"{@state.label} · " <b>"Par {entry.par}"</b></p>
       <p class="best">
         if best_for(entry, collection.kept) is some(best) {
-          "Your best: {best.score}"
+          "Your best: {best.score} "
+          if best.is_of_far_future() { <span class="far-future">"Far future"</span> }
         } else {
           "No postcard yet"
         }

@@ -26,6 +26,8 @@ fn show_me(tab: BrowserTab, crag: Str) {
   tab.click("Show me {crag}")
 }
 
+fn promises(tab: BrowserTab) -> List<Text> { tab.texts(css(".readout .promise")) }
+
 // The colors at the Old Man's brow, nose and chin, in his entry's picture.
 fn old_mans_features(tab: BrowserTab) -> List<TestColor> {
   seen = sight(District(1), authors_view(1, "Beacon Crag")) else panic("no face")
@@ -82,12 +84,15 @@ test "an entry is open below par, and has its pencil once it's matched" {
   expect look_up(tab, "Beacon Crag") == "Open · Par 87, No postcard yet"
   tab.click(finder)
   wait(1s)
+  expect score(tab) == "86" and promises(tab) == []
   tab.click("Take postcard")
   expect look_up(tab, "Beacon Crag") == "Open · Par 87, Your best: 86"
   expect not old_mans_features(tab).any(is_pencil)
   show_me(tab, "Beacon Crag")
   expect score(tab) == "87" and tally(tab) == "0 of 9 matched"
+  expect promises(tab) == ["This would match the guidebook's entry."]
   tab.click("Take postcard")
+  expect promises(tab) == []
   expect saved_cards(tab).map(it => it.score) == [86, 87] and tally(tab) == "1 of 9 matched"
   expect look_up(tab, "Beacon Crag") == "Matched · Par 87, Your best: 87"
   expect old_mans_features(tab).any(is_pencil)
@@ -99,6 +104,7 @@ test "an entry follows the album, as postcards are replaced, thrown away and had
   first = postcard_of(close_up(district, trailhead(district), 0))
   better = Framing { district: 1, years: 0, pace: 222, pan: 178_731, tilt: 18_983, field: 26_000 }
   tab = come_back([first, postcard_of(authors_view(1, crag))], view: better)
+  expect promises(tab) == ["This would better the guidebook's entry."]
   tab.click("Take postcard")
   expect saved_cards(tab).map(it => it.score) == [87, 88] and tally(tab) == "1 of 9 matched"
   expect look_up(tab, crag) == "Bettered · Par 87, Your best: 88"
@@ -135,4 +141,29 @@ test "Show me gives the author's framing, from mid-walk, a glide or the future, 
     == Framing { district: 1, years: 0, pace: 960, pan: 76_351, tilt: 4071, field: 16_163 }
   expect tab.texts(css(".readout h2")) == ["The Sleeping Witch of Hob Edge"] and score(tab) == "93"
   expect tab.count(css("dialog")) == 0 and saved_cards(tab) == []
+}
+
+test "a postcard of the far future can better an entry, and is marked as such" {
+  set_time_limit(5m)
+  today = postcard_of(trailhead(District(13)))
+  tab = come_back([today], view: today.shot)
+  show_me(tab, "Raven Rigg")
+  expect tab.texts(css(".readout h2")) == ["The Sleeping Viking of Raven Rigg"]
+  tab.click("10,000 years")
+  wait(1s)
+  expect promises(tab) == []
+  wait(3s)
+  expect promises(tab) == ["This would better the guidebook's entry."]
+  tab.click("Take postcard")
+  expect look_up(tab, "Raven Rigg") == "Bettered · Par 82, Your best: 83 Far future"
+  tab.press("b")
+  expect tab.count(css(".postcard")) == 2
+  expect tab.texts(css(".postcard:has(.far-future) .stamp")) == ["83"]
+  expect tab.name_of(css(".postcard:has(.far-future)")).ends_with(", 83, far future")
+  tab.press("escape")
+  cards = saved_cards(tab)
+  show_me(tab, "Raven Rigg")
+  expect tab.count(css(".year")) == 0 and score(tab) == "82" and promises(tab) == []
+  tab.click("Take postcard")
+  expect saved_cards(tab) == cards and cards[1].score == 83
 }

@@ -2,7 +2,7 @@
 header { display: flex; align-items: center; gap: 0.8rem; }
 h2 { margin: 0; font: italic 600 1.25rem/1.2 var(--font-heading); }
 p { margin: 0; color: var(--faded); font-size: 0.85rem; }
-.standing { color: var(--rust); font-weight: 600; }
+.standing, .promise { color: var(--rust); font-weight: 600; }
 .history { padding: 0.5rem 0.7rem; border-radius: 0.4rem; background: #e4e0f2; color: #37356b; }
 
 .score {

@@ -39,7 +39,15 @@ view Verdict(seen: Sighting) {
 
   <header>
     <p class="score"><strong>"{seen.score()}"</strong> " of 100"</p>
-    <hgroup><h2>{local_name(hike.land.district, seen)}</h2><p>{renown(seen.score())}</p></hgroup>
+    <hgroup>
+      <h2>{local_name(hike.land.district, seen)}</h2>
+      <p>{renown(seen.score())}</p>
+      if collection.promised is some(state) {
+        <p class="promise">
+          "This would {if state == :bettered { "better" } else { "match" }} the guidebook's entry."
+        </p>
+      }
+    </hgroup>
   </header>
   <ul class="marks">
     for feature in Feature.all {

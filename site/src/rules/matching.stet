@@ -51,6 +51,22 @@ pub proof fn no_postcard_sets_back(entry: Entry, album: Album, card: Postcard, t
   claim Int(progress(entry, after_offer(album, card, told))) >= Int(progress(entry, album))
 }
 
+// What a postcard would raise an entry to, if it would raise it at all.
+pub fn promise(entry: Entry, album: Album, card: Postcard) -> Progress? {
+  if not is_of(card, entry) { return none }
+  earned = against_par(card.score, entry)
+  if Int(earned) > Int(progress(entry, album)) { earned } else { none }
+}
+
+// Once she has agreed to any losses, the shutter changes an entry just as was promised.
+pub proof fn promises_are_kept(entry: Entry, album: Album, card: Postcard) {
+  spec losses = album.with_gazes(card.shot.district).standing(card).losses()
+  spec after = progress(entry, after_offer(album, card, losses))
+
+  claim promise(entry, album, card)
+    == (if after == progress(entry, album) { none } else { some(after) })
+}
+
 // The page finds any missing gazes first, as this does.
 spec fn after_offer(album: Album, card: Postcard, told: [Postcard]) -> Album {
   var after = album.with_gazes(card.shot.district)

@@ -37,3 +37,19 @@ test "a tally counts each entry once, whether it's matched or bettered, and no u
   ]
   expect Tally(entries_in(1), Album.best_of(cards)).summary() == "2 of 9 matched"
 }
+
+test "a postcard promises only a step up" {
+  (held, taken, expected) = each(
+    (50, 86, none),
+    (86, 87, some(Progress.matched)),
+    (86, 88, some(:bettered)),
+    (87, 87, none),
+    (87, 88, some(:bettered)),
+    (88, 87, none),
+    (88, 99, none),
+  )
+
+  album = Album.best_of([card(0, held)])
+  expect promise(old_man, album, card(each(0, 1), taken)) == expected
+  expect promise(old_man, album, card(0, taken, crag: 1)) is none
+}

@@ -37,6 +37,8 @@ pub fn Postcard.new(district: District, shot: Framing, seen: Sighting) -> Postca
   }
 }
 
+pub fn Postcard.is_of_far_future(self) -> Bool { @shot.years > 0 }
+
 // How far right of the crag's bearing the camera points.
 pub fn Postcard.aim(self) -> Int { short_way(@side + full_turn / 2, @shot.pan, full_turn) }
 
