@@ -8,6 +8,7 @@
   --faded: #6d5f4e;
   --rust: #a8452f;
   --stacked-view-height: max(16rem, 100dvh - 20.5rem);
+  --directions-height: 2.5rem;
   --panel-top: max(6rem, 16dvh);
   --panel-width: clamp(13rem, 50vw - 34dvh - 3rem, 16rem);
   --font-heading: "Iowan Old Style", Palatino, "Palatino Linotype", Georgia, "Liberation Serif", serif;
@@ -32,6 +33,8 @@ dialog h2 { flex: 1; margin: 0; font: italic 600 1.6rem/1.15 var(--font-heading)
   color: var(--ink);
 }
 
+:root:has(.directions) { scroll-padding-block: var(--directions-height); }
+.hike:has(.directions) { --stacked-view-height: max(16rem, 100dvh - 20.5rem - var(--directions-height)); }
 .viewfinder { height: var(--stacked-view-height); }
 
 /* However many messages there are, they keep off the controls and the reading. The widget sets a height inline. */
@@ -57,12 +60,13 @@ dialog h2 { flex: 1; margin: 0; font: italic 600 1.6rem/1.15 var(--font-heading)
   .viewfinder { height: max(36rem, 100dvh); }
   .hike > .paper { position: absolute; border-radius: 0.7rem; box-shadow: 0 6px 24px #1d162b4d; }
   .readout { top: var(--panel-top); right: 1.25rem; width: var(--panel-width); }
+  .hike > .directions { position: fixed; inset: 0.75rem auto auto 50%; translate: -50%; width: min(26rem, 100vw - 40rem); }
   .controls { bottom: 1rem; left: 50%; translate: -50%; }
   .toasts { --toasts-inset: auto auto 5.75rem 0.75rem; max-height: calc(100dvh - 7rem) !important; }
 
   .masthead { position: absolute; inset: 0 0 auto; z-index: 1; padding: 1rem 1.25rem; pointer-events: none; }
   .masthead hgroup { text-shadow: 0 1px 10px #1d162b; }
   .masthead h1 { color: #fff; font-size: 2rem; }
-  .masthead p { display: block; margin: 0; color: #fff; }
+  .masthead p { display: block; width: fit-content; margin: 0; color: #fff; }
   .masthead button { pointer-events: auto; }
 }

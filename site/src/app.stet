@@ -4,8 +4,10 @@ import widgets/tooltips
 import ./album_pages { AlbumPages }
 import ./collection
 import ./controls { Controls }
+import ./directions_line { DirectionsLine }
 import ./guidebook_pages { GuidebookPages }
 import ./help { Help }
+import ./hike
 import ./keys
 import ./readout { Readout }
 import ./sheets
@@ -37,6 +39,7 @@ view Page() {
       </button>
     </header>
     <Viewfinder/>
+    if hike.followed is some(entry) { <DirectionsLine entry={entry}/> }
     <Controls/>
     <Readout/>
     <TrailMap/>

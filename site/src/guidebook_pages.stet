@@ -40,6 +40,7 @@ view EntryRow(entry: Entry, on.close) {
   live state = progress(entry, collection.kept)
 
   crag = hike.land.district.crags[entry.crag].name
+  verb = if hike.followed == entry { "Stop following" } else { "Follow" }
 
   <li class="entry">
     <Picture
@@ -61,6 +62,17 @@ view EntryRow(entry: Entry, on.close) {
       </p>
     </div>
     <div class="row">
+      <button
+        class="small"
+        aria-label="{verb} {crag}"
+        on.click={
+          if hike.followed == entry { return hike.stop_following() }
+          hike.follow(entry)
+          on.close()
+        }
+      >
+        <Icon name={icons.signpost}/>{verb}
+      </button>
       <button
         class="small"
         aria-label="Show me {crag}"

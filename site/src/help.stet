@@ -32,7 +32,7 @@ pub view Help(on.close) {
           <b>"Match. "</b> "The guidebook (" <kbd>"G"</kbd>
           ") lists a district's best crags, each with a par, which is its author's best score. "
           "Any postcard of that crag matches the entry if it reaches par, and betters it if it beats par. "
-          "“Show me” puts you in the author's very framing."
+          "“Follow” gives you directions to the author's spot, and “Show me” puts you in that very framing."
         </p>
         <p>
           <b>"Return. "</b>

@@ -1,10 +1,12 @@
 // Where the hiker is, and what her camera is doing.
+import json { Json }
 import storage
 import ./land/district { District, DistrictNumber }
 import ./land/solid { long_sleep }
 import ./paint/scene { Scene }
 import ./rules/camera
 import ./rules/framing { Framing, part }
+import ./rules/guidebook { Entry, entries_in }
 import ./rules/lens { Point }
 import ./rules/walk
 
@@ -40,8 +42,28 @@ pub live former_face = if @shot.years > 0 {
 
 pub live subject = walk.subject(@land.district, @shot)
 
+// The entry of the guidebook that she's following.
+data Bookmark is Json { district: DistrictNumber, crag: Size }
+live bookmark = storage.slot<Bookmark?>("bookmark", none)
+pub live followed = entries_in(@district_number).first_where(it => bookmark_of(it) == @bookmark.value)
+
+fn bookmark_of(entry: Entry) -> Bookmark { Bookmark { district: entry.district, crag: entry.crag } }
+
+// Her place is saved too, or a reload just after she arrives would find her in another district.
+pub fn follow(entry: Entry) {
+  @last_rest.set(@shot)
+  @bookmark.set(bookmark_of(entry))
+}
+
+pub fn stop_following() { @bookmark.set(none) }
+
 // A hand on the camera takes over from any glide.
 fn steer(to: Framing) {
+  // Coming back counts too, since she may have left by reloading after another tab had moved on.
+  if to.district != @shot.district and @bookmark.value is some(mark) {
+    if mark.district == @shot.district or mark.district == to.district { stop_following() }
+  }
+
   glide.stop()
   @shot = to
   @following = @subject

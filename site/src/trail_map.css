@@ -13,6 +13,7 @@ p { margin: 0; color: var(--faded); font-size: 0.8rem; text-align: center; }
 .chart > svg { display: block; width: 100%; }
 .trail { fill: none; stroke: #8a6a3d; stroke-width: 5; stroke-dasharray: 12 10; stroke-linejoin: round; }
 .beam { fill: #ffc92e80; }
+.spot { fill: #fff; stroke: var(--rust); stroke-width: 10; }
 .hiker { fill: #2d5f96; stroke: #fff; stroke-width: 5; }
 
 .crag {
@@ -30,8 +31,9 @@ p { margin: 0; color: var(--faded); font-size: 0.8rem; text-align: center; }
 .crag:hover { background: #fff; }
 
 .tally { color: var(--ink); font-size: 0.95rem; font-weight: 600; }
-.legend { display: grid; grid-template-columns: auto auto; justify-content: center; gap: 0.2rem 1rem; margin: 0.5rem 0 0; padding: 0; }
+.legend { display: flex; flex-wrap: wrap; justify-content: center; gap: 0.2rem 0.5rem; margin: 0.5rem 0 0; padding: 0; }
 .legend li { display: flex; align-items: center; gap: 0.3rem; margin: 0; color: var(--faded); font-size: 0.75rem; }
+.ring { width: 1.2em; height: 1.2em; margin: 0.2em; border: 3px solid var(--rust); border-radius: 50%; background: #fff; }
 
 @media (width > 980px) {
   .map { top: var(--panel-top); left: 1.25rem; width: var(--panel-width); }

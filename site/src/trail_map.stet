@@ -52,6 +52,7 @@ pub view TrailMap() {
       for state in Progress.all {
         <li><ProgressMark state={state}/>{state.label}</li>
       }
+      if hike.followed is not none { <li><span class="ring"></span>"The author's spot"</li> }
     </ul>
   </nav>
 }
@@ -72,6 +73,10 @@ view Route() {
         here + toward(pan + half) * 170.0,
       ])}
     />
+    if hike.followed is some(entry) {
+      spot = hike.land.district.trail.spot(entry.pace)
+      <circle class="spot" cx={spot.x.round()} cy={-spot.y.round()} r="26"/>
+    }
     <circle class="hiker" cx={here.x.round()} cy={-here.y.round()} r="15"/>
   </svg>
 }
