@@ -90,7 +90,7 @@ test "an entry is open below par, and has its pencil once it's matched" {
   expect not old_mans_features(tab).any(is_pencil)
   show_me(tab, "Beacon Crag")
   expect score(tab) == "87" and tally(tab) == "0 of 9 matched"
-  expect promises(tab) == ["This would match the guidebook's entry."]
+  expect promises(tab) == ["This would match the entry."]
   tab.click("Take postcard")
   expect promises(tab) == []
   expect saved_cards(tab).map(it => it.score) == [86, 87] and tally(tab) == "1 of 9 matched"
@@ -104,7 +104,7 @@ test "an entry follows the album, as postcards are replaced, thrown away and had
   first = postcard_of(close_up(district, trailhead(district), 0))
   better = Framing { district: 1, years: 0, pace: 222, pan: 178_731, tilt: 18_983, field: 26_000 }
   tab = come_back([first, postcard_of(authors_view(1, crag))], view: better)
-  expect promises(tab) == ["This would better the guidebook's entry."]
+  expect promises(tab) == ["This would better the entry."]
   tab.click("Take postcard")
   expect saved_cards(tab).map(it => it.score) == [87, 88] and tally(tab) == "1 of 9 matched"
   expect look_up(tab, crag) == "Bettered · Par 87, Your best: 88"
@@ -153,7 +153,7 @@ test "a postcard of the far future can better an entry, and is marked as such" {
   wait(1s)
   expect promises(tab) == []
   wait(3s)
-  expect promises(tab) == ["This would better the guidebook's entry."]
+  expect promises(tab) == ["This would better the entry."]
   tab.click("Take postcard")
   expect look_up(tab, "Raven Rigg") == "Bettered · Par 82, Your best: 83 Far future"
   tab.press("b")

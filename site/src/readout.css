@@ -3,6 +3,7 @@ header { display: flex; align-items: center; gap: 0.8rem; }
 h2 { margin: 0; font: italic 600 1.25rem/1.2 var(--font-heading); }
 p { margin: 0; color: var(--faded); font-size: 0.85rem; }
 .standing, .promise { color: var(--rust); font-weight: 600; }
+.promise { display: flex; align-items: center; gap: 0.3rem; }
 .history { padding: 0.5rem 0.7rem; border-radius: 0.4rem; background: #e4e0f2; color: #37356b; }
 
 .score {
@@ -31,6 +32,7 @@ p { margin: 0; color: var(--faded); font-size: 0.85rem; }
 @media (width > 980px) {
   .readout { gap: 0.9rem; min-height: 0; padding: 1.1rem; }
   header { flex-direction: column; gap: 0.5rem; text-align: center; }
+  .promise { justify-content: center; }
   .marks { grid-template-columns: 1fr; font-size: 0.85rem; }
   .marks li { grid-template-columns: 4rem 1fr 3rem; }
   .marks .number { text-align: right; }

@@ -1,4 +1,5 @@
 // What the camera makes of its frame.
+import icons { Icon }
 import ./collection
 import ./hike
 import ./rules/ageing { fate }
@@ -44,7 +45,8 @@ view Verdict(seen: Sighting) {
       <p>{renown(seen.score())}</p>
       if collection.promised is some(state) {
         <p class="promise">
-          "This would {if state == :bettered { "better" } else { "match" }} the guidebook's entry."
+          <Icon name={icons.book_open_text}/>
+          "This would {if state == :bettered { "better" } else { "match" }} the entry."
         </p>
       }
     </hgroup>
