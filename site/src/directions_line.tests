@@ -68,9 +68,10 @@ test "leaving the district by any means ends the directions for good" {
   expect line(tab) == ["Turn right · Hob Edge, par 93"]
   tab.press("right")
   expect line(tab) == ["This is the place · Hob Edge, par 93"]
-  steps: List<Text> = match each(0..3) {
+  steps: List<Text> = match each(0..4) {
     0 => ["Next district"]
     1 => ["Album 1", css(".postcard"), "Stand here again"]
+    2 => ["Guidebook", "Contents", "Mickle Moor 0 of 9 matched", "Close"]
     else => ["Album 1", css(".postcard"), "Return in 10,000 years"]
   }
 

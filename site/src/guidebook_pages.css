@@ -1,6 +1,8 @@
 .guidebook { width: min(66rem, 100vw - 1rem); max-width: none; }
 p { margin: 0; }
-.tally { color: var(--faded); }
+
+/* The margin brings the tabs back into sight when this is given the focus. */
+.tally { outline: none; font-weight: 600; scroll-margin-top: 20rem; }
 
 .entries {
   display: grid;

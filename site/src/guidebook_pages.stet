@@ -1,7 +1,9 @@
-// The guidebook, open at the present district's entries.
+// The guidebook, open at the present district's entries or at its contents.
 import icons { Icon }
 import widgets/dialog
+import widgets/tabs
 import ./collection
+import ./contents { Contents }
 import ./hike
 import ./land/place_names
 import ./picture { Picture }
@@ -9,7 +11,14 @@ import ./progress_mark { ProgressMark }
 import ./rules/guidebook { Entry, entries_in }
 import ./rules/matching { Tally, best_for, progress }
 
+table Section | label: Str {
+  entries     | "Entries"
+  contents    | "Contents"
+}
+
 pub view GuidebookPages(on.close) {
+  var section = Section.entries
+
   <dialog.Dialog class="guidebook paper" aria-label="Guidebook" on.close={on.close()}>
     <header>
       <h2>"Guidebook"</h2>
@@ -17,14 +26,34 @@ pub view GuidebookPages(on.close) {
         <Icon name={icons.x}/>
       </button>
     </header>
-    <Entries on.close={on.close()}/>
+    <tabs.Tabs
+      id="sections"
+      aria-label="Sections"
+      items={Section.all}
+      selected={@section}
+      on.select={@section = value}
+    >
+      view label(tab) { {tab.label} }
+    </tabs.Tabs>
+    <tabs.Panel id="sections">
+      match @section {
+        :entries => <Entries on.close={on.close()}/>
+        :contents => <Contents
+          on.choose={
+            hike.enter(value)
+            @section = :entries
+            Window.focus("chapter")
+          }
+        />
+      }
+    </tabs.Panel>
   </dialog.Dialog>
 }
 
 view Entries(on.close) {
   live entries = entries_in(hike.district_number)
 
-  <p class="tally">
+  <p id="chapter" class="tally" tabindex="-1">
     "{place_names.district(hike.district_number)}: {Tally(@entries, collection.kept).summary()}"
   </p>
   <ol class="entries">

@@ -32,7 +32,8 @@ pub view Help(on.close) {
           <b>"Match. "</b> "The guidebook (" <kbd>"G"</kbd>
           ") lists a district's best crags, each with a par, which is its author's best score. "
           "Any postcard of that crag matches the entry if it reaches par, and betters it if it beats par. "
-          "“Follow” gives you directions to the author's spot, and “Show me” puts you in that very framing."
+          "“Follow” gives you directions to the author's spot, and “Show me” puts you in that very framing. "
+          "Its contents show how far you've got in every district, and take you there."
         </p>
         <p>
           <b>"Return. "</b>
