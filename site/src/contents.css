@@ -4,7 +4,7 @@ button { display: flex; align-items: center; gap: 0.5rem; width: 100%; min-heigh
 button:hover { background: #fffdf8; }
 button[aria-current] { background: #fffdf8; box-shadow: inset 3px 0 var(--rust); }
 .name { flex: 1; font: italic 1.05rem/1.1 var(--font-heading); text-align: start; }
-.count { font-size: 0.8rem; white-space: nowrap; }
+.count { font-size: 0.8rem; text-align: end; }
 
 .stamp {
   padding: 0.1rem 0.25rem;
