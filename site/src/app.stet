@@ -20,12 +20,7 @@ view Page() {
       <hgroup>
         <h1>"Faces in the Cliffs"</h1><p>"Walk the trail until a rock looks like somebody."</p>
       </hgroup>
-      <button
-        class="paper icon"
-        aria-label="Help"
-        data-tip="Help"
-        on.click={sheets.show(:help)}
-      >
+      <button class="paper icon" aria-label="Help" data-tip="Help" on.click={sheets.show(:help)}>
         <Icon name={icons.info}/>
       </button>
       <button class="paper" aria-label="Guidebook" on.click={sheets.show(:guidebook)}>

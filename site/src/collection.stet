@@ -52,6 +52,7 @@ pub live forecast = @prospect.map(card => @comparable.standing(card))
 
 // What it would newly earn in the guidebook.
 live entries = entries_in(hike.district_number)
+
 pub live promised = if @prospect is some(card) {
   @entries.filter_map(entry => promise(entry, @kept, card)).first()
 } else {

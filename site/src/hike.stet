@@ -45,7 +45,9 @@ pub live subject = walk.subject(@land.district, @shot)
 // The entry of the guidebook that she's following.
 data Bookmark is Json { district: DistrictNumber, crag: Size }
 live bookmark = storage.slot<Bookmark?>("bookmark", none)
-pub live followed = entries_in(@district_number).first_where(it => bookmark_of(it) == @bookmark.value)
+
+pub live followed =
+  entries_in(@district_number).first_where(it => bookmark_of(it) == @bookmark.value)
 
 fn bookmark_of(entry: Entry) -> Bookmark { Bookmark { district: entry.district, crag: entry.crag } }
 

@@ -12,14 +12,12 @@ pub view ProgressMark(state: Progress?) {
     class.bettered={state == :bettered}
   >
     <Icon
-      name={
-        match state {
-          none => icons.mountain
-          some(:open) => icons.binoculars
-          some(:matched) => icons.check
-          some(:bettered) => icons.star
-        }
-      }
+      name={match state {
+        none => icons.mountain
+        some(:open) => icons.binoculars
+        some(:matched) => icons.check
+        some(:bettered) => icons.star
+      }}
     />
   </span>
 }
