@@ -167,3 +167,17 @@ test "a postcard of the far future can better an entry, and is marked as such" {
   tab.click("Take postcard")
   expect saved_cards(tab) == cards and cards[1].score == 83
 }
+
+// The guidebook was surveyed by native code, and the page runs as JavaScript.
+test "the page's own camera bears out every entry of every district" {
+  set_time_limit(10m)
+  first = each(1, 12, 23, 34, 45, 56, 67)
+  tab = come_back([], view: trailhead(District(first)))
+  for number in first..first + 11 {
+    if number > first { tab.press_in("Next district", "enter") }
+    district = District(number)
+    tab.press("g")
+    expect tab.texts(css(".entry h3")) == entries_in(number).map(it => it.face_name(district))
+    tab.press("escape")
+  }
+}
