@@ -46,11 +46,6 @@ pub fn progress(entry: Entry, album: Album) -> Progress {
   if best_for(entry, album) is some(best) { against_par(best.score, entry) } else { :open }
 }
 
-// Taking a postcard, or having one back by Undo, never sets an entry back, whatever it replaces.
-pub proof fn no_postcard_sets_back(entry: Entry, album: Album, card: Postcard, told: [Postcard]) {
-  claim Int(progress(entry, after_offer(album, card, told))) >= Int(progress(entry, album))
-}
-
 // What a postcard would raise an entry to, if it would raise it at all.
 pub fn promise(entry: Entry, album: Album, card: Postcard) -> Progress? {
   if not is_of(card, entry) { return none }
@@ -58,17 +53,25 @@ pub fn promise(entry: Entry, album: Album, card: Postcard) -> Progress? {
   if Int(earned) > Int(progress(entry, album)) { earned } else { none }
 }
 
+// Taking a postcard, or having one back by Undo, never sets an entry back, whatever it replaces.
+pub proof fn no_postcard_sets_back(entry: Entry, album: Album, card: Postcard, told: [Postcard]) {
+  claim if after_offer(album, card, told) returns after {
+    Int(progress(entry, after)) >= Int(progress(entry, album))
+  }
+}
+
 // Once she has agreed to any losses, the shutter changes an entry just as was promised.
 pub proof fn promises_are_kept(entry: Entry, album: Album, card: Postcard) {
-  spec losses = album.with_gazes(card.shot.district).standing(card).losses()
-  spec after = progress(entry, after_offer(album, card, losses))
-
-  claim promise(entry, album, card)
-    == (if after == progress(entry, album) { none } else { some(after) })
+  claim if after_offer(album, card, album.cards) returns after {
+    match promise(entry, album, card) {
+      some(promised) => progress(entry, after) == promised and progress(entry, album) != promised
+      none => progress(entry, after) == progress(entry, album)
+    }
+  }
 }
 
 // The page finds any missing gazes first, as this does.
-spec fn after_offer(album: Album, card: Postcard, told: [Postcard]) -> Album {
+fn after_offer(album: Album, card: Postcard, told: [Postcard]) -> Album {
   var after = album.with_gazes(card.shot.district)
   _ = after.offer(card, told)
   after

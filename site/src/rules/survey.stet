@@ -50,6 +50,12 @@ fn best_stop(district: District, crag: Size) -> Entry? {
   lookout = district.crags[crag].lookout
   var found = List<Entry>()
   for stop in 0..paces / paces_between_stops {
+    invariant every earlier in 0..stop {
+      if reading(district, 40 * earlier, crag) is some(score) {
+        any it in found { it.par == score }
+      }
+    }
+
     pace = stop * paces_between_stops
     par = reading(district, pace, crag) else continue
     found.push(Entry { district: district.number, crag, pace, par })
@@ -60,6 +66,11 @@ fn best_stop(district: District, crag: Size) -> Entry? {
 
 // A close-up of one crag may show a better face on another, which doesn't count.
 fn reading(district: District, pace: Pace, crag: Size) -> Score? {
+  claim match sight(district, close_up_from(district, pace, crag)) {
+    some(seen) if seen.crag == crag => result == seen.score()
+    else => result is none
+  }
+
   seen = try sight(district, close_up_from(district, pace, crag))
   if seen.crag == crag { seen.score() } else { none }
 }
