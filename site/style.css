@@ -63,6 +63,7 @@ dialog h2 { flex: 1; margin: 0; font: italic 600 1.6rem/1.15 var(--font-heading)
   .hike > .directions { position: fixed; inset: 0.75rem auto auto 50%; translate: -50%; width: min(26rem, 100vw - 40rem); }
   .controls { bottom: 1rem; left: 50%; translate: -50%; }
   .toasts { --toasts-inset: auto auto 5.75rem 0.75rem; max-height: calc(100dvh - 7rem) !important; }
+  .hike:has(.directions) .toasts { max-height: calc(100dvh - 11rem) !important; }
 
   .masthead { position: absolute; inset: 0 0 auto; z-index: 1; padding: 1rem 1.25rem; pointer-events: none; }
   .masthead hgroup { text-shadow: 0 1px 10px #1d162b; }

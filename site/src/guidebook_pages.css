@@ -1,7 +1,7 @@
 .guidebook { width: min(66rem, 100vw - 1rem); max-width: none; scroll-padding-top: 5rem; }
 
 /* Close stays in reach, however far down a phone is scrolled. */
-header { position: sticky; top: 0; z-index: 1; background: var(--paper); box-shadow: 0 -1rem 0 1rem var(--paper); }
+header { position: sticky; top: 0; z-index: 1; background: var(--paper); box-shadow: 0 -0.5rem 0 1rem var(--paper); }
 
 p { margin: 0; }
 

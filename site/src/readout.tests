@@ -102,6 +102,12 @@ test "no pile of messages and questions covers the reading or the controls, in a
 
   tab.press_in("Close", "enter")
   for _ in 0..3 { tab.press("p") }
+  is_following = each(false, true)
+  if is_following {
+    tab.press("g")
+    tab.press_in("Follow Hob Edge", "enter")
+  }
+
   for (width, height) in [
     (1280, 800), (340, 640), (390, 800), (800, 700), (990, 600), (1920, 1080),
   ] {
@@ -111,6 +117,10 @@ test "no pile of messages and questions covers the reading or the controls, in a
     expect tab.count(css(".toast")) == 9 and pile.y >= 0.0 and pile.y + pile.height <= F64(height)
     for panel in [".readout", ".controls"] {
       expect not pile.overlaps(tab.bounding_box(css(panel)))
+    }
+
+    if is_following {
+      expect not pile.overlaps(tab.bounding_box(css(".directions")))
     }
   }
 }
