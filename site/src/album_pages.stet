@@ -10,6 +10,7 @@ import ./land/place_names
 import ./paint/scene { Scene }
 import ./picture { Picture }
 import ./rules/framing { Framing }
+import ./swapping { SwapButtons }
 
 pub view AlbumPages(on.close) {
   var chosen: Framing? = none
@@ -42,6 +43,7 @@ pub view AlbumPages(on.close) {
     }
     // The pages are only hidden, since their pictures take a while to paint.
     <div hidden={@open_card is not none}>
+      <SwapButtons/>
       if collection.kept.cards.is_empty() {
         <p class="empty">
           "No postcards yet. When the camera finds a face, press the red shutter."
