@@ -9,7 +9,7 @@ const same_side = 25 * degree
 
 // Two views are nearly identical if they see one rock from within 25 degrees, going either way
 // round, unless they're pictures of different faces. Tilt, year and name make no difference.
-spec fn nearly_identical(a: Postcard, b: Postcard) -> Bool {
+pub spec fn nearly_identical(a: Postcard, b: Postcard) -> Bool {
   a.shot.district == b.shot.district
     and a.crag == b.crag
     and (any turns in -1..=1 { -25_000 <= a.side - b.side + turns * 360_000 <= 25_000 })
@@ -141,7 +141,7 @@ pub fn Album.standing(self, card: Postcard) -> Standing {
 }
 
 // A postcard is known by its framing, which stays the same if it's revisited meanwhile.
-fn is_among(card: Postcard, cards: [Postcard]) -> Bool { cards.any(it => it.shot == card.shot) }
+pub fn is_among(card: Postcard, cards: [Postcard]) -> Bool { cards.any(it => it.shot == card.shot) }
 
 // Keeps a postcard in place of its rivals, if it beats them all and she was `told` that each would
 // go. It says whether it did.
@@ -197,6 +197,21 @@ pub fn Album.mark_revisited(edit self, shot: Framing) {
   }
 
   if @cards.find_where(card => card.shot == shot) is some(at) { @cards[at].is_revisited = true }
+}
+
+// Marks each postcard that has a revisited copy among these.
+pub fn Album.mark_revisited_as_in(edit self, copies: [Postcard]) {
+  claim @cards.size == old @cards.size
+  claim every i, card in old @cards {
+    @cards[i] == Postcard { ..card, is_revisited: @cards[i].is_revisited }
+      and @cards[i].is_revisited
+        == (card.is_revisited or any it in copies { it.shot == card.shot and it.is_revisited })
+  }
+
+  @cards = @cards.map(card => Postcard {
+    ..card,
+    is_revisited: card.is_revisited or copies.any(it => it.shot == card.shot and it.is_revisited),
+  })
 }
 
 pub fn Album.districts(self) -> List<DistrictNumber> {
