@@ -6,6 +6,7 @@ import ./rules/album { Album, Standing }
 import ./rules/framing { Framing }
 import ./rules/guidebook { entries_in }
 import ./rules/matching { promise }
+import ./rules/merging { merge, with_gazes_for }
 import ./rules/postcard { Postcard, with_gazes }
 import ./rules/salvage { salvage }
 
@@ -106,6 +107,25 @@ fn news(card: Postcard, standing: Standing) -> Text {
       "This {card.score} takes the place of {scores}."
     }
   }
+}
+
+data Unchanged {}
+
+// Adds a file's postcards, and returns how many went in.
+pub fn add(found: [Postcard]) -> Size {
+  added = change(album => {
+    before = with_gazes_for(album, found)
+    album = before
+    count = merge(edit album, found, [])
+    if album == before { fail Unchanged {} }
+    count
+  }) catch _ { return 0 }
+
+  if @saved.has_failed {
+    toasts.show("Your album isn't saved yet, and its changes will be lost if you leave.", kind: :warning)
+  }
+
+  added
 }
 
 pub fn mark_revisited(shot: Framing) { change(it => it.mark_revisited(shot)) }

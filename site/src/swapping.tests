@@ -1,5 +1,5 @@
-import test_tabs { css }
-import ./hiker { come_back, postcard_of, set_out }
+import test_tabs { BrowserTab, css, open_blank_tab, wait }
+import ./hiker { authors_view, come_back, postcard_of, resting_view, saved_cards, set_out, tally }
 import ./rules/framing { Framing }
 import ./rules/postcard { Postcard }
 
@@ -82,4 +82,155 @@ test "Save album is disabled just while the album is empty" {
   expect tab.is_enabled("Save album")
   for step in [css(".postcard"), "Throw away"] { tab.click(step) }
   expect tab.is_disabled("Save album")
+}
+
+// Chooses a file, with the album open. A test's worker takes 10 ms.
+fn choose(tab: BrowserTab, contents: [u8]) {
+  tab.add_file("album.txt", "text/plain", contents)
+  tab.type(css("input[type=file]"), "album.txt")
+  wait(100ms)
+}
+
+// Takes down each message, and gives its words.
+fn messages(tab: BrowserTab) -> List<Text> {
+  words = tab.texts(css(".toast")).map(it => it.replace(" ×", ""))
+  for _ in words {
+    tab.press_in(css(".toast:first-of-type [aria-label=Dismiss]"), "enter")
+  }
+
+  words
+}
+
+fn add(tab: BrowserTab, contents: [u8]) -> List<Text> {
+  choose(tab, contents)
+  messages(tab)
+}
+
+test "a phone's new browser gets the file's postcards, like any that she took, and only once" {
+  set_time_limit(5m)
+  tab = open_blank_tab()
+  tab.add_touch_screen()
+  tab.resize(390, 800)
+  tab.visit("/")
+  tab.set_frame_rate(10)
+  tab.tap("Album 0")
+  expect tab.is_disabled("Save album") and not tab.overflows_horizontally(css(".album"))
+  expect add(tab, the_file) == ["3 postcards added"] and saved_cards(tab) == the_three
+  expect add(tab, the_file) == ["0 postcards added, 3 not added"] and saved_cards(tab) == the_three
+  tab.tap("Save album")
+  expect tab.downloads().map(it => it.text()) == [the_file]
+  tab.tap("Micklemere")
+  expect tab.texts(css(".postcard")) == ["83 Far future The Sleeping Viking of Raven Rigg"]
+  for step in ["Winder Fells", "The Old Man of Beacon Crag, 86"] { tab.tap(step) }
+  expect tab.texts(css("figcaption")) == ["Today: 86 of 100", "In 10,000 years: 72 of 100"]
+  for step in ["All postcards", "The Sleeping Witch of Hob Edge, 93"] { tab.tap(step) }
+  expect tab.is_visible("Return in 10,000 years")
+  tab.tap("Stand here again")
+  expect resting_view(tab) == witch_93.shot
+  for step in ["Guidebook", "Contents"] { tab.tap(step) }
+  expect tab.texts(css(".contents li")).filter(it => not it.ends_with("Not begun"))
+    == ["Micklemere 1 of 9 matched", "Winder Fells 1 of 9 matched"]
+}
+
+test "they join hers in every tab, and she stays where she is, following the same entry" {
+  set_time_limit(5m)
+  bishop = postcard_of(authors_view(1, "Jackdaw Crag"))
+  tab = come_back([bishop, postcard_of(framing(1, 0, 2380, 200_817, 20_861, 30_134))])
+  for step in ["Guidebook", "Follow Ling Edge", "Album 2"] { tab.click(step) }
+  (other, place) = (set_out(), resting_view(tab))
+  expect add(tab, the_file) == ["3 postcards added"]
+  tab.click("Close")
+  for one in [tab, other] {
+    for _ in 0..2 {
+      expect one.is_visible("Album 5") and tally(one) == "2 of 9 matched"
+      expect one.has_text(css(".directions"), "Walk back 342 paces") and resting_view(one) == place
+      one.reload()
+    }
+  }
+}
+
+test "one that she has already isn't added again, but is now revisited" {
+  set_time_limit(5m)
+  tab = come_back([each(old_man_86, Postcard { ..old_man_86, gaze: none })])
+  tab.press("b")
+  expect add(tab, the_file) == ["2 postcards added, 1 not added"]
+  expect saved_cards(tab) == [revisited(old_man_86), witch_93, viking_83]
+}
+
+test "a picture, an empty file and half of an album's are refused, and change nothing" {
+  set_time_limit(5m)
+  tab = come_back([old_man_86])
+  for step in ["Album 1", css(".postcard"), "Save picture", "All postcards"] { tab.click(step) }
+  wait(1s)
+  before = tab.stored(:unsent, "album")
+  files: List<List<u8>> = [tab.downloads()[0].body, [], the_file.bytes[..the_file.size / 2]]
+  for contents in files {
+    expect add(tab, contents) == ["That file can't be read as an album."]
+    expect tab.stored(:unsent, "album") == before and tab.count(css(".postcard")) == 1
+  }
+}
+
+test "a postcard that the browser had no room for reaches another browser" {
+  set_time_limit(5m)
+  tab = set_out()
+  tab.set_storage_full(true)
+  for step in ["Guidebook", "Show me Fox Scar", "Take postcard", "Album 1", "Save album"] {
+    tab.press_in(step, "enter")
+  }
+
+  other = come_back([], browser: "other")
+  other.press("b")
+  expect saved_cards(tab) == [] and add(other, tab.downloads()[0].body) == ["1 postcard added"]
+  expect other.texts(css(".postcard")) == ["78 The Sleeping Viking of Fox Scar"]
+  other.click("Close")
+  expect tally(other) == "1 of 9 matched"
+}
+
+test "postcards that can't be saved aren't called safe, and are saved once there's room" {
+  set_time_limit(5m)
+  tab = set_out()
+  tab.set_storage_full(true)
+  tab.press("b")
+  expect add(tab, the_file) == [
+    "3 postcards added",
+    "Your album isn't saved yet, and its changes will be lost if you leave.",
+  ]
+  expect add(tab, the_file) == ["0 postcards added, 3 not added"] and saved_cards(tab) == []
+  tab.set_storage_full(false)
+  wait(5s)
+  expect saved_cards(tab) == the_three
+}
+
+test "the page says that it's working until it's done, even if she closes the album" {
+  set_time_limit(5m)
+  tab = set_out()
+  tab.press("b")
+  tab.add_file("album.txt", "text/plain", the_file)
+  tab.type(css("input[type=file]"), "album.txt")
+  tab.press("escape")
+  expect tab.is_visible("Working on that file…") and tab.is_visible("Album 0")
+  wait(100ms)
+  expect messages(tab) == ["3 postcards added"] and tab.is_visible("Album 3")
+}
+
+test "a file is added to the newest album, though this tab missed another's postcard" {
+  set_time_limit(5m)
+  theirs = come_back([witch_93], browser: "other").stored(:unsent, "album")
+  tab = set_out()
+  tab.press("b")
+  tab.store(:unsent, "album", theirs, is_heard: false)
+  expect add(tab, the_file) == ["2 postcards added, 1 not added"] and saved_cards(tab) == the_three
+}
+
+test "a file that adds nothing leaves a damaged album, and the news of it, as they are" {
+  set_time_limit(5m)
+  tab = come_back(the_three)
+  damaged = (tab.stored(:unsent, "album") else panic("no album")).replace("[", "[null,")
+  tab.store(:unsent, "album", damaged)
+  tab.press("b")
+  expect add(tab, the_file) == [
+    "0 postcards added, 3 not added",
+    "Your saved album is damaged, and 1 postcard was left out. OK F8",
+  ]
+  expect tab.stored(:unsent, "album") == damaged
 }

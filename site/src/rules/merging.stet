@@ -2,6 +2,15 @@
 import ./album { Album, is_among }
 import ./postcard { Postcard }
 
+// Finds any missing gazes of the postcards that these will be compared with.
+pub fn with_gazes_for(take album: Album, found: [Postcard]) -> Album {
+  for district in Set.of(found.map(card => card.shot.district)) {
+    album = album.with_gazes(district)
+  }
+
+  album
+}
+
 // Offers postcards best first, so that none is added only to be replaced by the next. Of hers, only
 // those that she was `told` of may go. It returns how many were added.
 pub fn merge(edit album: Album, found: [Postcard], told: [Postcard]) -> Size {
