@@ -23,6 +23,10 @@
 dialog > header { display: flex; align-items: center; gap: 0.5rem; }
 dialog h2 { flex: 1; margin: 0; font: italic 600 1.6rem/1.15 var(--font-heading); }
 
+/* A question may name hundreds of postcards, one to a line. */
+dialog.confirm { background: var(--paper); color: var(--ink); }
+dialog.confirm p { max-height: 40dvh; margin-top: 1rem; padding-block: 0.5rem; border-block: 1px solid #33291f40; overflow-y: auto; white-space: pre-line; }
+
 /* In a narrow window, the parts are stacked. */
 .hike {
   display: grid;

@@ -1,4 +1,4 @@
-.album { width: min(66rem, 100vw - 1rem); max-width: none; }
+.album { width: min(66rem, 100vw - 1rem); max-width: none; scroll-padding-bottom: 5rem; }
 
 .postcards {
   display: grid;

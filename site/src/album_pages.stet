@@ -43,7 +43,6 @@ pub view AlbumPages(on.close) {
     }
     // The pages are only hidden, since their pictures take a while to paint.
     <div hidden={@open_card is not none}>
-      <SwapButtons/>
       if collection.kept.cards.is_empty() {
         <p class="empty">
           "No postcards yet. When the camera finds a face, press the red shutter."
@@ -51,6 +50,7 @@ pub view AlbumPages(on.close) {
       } else {
         <Districts on.choose={@chosen = value}/>
       }
+      <SwapButtons/>
     </div>
   </dialog.Dialog>
 }

@@ -1,4 +1,5 @@
 import icons { Icon }
+import widgets/dialog
 import widgets/toasts
 import widgets/tooltips
 import ./album_pages { AlbumPages }
@@ -41,6 +42,7 @@ view Page() {
     if sheets.open == :album { <AlbumPages on.close={sheets.close()}/> }
     if sheets.open == :guidebook { <GuidebookPages on.close={sheets.close()}/> }
     if sheets.open == :help { <Help on.close={sheets.close()}/> }
+    <dialog.ConfirmDialog/>
     <toasts.ToastList/>
     <tooltips.Tooltips/>
   </main>

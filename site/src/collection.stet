@@ -6,7 +6,7 @@ import ./rules/album { Album, Standing }
 import ./rules/framing { Framing }
 import ./rules/guidebook { entries_in }
 import ./rules/matching { promise }
-import ./rules/merging { merge, with_gazes_for }
+import ./rules/merging { losses_to, merge, with_gazes_for }
 import ./rules/postcard { Postcard, with_gazes }
 import ./rules/salvage { salvage }
 
@@ -28,10 +28,14 @@ live salvaged = if @saved.is_unreadable { salvage(@saved_text.value) } else { no
 live stand_in = if @saved.has_failed { none } else { @salvaged }
 pub live kept = @stand_in?.album else @saved.value
 
-// Changes the newest album, or what can be salvaged of it. Nothing is saved if the change fails.
-fn change<R: Owned, E>(make_change: pure fn(edit Album) -> R fails E) -> R fails E {
+fn read_again() {
   @saved_text.read_again()
   @saved.read_again()
+}
+
+// Changes the newest album, or what can be salvaged of it. Nothing is saved if the change fails.
+fn change<R: Owned, E>(make_change: pure fn(edit Album) -> R fails E) -> R fails E {
+  read_again()
   start = @stand_in
   @saved.change(it => {
     if start is some(rescued) { it = rescued.album }
@@ -109,14 +113,20 @@ fn news(card: Postcard, standing: Standing) -> Text {
   }
 }
 
+// The postcards that a file's would replace in the newest album.
+pub fn cost_of(found: [Postcard]) -> List<Postcard> {
+  read_again()
+  losses_to(with_gazes_for(@kept, found), found)
+}
+
 data Unchanged {}
 
-// Adds a file's postcards, and returns how many went in.
-pub fn add(found: [Postcard]) -> Size {
+// Adds a file's postcards, replacing only those that she was `told` of. It returns how many went in.
+pub fn add(found: [Postcard], told: [Postcard]) -> Size {
   added = change(album => {
     before = with_gazes_for(album, found)
     album = before
-    count = merge(edit album, found, [])
+    count = merge(edit album, found, told)
     if album == before { fail Unchanged {} }
     count
   }) catch _ { return 0 }

@@ -2,19 +2,24 @@
 import icons { Icon }
 import uploads
 import worker
+import widgets/dialog
 import widgets/toasts
 import ./collection
+import ./hike
+import ./land/place_names
+import ./rules/album { is_among }
 import ./rules/album_file { Delivery, text_of, unpack }
+import ./rules/postcard { Postcard }
 
 pub view SwapButtons() {
-  <div class="row">
+  <footer class="row">
     <button disabled={collection.kept.cards.is_empty()} on.click={save_album()}>
       <Icon name={icons.download}/>"Save album"
     </button>
     <uploads.FileButton multiple={false} on.files={for file in value { add_from(file) }}>
       <Icon name={icons.upload}/>"Add from file"
     </uploads.FileButton>
-  </div>
+  </footer>
 }
 
 fn save_album() {
@@ -27,10 +32,11 @@ action add_from(file: File) {
 
   Delivery { cards, total } =
     await read(file) else return toasts.show("That file can't be read as an album.", kind: :error)
-  added = collection.add(cards)
+  told = await agreed_losses(cards)
+  added = collection.add(cards, told)
   rest = if added < total { ", {(total - added).with_commas()} not added" } else { "" }
   toasts.show(
-    "{added.with_noun("postcard", "postcards")} added{rest}",
+    "{added.with_noun("postcard")} added{rest}",
     kind: if added > 0 { :success } else { :info },
   )
 }
@@ -41,9 +47,42 @@ fn read(file: File) -> Delivery? {
   await worker.run(() => unpack(text)) else unpack(text)
 }
 
+// The postcards that she agrees to have replaced. She's asked again if another tab has meanwhile
+// put in one that wasn't named.
+fn agreed_losses(found: [Postcard]) -> List<Postcard> {
+  var told = List<Postcard>()
+  loop {
+    losses = collection.cost_of(found)
+    if losses.all(card => is_among(card, told)) { return told }
+    if not await ask_to_replace(losses) { return [] }
+    told = losses
+  }
+}
+
+var is_asking = false
+
+fn ask_to_replace(losses: [Postcard]) -> Bool {
+  them = if losses.size == 1 { "it" } else { "them" }
+  named = losses.map(it => "{it.name} ({it.score}), {place_names.district(it.shot.district)}")
+
+  // She may have closed the album and walked on, and a key that's let go in a dialog isn't heard.
+  hike.halt()
+  @is_asking = true
+  agrees = await dialog.confirm(
+    "The file beats {losses.size.with_commas()} of your postcards. Replace {them}?",
+    detail: named.join("\n"),
+    accept: "Replace",
+    decline: "Keep mine",
+    is_destructive: true,
+  )
+
+  @is_asking = false
+  agrees
+}
+
 // A toast with a button is the kind that goes when its task is stopped.
 task tell_of_work {
-  run while add_from.running
+  run while add_from.running and not @is_asking
 
   _ = await toasts.show_with_button("Working on that file…", "OK", duration: 0s)
 }

@@ -1,7 +1,13 @@
 import test_tabs { BrowserTab, css, open_blank_tab, wait }
 import ./hiker { authors_view, come_back, postcard_of, resting_view, saved_cards, set_out, tally }
+import ./land/district { District }
+import ./rules/album { Album }
+import ./rules/album_file { text_of }
+import ./rules/camera { sight }
 import ./rules/framing { Framing }
+import ./rules/guidebook { entries_in }
 import ./rules/postcard { Postcard }
+import ./rules/walk { trailhead }
 
 with test_tabs
 
@@ -233,4 +239,134 @@ test "a file that adds nothing leaves a damaged album, and the news of it, as th
     "Your saved album is damaged, and 1 postcard was left out. OK F8",
   ]
   expect tab.stored(:unsent, "album") == damaged
+}
+
+// This shares a place with the file's 86.
+fn old_man_71() -> Postcard { postcard_of(trailhead(District(1))) }
+
+fn file_of(cards: [Postcard]) -> Text { text_of(Album.best_of(cards)) }
+
+fn question(tab: BrowserTab) -> List<Text> { tab.texts(css(".confirm h2, .confirm p")) }
+
+test "she's asked before a better postcard replaces hers, and nothing changes until she answers" {
+  set_time_limit(5m)
+  tab = come_back([old_man_71()])
+  tab.press("b")
+  choose(tab, the_file)
+  wait(1m)
+  expect question(tab) == [
+    "The file beats 1 of your postcards. Replace it?",
+    "The Old Man of Beacon Crag (71), Winder Fells",
+  ]
+
+  expect saved_cards(tab) == [old_man_71()] and messages(tab) == []
+  tab.click("Replace")
+  expect messages(tab) == ["3 postcards added"] and saved_cards(tab) == the_three
+  expect add(tab, the_file) == ["0 postcards added, 3 not added"] and saved_cards(tab) == the_three
+}
+
+test "if she keeps hers, the rest of the file is still added" {
+  set_time_limit(5m)
+  tab = come_back([old_man_71()])
+  tab.press("b")
+  choose(tab, the_file)
+  expect tab.is_focused("Keep mine")
+  tab.press(each("enter", "escape"))
+  expect messages(tab) == ["2 postcards added, 1 not added"] and tab.count(css(".postcard")) == 2
+  expect saved_cards(tab) == [old_man_71(), witch_93, viking_83]
+}
+
+test "a worse postcard of one of her views isn't added, and she isn't asked" {
+  set_time_limit(5m)
+  tab = come_back([old_man_86])
+  tab.press("b")
+  expect add(tab, file_of([revisited(old_man_71())])) == ["0 postcards added, 1 not added"]
+  expect question(tab) == [] and saved_cards(tab) == [old_man_86]
+}
+
+test "Replace asks again if another tab has since put in a postcard that wasn't named" {
+  set_time_limit(5m)
+  nudged = postcard_of(old_man_71().shot.turned(0.01, 0.0))
+  theirs = come_back([nudged], browser: "other").stored(:unsent, "album")
+  tab = come_back([old_man_71()])
+  tab.press("b")
+  choose(tab, the_file)
+  tab.store(:unsent, "album", theirs, is_heard: each(true, false))
+  tab.click("Replace")
+  expect saved_cards(tab) == [nudged]
+  tab.click("Replace")
+  expect saved_cards(tab) == the_three
+}
+
+test "a file's Viking gets his own place beside an earlier version's Squire" {
+  set_time_limit(5m)
+  squire = postcard_of(framing(1, 0, 328, 14_000, 14_000, 18_000))
+  viking = postcard_of(framing(1, 0, 328, 26_000, 21_000, 26_000))
+  tab = come_back([Postcard { ..squire, gaze: none }], view: trailhead(District(2)))
+  tab.press("b")
+  expect add(tab, file_of([viking])) == ["1 postcard added"]
+    and saved_cards(tab) == [squire, viking]
+}
+
+test "two tabs that add the file at once get one of each postcard" {
+  set_time_limit(5m)
+  tabs = [set_out(), set_out()]
+  for tab in tabs {
+    tab.press("b")
+    tab.add_file("album.txt", "text/plain", the_file)
+    tab.type(css("input[type=file]"), "album.txt")
+  }
+
+  wait(100ms)
+  expect tabs.flat_map(tab => messages(tab)).sorted()
+    == ["0 postcards added, 3 not added", "3 postcards added"]
+  for tab in tabs {
+    expect saved_cards(tab) == the_three and tab.is_visible("Album 3")
+  }
+}
+
+fn authors_album() -> List<Postcard> {
+  var cards = List<Postcard>()
+  for number in 1..=77 {
+    district = District(number)
+    for entry in entries_in(number) {
+      shot = entry.shot(district)
+      cards.push(Postcard(district, shot, sight(district, shot) else panic("no face")))
+    }
+  }
+
+  cards
+}
+
+test "the author's view of every entry reaches a new browser, and earns all 77 stamps" {
+  set_time_limit(10m)
+  cards = authors_album()
+  (laptop, phone) = (come_back(cards), come_back([], browser: "phone"))
+  for step in ["Album 717", "Save album"] { laptop.click(step) }
+  phone.resize(390, 800)
+  phone.press("b")
+  expect add(phone, laptop.downloads()[0].body) == ["717 postcards added"]
+  expect saved_cards(phone) == Album.best_of(cards).cards
+    and not phone.overflows_horizontally(css(".album"))
+  for step in ["Close", "Guidebook", "Contents"] { phone.click(step) }
+  expect phone.count(css(".contents .stamp")) == 77
+}
+
+test "on a phone, hundreds of postcards are named in a question whose answers stay in sight" {
+  set_time_limit(10m)
+  cards = authors_album()
+  tab = come_back(cards.map(it => Postcard { ..it, score: 40, shot: it.shot.turned(0.01, 0.0) }))
+  tab.resize(340, 640)
+  tab.press("b")
+  choose(tab, file_of(cards))
+  expect question(tab)[0] == "The file beats 717 of your postcards. Replace them?"
+  expect question(tab)[1].split_text("(40)").list().size == 718
+  expect tab.bounding_box(css(".confirm h2")).y > 0.0 and tab.bounding_box("Replace").y < 600.0
+  tab.click("Replace")
+  for button in ["Save album", "Add from file"] {
+    box = tab.bounding_box(button)
+    expect box.y + box.height < 640.0 and not box.overlaps(tab.bounding_box(css(".toast")))
+  }
+
+  expect messages(tab) == ["717 postcards added"]
 }

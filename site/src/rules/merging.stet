@@ -24,7 +24,7 @@ pub fn merge(edit album: Album, found: [Postcard], told: [Postcard]) -> Size {
 }
 
 // The postcards of hers that would go, if she agreed to any.
-pub fn losses(album: Album, found: [Postcard]) -> List<Postcard> {
+pub fn losses_to(album: Album, found: [Postcard]) -> List<Postcard> {
   var after = album
   _ = merge(edit after, found, album.cards)
   album.cards.filter(card => not is_among(card, after.cards))

@@ -39,11 +39,11 @@ test "a like view has to beat hers, and then replaces it only if she was told" {
   album = Album.best_of([card(0, 2)])
   for score in [1, 2] {
     found = [card(1, score, is_revisited: true)]
-    expect losses(album, found) == [] and merged(album, found, album.cards) == ([card(0, 2)], 0)
+    expect losses_to(album, found) == [] and merged(album, found, album.cards) == ([card(0, 2)], 0)
   }
 
   better = [card(1, 3), card(3, 0)]
-  expect losses(album, better) == [card(0, 2)]
+  expect losses_to(album, better) == [card(0, 2)]
   expect merged(album, better, []) == ([card(0, 2), card(3, 0)], 1)
   expect merged(album, better, [card(0, 2)]) == (better, 2)
 }
@@ -51,7 +51,7 @@ test "a like view has to beat hers, and then replaces it only if she was told" {
 test "a postcard gets its place if the one that outdid it is replaced, wherever it is in the file" {
   album = Album.best_of([card(1, 2), card(3, 0)])
   found = [card(2, 1), card(0, 3)]
-  expect losses(album, found) == album.cards
+  expect losses_to(album, found) == album.cards
   expect merged(album, found, album.cards) == ([card(0, 3), card(2, 1)], 2)
 }
 
@@ -86,13 +86,13 @@ test "merging agrees with a plain model, and a second time changes nothing" (
   (hers, _) = model([], taken, false)
   (album, found) = (Album.best_of(hers.map(postcard)), theirs.map(postcard))
   (kept, added) = model(hers, theirs, agrees)
-  named = losses(album, found)
+  named = losses_to(album, found)
   var after = album
   expect merge(edit after, found, if agrees { named } else { [] }) == added
   expect after.cards == kept.map(postcard)
   if agrees {
     expect named == hers.filter(view => not kept.any(it => are_copies(it, view))).map(postcard)
-    expect losses(after, found) == []
+    expect losses_to(after, found) == []
   }
 
   expect merged(after, found, []) == (after.cards, 0)
