@@ -39,6 +39,12 @@ pub view Help(on.close) {
           <b>"Return. "</b>
           "Open a postcard, and come back in ten thousand years. Some faces last, and new ones appear."
         </p>
+        <p>
+          <b>"Swap. "</b>
+          "In the album, “Save album” downloads all your postcards as one file. "
+          "“Add from file” adds those in such a file to yours, from another browser or a friend. "
+          "It asks before it replaces any with a better one of the same view."
+        </p>
       </div>
       <shortcuts.Sheet commands={keys.commands}/>
     </div>

@@ -10,6 +10,7 @@ test "Help lists the keys, and they rest while it's open" {
   tab.press("?")
   expect tab.texts(css(".help h2")) == ["Help"] and tab.has_text(css(".help"), "Take a postcard")
   expect tab.has_text(css(".help"), "Open the guidebook")
+  expect tab.has_text(css(".help"), "Save album") and tab.has_text(css(".help"), "Add from file")
   for key in ["w", "e", "p", "g", "escape"] { tab.press(key) }
   expect tab.count(css("dialog")) == 0 and bearings(tab) == start and tab.is_visible("Album 0")
 }
