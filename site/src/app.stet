@@ -12,8 +12,12 @@ import ./hike
 import ./keys
 import ./readout { Readout }
 import ./sheets
+import ./swapping
 import ./trail_map { TrailMap }
 import ./viewfinder { Viewfinder }
+
+// A file that's refused never reaches the album.
+claim before collection.add(_, _) { swapping.read returned some(_) }
 
 view Page() {
   <main class="hike light" on.keydown={keys.press(event)} on.keyup={keys.release(event)}>

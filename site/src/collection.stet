@@ -121,7 +121,8 @@ pub fn cost_of(found: [Postcard]) -> List<Postcard> {
 
 data Unchanged {}
 
-// Adds a file's postcards, replacing only those that she was `told` of. It returns how many went in.
+// Adds a file's postcards, replacing only those that she was `told` of. It returns how many went
+// in.
 pub fn add(found: [Postcard], told: [Postcard]) -> Size {
   added = change(album => {
     before = with_gazes_for(album, found)
@@ -129,10 +130,15 @@ pub fn add(found: [Postcard], told: [Postcard]) -> Size {
     count = merge(edit album, found, told)
     if album == before { fail Unchanged {} }
     count
-  }) catch _ { return 0 }
+  }) catch _ {
+    return 0
+  }
 
   if @saved.has_failed {
-    toasts.show("Your album isn't saved yet, and its changes will be lost if you leave.", kind: :warning)
+    toasts.show(
+      "Your album isn't saved yet, and its changes will be lost if you leave.",
+      kind: :warning,
+    )
   }
 
   added

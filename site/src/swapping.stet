@@ -42,7 +42,7 @@ action add_from(file: File) {
 }
 
 // Taking hundreds of postcards again takes seconds, so a worker does it, unless none can be loaded.
-fn read(file: File) -> Delivery? {
+pub fn read(file: File) -> Delivery? {
   text = try await Files.read_text(file)
   await worker.run(() => unpack(text)) else unpack(text)
 }

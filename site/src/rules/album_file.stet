@@ -43,8 +43,17 @@ pub fn unpack(text: Str) -> Delivery? {
   file = try json.try_decode<Unread>(text)
   if file.format != format { return none }
   listings = file.postcards.filter_map(it => json.try_decode<Listing>(it.text()))
+  Delivery { cards: retake_all(listings), total: file.postcards.size }
+}
+
+fn retake_all(listings: [Listing]) -> List<Postcard> {
+  claim result.size <= listings.size and every card in result { is_genuine(card) }
+
   var cards = List<Postcard>()
   for number in 1..=district_count {
+    invariant cards.size <= listings.count(it => it.shot.district < number)
+    invariant every card in cards { is_genuine(card) }
+
     of_district = listings.filter(it => it.shot.district == number)
 
     // Building a district is slow, so it's done once, and only if it's needed.
@@ -53,7 +62,7 @@ pub fn unpack(text: Str) -> Delivery? {
     cards.append(of_district.filter_map(it => retake(district, it)))
   }
 
-  Delivery { cards, total: file.postcards.size }
+  cards
 }
 
 // The shutter could have taken this very postcard, whatever a file said of it.
@@ -66,6 +75,10 @@ spec fn is_genuine(card: Postcard) -> Bool {
 }
 
 fn retake(district: District, listing: Listing) -> Postcard? {
+  claim if result is some(card) {
+    card.shot == listing.shot and (card.is_revisited or not listing.is_revisited)
+  }
+
   if listing.shot.years != 0 and listing.shot.years != long_sleep { return none }
   card = Postcard(district, listing.shot, try sight(district, listing.shot))
   Postcard { ..card, is_revisited: card.is_revisited or listing.is_revisited }

@@ -23,7 +23,7 @@ fn card(side: Step, score: Step, is_revisited: Bool = false) -> Postcard {
   postcard(View { side, aims_right: false, score, is_revisited })
 }
 
-fn merged(take album: Album, found: [Postcard], told: [Postcard]) -> (List<Postcard>, Int) {
+fn outcome(take album: Album, found: [Postcard], told: [Postcard]) -> (List<Postcard>, Int) {
   added = merge(edit album, found, told)
   (album.cards, added)
 }
@@ -31,7 +31,7 @@ fn merged(take album: Album, found: [Postcard], told: [Postcard]) -> (List<Postc
 test "a copy isn't added, and is revisited if either was" {
   (hers, theirs) = (each(false, true), each(false, true))
   album = Album.best_of([card(0, 2, is_revisited: hers)])
-  expect merged(album, [card(0, 2, is_revisited: theirs)], album.cards)
+  expect outcome(album, [card(0, 2, is_revisited: theirs)], album.cards)
     == ([card(0, 2, is_revisited: hers or theirs)], 0)
 }
 
@@ -39,20 +39,20 @@ test "a like view has to beat hers, and then replaces it only if she was told" {
   album = Album.best_of([card(0, 2)])
   for score in [1, 2] {
     found = [card(1, score, is_revisited: true)]
-    expect losses_to(album, found) == [] and merged(album, found, album.cards) == ([card(0, 2)], 0)
+    expect losses_to(album, found) == [] and outcome(album, found, album.cards) == ([card(0, 2)], 0)
   }
 
   better = [card(1, 3), card(3, 0)]
   expect losses_to(album, better) == [card(0, 2)]
-  expect merged(album, better, []) == ([card(0, 2), card(3, 0)], 1)
-  expect merged(album, better, [card(0, 2)]) == (better, 2)
+  expect outcome(album, better, []) == ([card(0, 2), card(3, 0)], 1)
+  expect outcome(album, better, [card(0, 2)]) == (better, 2)
 }
 
 test "a postcard gets its place if the one that outdid it is replaced, wherever it is in the file" {
   album = Album.best_of([card(1, 2), card(3, 0)])
   found = [card(2, 1), card(0, 3)]
   expect losses_to(album, found) == album.cards
-  expect merged(album, found, album.cards) == ([card(0, 3), card(2, 1)], 2)
+  expect outcome(album, found, album.cards) == ([card(0, 3), card(2, 1)], 2)
 }
 
 fn are_alike(a: View, b: View) -> Bool {
@@ -95,5 +95,5 @@ test "merging agrees with a plain model, and a second time changes nothing" (
     expect losses_to(after, found) == []
   }
 
-  expect merged(after, found, []) == (after.cards, 0)
+  expect outcome(after, found, []) == (after.cards, 0)
 }
