@@ -29,7 +29,7 @@ spec fn is_settled(card: Postcard, cards: [Postcard], told: [Postcard]) -> Bool 
   is_among(card, cards) or is_blocked(card, cards, told)
 }
 
-// One framing has one score, so this takes an album that was edited in the browser's storage.
+// One framing has one score, so this is true only if her album was edited in the browser's storage.
 spec fn is_underrated(card: Postcard, cards: [Postcard]) -> Bool {
   any hers in cards { hers.shot == card.shot and hers.score < card.score }
 }
