@@ -1,0 +1,68 @@
+# Reviews
+
+## 2027-01-08, at d7599e2: two bugs
+
+I drove the built page in a real Chromium, in desktop and phone sizes. A real phone and other browsers weren't tried.
+
+These gave the right answers:
+
+- Files with a byte-order mark, CRLF, repeated or out-of-range postcards, deep nesting or a missing last byte.
+  Two albums in one file, 1.5 GB of zeros, the same file twice, and three files chosen while one was at work.
+- Saving 717 postcards and adding them to an empty album, and killing the browser just after adding them.
+- Twenty merges of crowded albums, with Replace and with Keep mine. The album, the count and the postcards that
+  the question named all agreed with a separate model of README.md's rules.
+- Full storage in one tab, with a whole album and a damaged one. Nudging the camera, Follow and Show me, and one
+  score through a reload in another size of window. The fates of 23,100 framings, for a panic or for pines that
+  were wrongly blamed.
+
+### 1. A tab stops saving for good, even when there's room again, and "Save album" leaves out saved postcards
+
+**Input.** The album has the 93 and the 86 of TICKET.md's table, and is open in tabs A and B. Fill the site's
+localStorage with other keys.
+
+1. In A, take the Sleeping Viking of Fox Scar from "Show me". The page rightly says that it isn't saved yet.
+2. In B, throw away the 93, as she might to make room. Then remove the other keys, so that there's plenty.
+3. In B, take the Bishop of Jackdaw Crag from "Show me". It's saved.
+4. In A, wait ten seconds and press "Save album".
+5. In A, add a file with the table's 83, and take Ling Edge from "Show me". Wait a minute, and reload.
+
+**Right answer.** The file has the Bishop, since TICKET.md says that it has "every postcard of every district".
+Step 5's two postcards show in B and last through the reload, since there's room. README.md lets the Fox Scar
+postcard be lost when B saves first, but not those that come afterward, and it says that the page keeps trying.
+
+**What it did.** The file had the 93, the 86 and Fox Scar. It lacked the Bishop, and nothing said so, so she'd
+lose him by trusting that file and clearing the browser. In step 5, A said "1 postcard added" and showed five
+postcards, but said that they weren't saved yet. It never saved them, and after the reload she had only the 86
+and the Bishop. If B saves nothing while the storage is full, A recovers as it should.
+
+### 2. With older postcards, the page freezes after Replace or Keep mine, and doesn't say that it's working
+
+**Input.** Her album is from before a postcard recorded which way its face looks. To make one, add the views of
+test/authors_views.txt with each field half as wide again (at most 60,000), remove `gaze` from the 683 postcards
+in storage, and reload. Add a file of the 717 views as they are, and answer the question.
+
+**Right answer.** TICKET.md: "A file of 717 postcards goes in within ten seconds, and the page says that it's
+working if that takes over a second."
+
+**What it did.** After her answer it drew no frame until the count, so the question stayed up as if the press had
+been missed, and "Working on that file…" didn't come back. That lasted 5 to 9 s after Replace, and 3 s after
+Keep mine. With the wait for the question, Replace took 13 to 17 s in all, in three runs. A small album shows the
+freeze too: 1.4 s with one older postcard in each of 30 districts, and 3.5 s with one in each of the 77. With the
+gazes left in, it took 0.3 s after Replace, and 5 s in all.
+
+### For the owner to decide
+
+README.md allows each of these, and I saw each happen.
+
+- **A saved album that's cut short shows no postcards at all.** With only the last byte missing, 30 postcards
+  became none. The page says that the album is set aside, but "Save album" is disabled, and the page gives her no
+  way to get at the text. Should the whole postcards in it be salvaged?
+- **A file's Replace can't be taken back, even from her own backup.** The question names only what would go, and
+  not what comes in its place. Her Old Man of today (45) was replaced by one of the far future (53), and a file of
+  her 45 then gave "0 postcards added, 1 not added". She'd have to throw the new one away first. Should the
+  question show both, or should there be an Undo?
+- **Unsaved postcards are lost once another tab saves,** as Fox Scar is in bug 1. "Save album" can rescue them,
+  but the warning doesn't suggest it.
+
+One small thing: with many districts in the album, the chosen district's tab may be out of sight. In Swindale, the
+album opens on Swindale's postcards under a row of tabs that starts at Winder Fells, and no name for the page.
