@@ -66,3 +66,70 @@ README.md allows each of these, and I saw each happen.
 
 One small thing: with many districts in the album, the chosen district's tab may be out of sight. In Swindale, the
 album opens on Swindale's postcards under a row of tabs that starts at Winder Fells, and no name for the page.
+
+## 2027-01-08, at f79f405: two more bugs
+
+The code is as it was for the review above, so its bugs are still open. I looked where it didn't, again in a real
+Chromium, with real key, mouse and touch events. A real phone and other browsers weren't tried.
+
+These gave the right answers:
+
+- Storage that's blocked, or cleared while the page is open. A frozen tab, and one that she comes back to by Back.
+  Killing the browser just after Throw away and Return in 10,000 years.
+- An album of 3,445 postcards, which took 20 s to add and under a second to reload or open.
+- Pinches with the fingers on one spot or with three, huge turns of the wheel, a tap on a scrolled page, and Throw
+  away pressed twice. Keys after the focused button goes, and behind a file's question.
+- Every crag's button on all 77 maps, in three widths. Five more sizes of window, and dark mode. Walking by the
+  directions in three districts, and a saved picture of the far future.
+- About 2,200 random presses across two tabs, with no panic, after which both had the same count.
+
+### 1. A postcard that's "in your album" is silently lost if another tab is just finishing a file
+
+**Input.** Open tabs A and B separately, with plenty of room in storage. In B, frame the Viking of Kestrel Pike (59:
+district 1, pace 2380, pan 200,817, tilt 20,861, field 30,134). In A, add a file of the 717 views in
+test/authors_views.txt. Turn to B while A works, and press the shutter just before A gives its count.
+
+The moment is easiest to hit if she has older postcards. First add the first view of each of districts 1 to 30,
+remove `gaze` from those postcards in storage, and reload. Then press 0.5 s after A's worker answers.
+
+**Right answer.** 718 postcards, since no view in the file shares the Viking's place. README.md says that "no file
+costs her a postcard unasked", and lets another tab's save cost her one only when the browser has no room.
+
+**What it did.** B said "The Viking of Kestrel Pike is in your album.", and its count went from 30 to 31. A said
+"687 postcards added, 30 not added". Both then had 717, without the Viking, also after a reload. Neither tab asked
+or warned.
+
+How long the moment lasts depends on the album and the file. These delays are from the worker's answer:
+
+| Her album | The file | Lost | Kept |
+|-|-|-|-|
+| Empty | 717 postcards | At once, in 5 runs of 5 | From 0.03 s on |
+| Empty | 3,445 postcards | At 0.4 s, in 1 run of 1 | From 0.8 s on |
+| 30 older postcards | 717 postcards | At 0.5 s and 1 s, in 5 runs of 5 | From 1.3 s on |
+
+It also happened untimed, in one run of six, when B took a dozen postcards while A added 640 to an empty album.
+
+### 2. It says "Pines now stand in the way." of a face that the pines have just uncovered
+
+**Input.** In Winder Moor, frame Thunder Rigg's close-up from pace 1360 (district 23, pan 353,855, tilt 2,138,
+field 8,138). Today, tall pines hide the ridge, and there's no face. Press the hourglass, take the postcard, and
+open it in the album.
+
+**Right answer.** "Pines no longer stand in the way.", or other words that agree with the pictures. README.md has
+the page say "what became of the face". The pines have shrunk, and the Sleeping Skipper is in view from brow to
+chin, with one treetop at his throat. With no pines he'd score 95 today and 93 later.
+
+**What it did.** The reading and the album both said "Pines now stand in the way." In the album, that's under
+"Today: no face", a picture of pines, and "In 10,000 years: 86 of 100", a picture of the face.
+
+I read every crag's close-up from every 20th pace, 110,880 in all. In 114 of them, pines hide a face today, a face
+shows later, and the news is this. Another is district 5, pace 1900, pan 104,197, tilt 2,342, field 8,068.
+
+### For the owner to decide
+
+- **A face can vanish with only "Pines no longer stand in the way." to explain it.** In Grisemere, press "Show me"
+  for the King of Hart Tor (65), and then the hourglass. There's no face, and that's the news, which sounds as if
+  he should be easier to see. He passes today only because of the pines, so README.md's rule allows it. It
+  happens in 75 of those close-ups. Should the news say that the face is gone?
+- **A file is slower in a tab that's out of sight.** The 717 took 11 to 14 s when she turned to another tab,
+  against 4 to 6 s in front. Do the ticket's ten seconds apply there?
