@@ -19,9 +19,9 @@ CHROMIUM = (
 
 
 class Browser:
-    """Chromium with the page open. It's killed, and never closed, at the end of a `with`."""
+    """Chromium, which is killed, and never closed, at the end of a `with`."""
 
-    def __init__(self, profile, address):
+    def __init__(self, profile):
         # Chromium takes commands from descriptor 3, and answers on 4.
         (its_input, self.commands), (self.answers, its_output) = os.pipe(), os.pipe()
         ends = [fcntl.fcntl(end, fcntl.F_DUPFD, 10) for end in (its_input, its_output)]
@@ -34,12 +34,9 @@ class Browser:
         )
         for end in [its_input, its_output, *ends]:
             os.close(end)
-        self.address, self.unread, self.session, self.calls = address, b"", {}, 0
-        self.events = []
+        self.unread, self.calls, self.events = b"", 0, []
 
     def __enter__(self):
-        target = self.call("Target.createTarget", url=self.address)
-        self.session = self.call("Target.attachToTarget", flatten=True, **target)
         return self
 
     def __exit__(self, *_):
@@ -48,7 +45,9 @@ class Browser:
 
     def call(self, method, **params):
         self.calls += 1
-        command = {"id": self.calls, "method": method, "params": params, **self.session}
+        command = {"id": self.calls, "method": method, "params": params}
+        if "sessionId" in params:
+            command["sessionId"] = params.pop("sessionId")
         os.write(self.commands, json.dumps(command).encode() + b"\0")
         while True:
             while b"\0" not in self.unread:
@@ -58,12 +57,50 @@ class Browser:
                 return json.loads(message).get("result", {})
             self.events.append(json.loads(message))
 
+    def wait_for_event(self, method):
+        deadline = time.monotonic() + 60
+        while not (found := [it for it in self.events if it.get("method") == method]):
+            assert time.monotonic() < deadline, f"there has been no {method}"
+            time.sleep(0.01)
+            self.call("Browser.getVersion")
+        self.events.remove(found[0])
+        return found[0]["params"]
+
+
+class Tab:
+    """The page, in a window and a process of its own."""
+
+    def __init__(self, browser):
+        self.browser = browser
+        target = browser.call("Target.createTarget", url=address, newWindow=True)
+        self.session = browser.call("Target.attachToTarget", flatten=True, **target)
+        self.call("Page.enable")
+        self.wait_until("document.querySelector('.badge')")
+
+    def call(self, method, **params):
+        return self.browser.call(method, **params, **self.session)
+
+    def run(self, expression):
+        answer = self.call("Runtime.evaluate", expression=expression)
+        assert "exceptionDetails" not in answer, answer
+        return answer.get("result", {}).get("value")
+
     def on_element(self, selector, code):
-        expression = f"document.querySelector({json.dumps(selector)})?.{code}"
-        return self.call("Runtime.evaluate", expression=expression).get("result", {}).get("value")
+        return self.run(f"document.querySelector({json.dumps(selector)})?.{code}")
 
     def click(self, label):
-        self.on_element(f'[aria-label="{label}"]', "click()")
+        self.wait_until(button(label))
+        self.run(f"{button(label)}.click()")
+
+    def reload(self):
+        self.run("window.isOld = true; location.reload()")
+        self.wait_until("!window.isOld && document.querySelector('.badge')")
+
+    def wait_until(self, condition):
+        deadline = time.monotonic() + 60
+        while not self.run(f"!!({condition})"):
+            assert time.monotonic() < deadline, f"it never came true that {condition}"
+            time.sleep(0.02)
 
     def expect_text(self, selector, text):
         deadline = time.monotonic() + 30
@@ -73,8 +110,18 @@ class Browser:
             time.sleep(0.1)
 
 
+def button(label):
+    """JavaScript for the button that has this label."""
+    name = "it.ariaLabel ?? it.textContent.trim()"
+    return f"[...document.querySelectorAll('button')].find(it => ({name}) == {json.dumps(label)})"
+
+
 if not CHROMIUM:
     sys.exit("This needs Chromium, as the page's tests do.")
+
+# Scripts are started side by side, but these go by the clock, so each waits to have the machine to itself.
+this_file = open(__file__)
+fcntl.flock(this_file, fcntl.LOCK_EX)
 
 files = functools.partial(http.server.SimpleHTTPRequestHandler, directory=os.environ["SITE"])
 http.server.SimpleHTTPRequestHandler.log_message = lambda *_: None

@@ -3,16 +3,17 @@
 import tempfile
 import time
 
-from chromium import Browser, address
+from chromium import Browser, Tab
 
 with tempfile.TemporaryDirectory(ignore_cleanup_errors=True) as profile:
-    with Browser(profile, address) as browser:
+    with Browser(profile) as browser:
+        tab = Tab(browser)
         for count, district in enumerate(["Winder Fells", "Mickle Moor", "Eskthwaite"], 1):
-            browser.expect_text(".map h2", district)
-            browser.click("Take postcard")
-            browser.expect_text(".badge", str(count))
-            browser.click("Next district")
+            tab.expect_text(".map h2", district)
+            tab.click("Take postcard")
+            tab.expect_text(".badge", str(count))
+            tab.click("Next district")
             time.sleep(5)
 
-    with Browser(profile, address) as browser:
-        browser.expect_text(".badge", "3")
+    with Browser(profile) as browser:
+        Tab(browser).expect_text(".badge", "3")
