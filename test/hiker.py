@@ -90,3 +90,23 @@ def start_with_older(tab, shots):
 def stand_at(tab, shot):
     store(tab, "last rest", shot)
     tab.reload()
+
+
+# JavaScript that keeps a tab from hearing anything for half a second, as slow work does.
+STALL = "console.log('stalled'); for (const end = performance.now() + 500; performance.now() < end;);"
+
+
+def stall_next_save(tab):
+    """Stalls the tab at the worst moment, when it has worked out the album and is just about to write it."""
+    tab.call("Runtime.enable")
+    tab.run(f"""{{
+        const setItem = Storage.prototype.setItem
+        Storage.prototype.setItem = function (key, value) {{
+            if (key == '{ALBUM_KEY}') {{ Storage.prototype.setItem = setItem; {STALL} }}
+            setItem.call(this, key, value)
+        }}
+    }}""")
+
+
+def wait_for_stall(browser):
+    browser.wait_for_event("Runtime.consoleAPICalled")
