@@ -9,6 +9,7 @@ import ./rules/matching { promise }
 import ./rules/merging { losses_to, merge, with_gazes_for }
 import ./rules/postcard { Postcard, with_gazes }
 import ./rules/salvage { salvage }
+import ./turns { in_turn }
 
 // Earlier versions of the page kept the album here. It stands in until her next change.
 live inherited_text = storage.slot("album", "", from_text: as_found, to_text: as_it_is)
@@ -33,13 +34,16 @@ fn read_again() {
   @saved.read_again()
 }
 
-// Changes the newest album, or what can be salvaged of it. Nothing is saved if the change fails.
-fn change<R: Owned, E>(make_change: pure fn(edit Album) -> R fails E) -> R fails E {
-  read_again()
-  start = @stand_in
-  @saved.change(it => {
-    if start is some(rescued) { it = rescued.album }
-    make_change(edit it)
+// Changes the newest album, or what can be salvaged of it, when this tab's turn comes. Nothing is
+// saved if the change fails.
+fn change<R: Owned, E: Owned>(make_change: pure fn(edit Album) -> R fails E) -> R fails E {
+  await in_turn(() => {
+    read_again()
+    start = @stand_in
+    @saved.change(it => {
+      if start is some(rescued) { it = rescued.album }
+      make_change(edit it)
+    })
   })
 }
 
@@ -88,7 +92,7 @@ data Refused { standing: Standing }
 // Returns what became of the postcard. If it would displace any that she wasn't `told` of, she's
 // asked first, and the answer is none unless she agrees.
 fn offer(card: Postcard, told: [Postcard]) -> Standing? {
-  change(album => {
+  await change(album => {
     album = album.with_gazes(card.shot.district)
     standing = album.standing(card)
     if not album.offer(card, told) { fail Refused { standing } }
@@ -124,7 +128,7 @@ data Unchanged {}
 // Adds a file's postcards, replacing only those that she was `told` of. It returns how many went
 // in.
 pub fn add(found: [Postcard], told: [Postcard]) -> Size {
-  added = change(album => {
+  added = await change(album => {
     before = with_gazes_for(album, found)
     album = before
     count = merge(edit album, found, told)
@@ -144,12 +148,16 @@ pub fn add(found: [Postcard], told: [Postcard]) -> Size {
   added
 }
 
-pub fn mark_revisited(shot: Framing) { change(it => it.mark_revisited(shot)) }
+pub action mark_revisited(shot: Framing) {
+  overlap if running
+
+  await change(it => it.mark_revisited(shot))
+}
 
 pub action discard(card: Postcard) {
   overlap if running
 
-  change(it => it.remove(card.shot))
+  await change(it => it.remove(card.shot))
   if await toasts.show_with_button("{card.name} is out of the album.", "Undo") {
     if await offer(with_gazes([card], card.shot.district)[0], []) is some(:outdone(_)) {
       toasts.show("The album now has one that's as good.")
@@ -163,7 +171,7 @@ task save_when_there_is_room {
 
   loop {
     await sleep(2s)
-    @saved.change(_ => {})
+    await change(_ => {})
   }
 }
 

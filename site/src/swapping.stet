@@ -33,7 +33,7 @@ action add_from(file: File) {
   Delivery { cards, total } =
     await read(file) else return toasts.show("That file can't be read as an album.", kind: :error)
   told = await agreed_losses(cards)
-  added = collection.add(cards, told)
+  added = await collection.add(cards, told)
   rest = if added < total { ", {(total - added).with_commas()} not added" } else { "" }
   toasts.show(
     "{added.with_noun("postcard")} added{rest}",
