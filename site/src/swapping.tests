@@ -207,6 +207,41 @@ test "postcards that can't be saved aren't called safe, and are saved once there
   expect saved_cards(tab) == the_three
 }
 
+fn take_authors_view(tab: BrowserTab, crag: Str) {
+  for step in ["Guidebook", "Show me {crag}", "Take postcard"] { tab.press_in(step, "enter") }
+}
+
+test "a tab that had no room tells what it lost to another's save, and then goes on saving" {
+  set_time_limit(5m)
+  (a, b) = (come_back([witch_93, old_man_86]), set_out())
+  a.set_storage_full(true)
+  take_authors_view(a, "Fox Scar")
+  expect messages(a)
+    == ["The Sleeping Viking of Fox Scar isn't saved yet, and will be lost if you leave."]
+  for step in ["Album 2", "The Sleeping Witch of Hob Edge, 93", "Throw away", "Close"] {
+    b.press_in(step, "enter")
+  }
+
+  a.set_storage_full(false)
+  take_authors_view(b, "Jackdaw Crag")
+  wait(10s)
+  bishop = postcard_of(authors_view(1, "Jackdaw Crag"))
+  a.press("b")
+  a.press_in("Save album", "enter")
+  expect a.downloads().map(it => it.text()) == [file_of([old_man_86, bishop])]
+  expect messages(a)
+    == ["Another tab saved first, so The Sleeping Viking of Fox Scar (78) was lost."]
+  expect not a.is_visible("Your changes couldn't be saved on this device.")
+
+  expect add(a, file_of([viking_83])) == ["1 postcard added"]
+  a.click("Close")
+  take_authors_view(a, "Ling Edge")
+  ling_edge = postcard_of(authors_view(1, "Ling Edge"))
+  expect messages(a) == ["{ling_edge.name} is in your album."] and b.is_visible("Album 4")
+  a.reload()
+  expect a.is_visible("Album 4") and saved_cards(a) == [old_man_86, bishop, viking_83, ling_edge]
+}
+
 test "the page says that it's working until it's done, even if she closes the album" {
   set_time_limit(5m)
   tab = set_out()
