@@ -1,0 +1,81 @@
+// Two tabs, in a browser whose storage fills up and is freed.
+import json
+import random
+import test_tabs { BrowserTab, css, wait }
+import ./hiker { come_back, postcard_of, saved_cards, set_out }
+import ./land/district { District }
+import ./rules/album { Album }
+import ./rules/album_file { unpack }
+import ./rules/postcard { Postcard }
+import ./rules/walk { trailhead }
+
+with test_tabs
+
+fn first_view_of(number: Int) -> Postcard { postcard_of(trailhead(District(number))) }
+
+fn saved_file(tab: BrowserTab) -> List<Postcard> {
+  tab.press("b")
+  for step in ["Save album", "Close"] { tab.press_in(step, "enter") }
+  file = tab.downloads().last() else panic("nothing was downloaded")
+  unpack(file.text())?.cards else panic("the file can't be read")
+}
+
+fn has_owned_up(tab: BrowserTab, card: Postcard) -> Bool {
+  tab.texts(css(".toast"))
+    .any(it => it.contains("Another tab saved first") and it.contains("{card.name} ({card.score})"))
+}
+
+test "however full storage and two tabs' postcards interleave, none goes unsaid, and both recover" {
+  set_time_limit(10m)
+  var draws = random.new(each(0..6))
+
+  // Each tab walks on from a district of its own, and takes one postcard in each.
+  var districts = [1, 40]
+  tabs = [come_back([first_view_of(77)]), set_out()]
+  tabs[1].press("g")
+  for step in ["Contents", "Ender Common Not begun", "Close"] { tabs[1].click(step) }
+
+  var safe: List<Postcard> = [first_view_of(77)]
+  var at_risk = List<(Int, Postcard)>()
+  for is_full in [true, false, true, false] {
+    tabs[0].set_storage_full(is_full)
+    for _ in 0..=draws.below(3) {
+      // That's long enough for a tab to try again.
+      if draws.below(4) == 0 { wait(3s) }
+      which = draws.below(2)
+      card = first_view_of(districts[which])
+      for step in ["Take postcard", "Next district"] { tabs[which].press_in(step, "enter") }
+      districts[which] += 1
+      if is_full { at_risk.push((which, card)) } else { safe.push(card) }
+    }
+
+    for tab in tabs {
+      file = saved_file(tab)
+      expect every card in safe + saved_cards(tab) { file.has(card) }
+    }
+  }
+
+  wait(5s)
+  saved = saved_cards(tabs[0])
+  expect every card in safe { saved.has(card) }
+  expect every (which, card) in at_risk { saved.has(card) != has_owned_up(tabs[which], card) }
+  for tab in tabs {
+    expect tab.is_visible("Album {saved.size}")
+    expect not tab.is_visible("Your changes couldn't be saved on this device.")
+  }
+}
+
+test "Save album has another tab's postcard, even if this one is out of room or never heard of it" {
+  set_time_limit(5m)
+  tab = come_back([first_view_of(2)])
+  is_full = each(false, true)
+  tab.set_storage_full(is_full)
+  tab.click("Take postcard")
+  theirs = Album.best_of(saved_cards(tab) + [first_view_of(3)])
+  tab.store(:unsent, "album", json.encode(theirs), is_heard: each(false, true))
+  file = saved_file(tab)
+  expect every card in theirs.cards { file.has(card) }
+  tab.set_storage_full(false)
+  wait(5s)
+  expect saved_cards(tab) == theirs.cards and has_owned_up(tab, first_view_of(1)) == is_full
+}
