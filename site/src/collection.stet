@@ -1,8 +1,9 @@
 // The album as it's kept in this browser, and the shutter that adds to it.
+import json
 import storage
 import widgets/toasts
 import ./hike
-import ./rules/album { Album, Standing }
+import ./rules/album { Album, Standing, is_among }
 import ./rules/framing { Framing }
 import ./rules/guidebook { entries_in }
 import ./rules/matching { promise }
@@ -17,35 +18,82 @@ live inherited = salvage(@inherited_text.value)
 
 // Only this area outlasts a browser that's killed. The slot reads only a whole album, so that it
 // keeps any other text under "album.unread" when it next saves.
-live saved = storage.slot("album", @inherited?.album else Album(), area: :unsent)
+live saved = storage.slot("album", Album(), area: :unsent)
 live saved_text = storage.slot("album", "", from_text: as_found, to_text: as_it_is, area: :unsent)
 
 fn as_found(text: Str) -> Text? { text }
 fn as_it_is(text: Text) -> Text { text }
 
-live salvaged = if @saved.is_unreadable { salvage(@saved_text.value) } else { none }
+// A slot that has failed to save holds on to her changes, and stops following the browser.
+live whole = if @saved.has_failed {
+  json.try_decode<Album>(@saved_text.value)
+} else {
+  @saved.found
+}
 
-// Once she has changed what was salvaged, the slot has it, even if there's no room to save it.
-live stand_in = if @saved.has_failed { none } else { @salvaged }
-pub live kept = @stand_in?.album else @saved.value
+live is_damaged = if @saved.has_failed { @whole is none } else { @saved.is_unreadable }
+live salvaged = if @is_damaged { salvage(@saved_text.value) } else { none }
+
+// The album that the browser has, and the one that it had once this tab had last tried to save.
+live stored = @salvaged?.album else @whole else @inherited?.album else Album()
+var stored_before = Album()
+
+// Changes that had no room stand until another tab saves first.
+live is_overtaken = @saved.has_failed and @stored != @stored_before
+pub live kept = if @saved.has_failed and not @is_overtaken { @saved.value } else { @stored }
 
 fn read_again() {
   @saved_text.read_again()
   @saved.read_again()
 }
 
-// Changes the newest album, or what can be salvaged of it, when this tab's turn comes. Nothing is
-// saved if the change fails.
-fn change<R: Owned, E: Owned>(make_change: pure fn(edit Album) -> R fails E) -> R fails E {
+// The album with all that other tabs have saved, even if this one hasn't heard of it.
+pub fn newest() -> Album {
   await in_turn(() => {
     read_again()
-    start = @stand_in
-    @saved.change(it => {
-      if start is some(rescued) { it = rescued.album }
-      make_change(edit it)
-    })
+    @kept
   })
 }
+
+// Changes the newest album, or what can be salvaged of it, when this tab's turn comes. The change
+// isn't saved if it fails.
+fn change<R, E>(make_change: pure fn(edit Album) -> R fails E) -> R fails E {
+  await in_turn(() => {
+    read_again()
+    if @is_overtaken { give_way() }
+    var album = @kept
+    outcome = make_change(edit album)
+    save(album)
+    outcome
+  })
+}
+
+// The slot's own `change` would fail for good once another tab had saved first.
+fn save(take album: Album) {
+  @saved.set(album)
+  @stored_before = @stored
+}
+
+// Gives up the changes that had no room, and tells her what they were.
+fn give_way() {
+  (before, ours, theirs) = (@stored_before.cards, @saved.value.cards, @stored.cards)
+  lost = ours.filter(card => not is_among(card, before) and not is_among(card, theirs))
+  if not lost.is_empty() {
+    what = if lost.size <= 3 { list_of(lost) } else { "{lost.size.with_commas()} postcards" }
+    tell_of_loss("{what} {if lost.size == 1 { "was" } else { "were" }}")
+  } else if theirs.any(card => before.has(card) and not ours.has(card)) {
+    tell_of_loss("your changes to the album here were")
+  }
+
+  save(@stored)
+}
+
+// It stays, since she's probably looking at the other tab.
+fn tell_of_loss(what_was: Str) {
+  toasts.show("Another tab saved first, so {what_was} lost.", kind: :warning, duration: 0s)
+}
+
+fn list_of(cards: [Postcard]) -> Text { cards.map(it => "{it.name} ({it.score})").join(" and ") }
 
 // The postcard that the shutter would take now.
 pub live prospect = if hike.sighting is some(seen) and not hike.are_years_passing {
@@ -100,8 +148,7 @@ fn offer(card: Postcard, told: [Postcard]) -> Standing? {
   }) catch refused {
     if refused.standing is :outdone(_) { return refused.standing }
     losses = refused.standing.losses()
-    named = losses.map(it => "{it.name} ({it.score})").join(" and ")
-    warning = "This {card.score} would take the place of {named}."
+    warning = "This {card.score} would take the place of {list_of(losses)}."
     if await toasts.show_with_button(warning, "Replace") { await offer(card, losses) } else { none }
   }
 }
@@ -175,6 +222,12 @@ task save_when_there_is_room {
   }
 }
 
+task give_way_at_once {
+  run while @is_overtaken
+
+  await change(_ => {})
+}
+
 live is_inheriting = @saved.found is none and @salvaged is none
 
 // Storage keeps the text of an album that it can't read, but says nothing.
@@ -189,7 +242,16 @@ task warn_if_unreadable {
   )
 }
 
-live left_out = (if @is_inheriting { @inherited?.left_out } else { @stand_in?.left_out }) else 0
+// The news ends once she has changed what was salvaged, even if there's no room to save that.
+live stand_in = if @saved.has_failed {
+  none
+} else if @is_inheriting {
+  @inherited
+} else {
+  @salvaged
+}
+
+live left_out = @stand_in?.left_out else 0
 
 // A toast with a button is the kind that goes when its task is stopped.
 task tell_what_was_left_out {

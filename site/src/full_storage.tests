@@ -79,3 +79,48 @@ test "Save album has another tab's postcard, even if this one is out of room or 
   wait(5s)
   expect saved_cards(tab) == theirs.cards and has_owned_up(tab, first_view_of(1)) == is_full
 }
+
+test "she's told of any other change that's lost, and of none that the other tab made too" {
+  set_time_limit(5m)
+  (first, second, third) = (first_view_of(1), first_view_of(2), first_view_of(3))
+  tab = come_back([second])
+  tab.set_storage_full(true)
+  cases: List<(List<Text>, List<Postcard>, List<Text>)> = [
+    (["Take postcard"], [second, first], []),
+    (
+      ["Album 1", css(".postcard"), "Throw away"],
+      [second, third],
+      ["your changes to the album here were"],
+    ),
+    (
+      ["Album 1", css(".postcard"), "Return in 10,000 years"],
+      [second, third],
+      ["your changes to the album here were"],
+    ),
+    (
+      List.filled_by(10, i => if i % 2 == 0 { "Next district" } else { "Take postcard" }),
+      [second, first],
+      ["4 postcards were"],
+    ),
+  ]
+
+  (steps, theirs, lost) = cases[each(0..4)]
+  for step in steps { tab.press_in(step, "enter") }
+  tab.store(:unsent, "album", json.encode(Album.best_of(theirs)))
+  expect tab.texts(css(".toast")).filter(it => it.starts_with("Another tab"))
+    == lost.map(it => "Another tab saved first, so {it} lost. ×")
+  expect tab.is_visible("Album 2")
+}
+
+test "an album that's damaged while this tab is out of room is salvaged, and its text is kept" {
+  set_time_limit(5m)
+  tab = come_back([])
+  tab.set_storage_full(true)
+  tab.click("Take postcard")
+  damaged = json.encode(Album.best_of([first_view_of(2)])).replace("[", "[null,")
+  tab.store(:unsent, "album", damaged)
+  tab.set_storage_full(false)
+  wait(5s)
+  expect has_owned_up(tab, first_view_of(1)) and saved_cards(tab) == [first_view_of(2)]
+  expect tab.stored(:unsent, "album.unread") == damaged
+}

@@ -13,7 +13,7 @@ import ./rules/postcard { Postcard }
 
 pub view SwapButtons() {
   <footer class="row">
-    <button disabled={collection.kept.cards.is_empty()} on.click={save_album()}>
+    <button disabled={collection.kept.cards.is_empty()} on.click={await save_album()}>
       <Icon name={icons.download}/>"Save album"
     </button>
     <uploads.FileButton multiple={false} on.files={for file in value { add_from(file) }}>
@@ -23,7 +23,7 @@ pub view SwapButtons() {
 }
 
 fn save_album() {
-  text = text_of(collection.kept)
+  text = text_of(await collection.newest())
   Files.download(Files.from_bytes("Faces in the Cliffs album.txt", "text/plain", text))
 }
 
