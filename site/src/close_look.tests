@@ -152,6 +152,30 @@ test "the weather isn't blamed for a face that pines have hidden, or have laid b
   expect news_of(shot) == (news, news)
 }
 
+test "the news about pines agrees with the two pictures" {
+  set_time_limit(5m)
+
+  // Each comment has the scores of today and later, and then the same with no pines.
+  (district, pace, pan, tilt, field, news) = each(
+    // No face and 86. 95 and 93.
+    (23, 1360, 353_855, 2138, 8138, "Pines no longer stand in the way."),
+    // 38 and 75. 90 and 80.
+    (8, 560, 222_737, 4797, 8156, "Pines no longer stand in the way."),
+    // 65 and no face. No face in either.
+    (76, 1680, 5335, 6306, 9263, "The pines have changed, and the face is gone."),
+    // 68 and 47. 80 and 47.
+    (31, 1840, 79_610, 3326, 6559, "The pines have changed the view."),
+    // No face and 47. No face in either.
+    (22, 2240, 123_628, 11_382, 24_092, "The pines have changed the view."),
+    // 75 and no face. 75 and 58.
+    (1, 880, 288_140, 1673, 7227, "Pines now stand in the way."),
+    // No face and 78. 87 and 78.
+    (1, 0, 125_271, 2437, 9676, "Pines no longer stand in the way."),
+  )
+
+  expect news_of(Framing { district, years: 0, pace, pan, tilt, field }) == (news, news)
+}
+
 test "a face that has lasted isn't given up for gone because another now scores more" {
   set_time_limit(5m)
   shot = Framing { district: 2, years: 0, pace: 632, pan: 31_049, tilt: 12_361, field: 15_985 }
