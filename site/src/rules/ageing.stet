@@ -45,6 +45,10 @@ pub fn fate(district: District, framing: Framing, young: Sighting?, aged: Sighti
     }
   }
 
+  // The news about pines never contradicts the two scores.
+  claim if result == :overgrown { score_of(aged) < score_of(young) }
+  claim if result == :uncovered { score_of(aged) > score_of(young) }
+
   later = framing.after(long_sleep)
   apparent = apparent_fate(district, later, young, aged)
   if apparent == :blank { return :blank }
@@ -61,6 +65,12 @@ pub fn fate(district: District, framing: Framing, young: Sighting?, aged: Sighti
   feature = most_worn(before, after)
   if loss(before, after, feature) < heavy_loss { return :steadfast }
   if loss(bare_before, bare_after, feature) >= noticeable { worn(feature) } else { by_pines }
+}
+
+fn score_of(seen: Sighting?) -> Int {
+  claim result == if seen is some(face) { face.score() } else { 0 }
+
+  seen?.score() else 0
 }
 
 // The camera reports only a frame's best face, so hers is looked for before it's given up.
