@@ -6,20 +6,22 @@ import ./framing { Framing }
 import ./lens { Point }
 import ./marks { Feature }
 
-pub table Fate | news: Str {
-  blank        | "There was no face here, and there's none now."
-  emerged      | "The weather has carved a face where there was none."
-  vanished     | "The face has weathered away."
-  upstaged     | "Another face has taken its place."
-  outshone     | "The face is still there, but the camera now prefers another."
-  steadfast    | "It has hardly aged a day."
-  improved     | "It has improved with age."
-  brow_worn    | "The rain has smoothed its brow."
-  nose_worn    | "The frost has been at its nose."
-  lips_worn    | "The wind has worn its lips."
-  chin_worn    | "Its chin isn't what it was."
-  overgrown    | "Pines now stand in the way."
-  uncovered    | "Pines no longer stand in the way."
+pub table Fate     | news: Str {
+  blank            | "There was no face here, and there's none now."
+  emerged          | "The weather has carved a face where there was none."
+  vanished         | "The face has weathered away."
+  upstaged         | "Another face has taken its place."
+  outshone         | "The face is still there, but the camera now prefers another."
+  steadfast        | "It has hardly aged a day."
+  improved         | "It has improved with age."
+  brow_worn        | "The rain has smoothed its brow."
+  nose_worn        | "The frost has been at its nose."
+  lips_worn        | "The wind has worn its lips."
+  chin_worn        | "Its chin isn't what it was."
+  overgrown        | "Pines now stand in the way."
+  uncovered        | "Pines no longer stand in the way."
+  gone_by_pines    | "The pines have changed, and the face is gone."
+  changed_by_pines | "The pines have changed the view."
 }
 
 // A change in the score of less than this isn't worth a remark.
@@ -33,7 +35,7 @@ pub fn fate(district: District, framing: Framing, young: Sighting?, aged: Sighti
   claim (result == :blank) == (young is none and aged is none)
 
   // Her face is called gone only if the frame has none, or none that passes where hers was.
-  claim if result == :vanished { aged is none }
+  claim if result is :vanished | :gone_by_pines { aged is none }
   claim if result == :upstaged {
     young is some(hers) and not still_passes(district, framing.after(long_sleep), hers)
   }
@@ -48,6 +50,7 @@ pub fn fate(district: District, framing: Framing, young: Sighting?, aged: Sighti
   // The news about pines never contradicts the two scores.
   claim if result == :overgrown { score_of(aged) < score_of(young) }
   claim if result == :uncovered { score_of(aged) > score_of(young) }
+  claim if result == :changed_by_pines { aged is not none }
 
   later = framing.after(long_sleep)
   apparent = apparent_fate(district, later, young, aged)
@@ -55,8 +58,7 @@ pub fn fate(district: District, framing: Framing, young: Sighting?, aged: Sighti
 
   bare = district.without_pines()
   (bare_young, bare_aged) = (sight(bare, framing.after(0)), sight(bare, later))
-  is_cleared = young?.score() != bare_young?.score() and aged?.score() == bare_aged?.score()
-  by_pines: Fate = if is_cleared { :uncovered } else { :overgrown }
+  by_pines = pines_news(young, aged, bare_young, bare_aged)
   if apparent != apparent_fate(bare, later, bare_young, bare_aged) { return by_pines }
   if apparent != :steadfast { return apparent }
 
@@ -65,6 +67,18 @@ pub fn fate(district: District, framing: Framing, young: Sighting?, aged: Sighti
   feature = most_worn(before, after)
   if loss(before, after, feature) < heavy_loss { return :steadfast }
   if loss(bare_before, bare_after, feature) >= noticeable { worn(feature) } else { by_pines }
+}
+
+fn pines_news(
+  young: Sighting?,
+  aged: Sighting?,
+  bare_young: Sighting?,
+  bare_aged: Sighting?,
+) -> Fate {
+  (today, later) = (score_of(young), score_of(aged))
+  if later < today and score_of(bare_aged) > later { return :overgrown }
+  if later > today and score_of(bare_young) > today { return :uncovered }
+  if aged is none { :gone_by_pines } else { :changed_by_pines }
 }
 
 fn score_of(seen: Sighting?) -> Int {

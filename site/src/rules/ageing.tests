@@ -126,10 +126,10 @@ test "a feature's heavy loss is put down to the pines only if it's their doing" 
   (number, pace, pan, tilt, field, news) = each(
     // The nose loses 6, and would lose 5 with no pines.
     (19, 567, 254_373, 1911, 12_289, Fate.nose_worn),
-    // The chin loses 10, and would lose 1.
-    (11, 874, 294_363, 792, 7342, Fate.uncovered),
-    // With no pines, the score itself would have risen.
-    (19, 1828, 116_620, 1453, 26_974, Fate.uncovered),
+    // The chin loses 10, and would lose 1. The score goes from 76 to 75.
+    (11, 874, 294_363, 792, 7342, Fate.changed_by_pines),
+    // With no pines, the score itself would have risen, from 43. It goes from 50 to 52.
+    (19, 1828, 116_620, 1453, 26_974, Fate.changed_by_pines),
   )
 
   (district, shot) =
