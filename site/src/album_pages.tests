@@ -3,6 +3,7 @@ import ./hiker {
   bearings, come_back, far_off, postcard_of, resting_view, saved_cards, score, set_out,
 }
 import ./land/district { District }
+import ./rules/guidebook { entries_in }
 import ./rules/postcard { Postcard }
 import ./rules/walk { trailhead }
 
@@ -341,4 +342,26 @@ test "a page lists its postcards best first, and each button acts on the one tha
   tab.click("{old_man}, 60")
   tab.click("Throw away")
   expect saved_cards(tab) == [least, best, postcard_of(far_off)]
+}
+
+fn one_of_each_district() -> List<Postcard> {
+  List.filled_by(77, i => postcard_of(entries_in(i + 1)[0].shot(District(i + 1))))
+}
+
+// The chosen district's name, if it's wholly in sight along with the top of its first postcard.
+fn name_in_sight(tab: BrowserTab) -> Text? {
+  chosen = css("#districts [aria-selected=true]")
+  (row, name) = (tab.bounding_box(css("#districts")), tab.bounding_box(chosen))
+  if name.x < row.x - 1.0 or name.x + name.width > row.x + row.width + 1.0 { return none }
+  if name.y < 0.0 or tab.bounding_boxes(css(".postcard"))[0].y > 300.0 { return none }
+  tab.texts(chosen)[0]
+}
+
+test "an album of many districts opens with this one's name in sight" {
+  set_time_limit(5m)
+  (width, height) = each((1280, 800), (390, 844))
+  tab = come_back(one_of_each_district(), view: trailhead(District(61)))
+  tab.resize(width, height)
+  tab.press("b")
+  expect name_in_sight(tab) == "Swin Common"
 }

@@ -1,5 +1,5 @@
 import test_tabs { css, wait }
-import ./hiker { Bearings, bearings, finder, set_out }
+import ./hiker { Bearings, authors_view, bearings, come_back, finder, postcard_of, score, set_out }
 
 with test_tabs
 
@@ -111,6 +111,36 @@ test "nothing covers the frame or spills off the side, from a phone to a wide sc
     expect not tab.overflows_horizontally(css("html"))
     for panel in [".map", ".readout", ".controls"] {
       expect not frame.overlaps(tab.bounding_box(css(panel)))
+    }
+  }
+}
+
+test "the frame, the score and the seven buttons show together, on a small laptop or a phone" {
+  set_time_limit(5m)
+  witch = authors_view(1, "Hob Edge")
+  (years, marks) = each((0, "93"), (10_000, "78"))
+  tab = come_back([postcard_of(witch)], view: witch.after(years))
+  var panels: List<Text> = [".map", ".masthead button"]
+  if each(false, true) {
+    for step in ["Guidebook", "Follow Ling Edge"] { tab.click(step) }
+    panels.push(".directions")
+  }
+
+  for (width, height) in [(990, 600), (1024, 640), (844, 390), (667, 375), (360, 640)] {
+    tab.resize(width, height)
+    wait(200ms)
+    expect score(tab) == marks and tab.count(css(".controls button")) == 7
+    for (part, neighbors) in [
+      (".frame", ".readout, .controls"),
+      (".score", ".controls"),
+      (".controls button", ".readout"),
+    ] {
+      others = tab.bounding_boxes(css("{neighbors}, {panels.join(", ")}"))
+      for box in tab.bounding_boxes(css(part)) {
+        expect box.x >= 0.0 and box.x + box.width <= F64(width)
+        expect box.y >= 0.0 and box.y + box.height <= F64(height)
+        expect not others.any(it => it.overlaps(box))
+      }
     }
   }
 }
