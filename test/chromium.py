@@ -81,7 +81,7 @@ class Tab:
         return self.browser.call(method, **params, **self.session)
 
     def run(self, expression):
-        answer = self.call("Runtime.evaluate", expression=expression)
+        answer = self.call("Runtime.evaluate", expression=expression, returnByValue=True)
         assert "exceptionDetails" not in answer, answer
         return answer.get("result", {}).get("value")
 

@@ -1,8 +1,11 @@
+import json
 import test_tabs { BrowserTab, TabStorageArea, css, open_tab, wait }
 import ./hiker {
   bearings, come_back, far_off, postcard_of, resting_view, saved_cards, score, set_out,
 }
 import ./land/district { District }
+import ./land/place_names
+import ./rules/album { Album }
 import ./rules/guidebook { entries_in }
 import ./rules/postcard { Postcard }
 import ./rules/walk { trailhead }
@@ -364,4 +367,25 @@ test "an album of many districts opens with this one's name in sight" {
   tab.resize(width, height)
   tab.press("b")
   expect name_in_sight(tab) == "Swin Common"
+}
+
+test "the chosen district's name stays in sight, however the choice or the row changes" {
+  set_time_limit(5m)
+  (number, next) = each((1, 2), (40, 41), (77, 1))
+  (cards, name) = (one_of_each_district(), place_names.district(number))
+  tab = come_back([cards[number - 1]], view: trailhead(District(number)))
+  tab.press("b")
+  tab.store(:unsent, "album", json.encode(Album.best_of(cards)))
+  expect name_in_sight(tab) == name
+  tab.resize(360, 640)
+  wait(200ms)
+  expect name_in_sight(tab) == name
+  for step in [css(".postcard"), "All postcards"] { tab.click(step) }
+  expect name_in_sight(tab) == name
+  tab.press_in(name, "right")
+  expect name_in_sight(tab) == place_names.district(next)
+
+  // With its last postcard gone, the album turns to its first district.
+  for step in [css(".postcard"), "Throw away"] { tab.click(step) }
+  expect name_in_sight(tab) == place_names.district(if next == 1 { 2 } else { 1 })
 }
