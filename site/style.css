@@ -39,7 +39,8 @@ dialog.confirm p { max-height: 40dvh; margin-top: 1rem; padding-block: 0.5rem; b
 
 :root:has(.directions) { scroll-padding-block: var(--directions-height); }
 .hike:has(.directions) { --stacked-view-height: max(16rem, 100dvh - 20.5rem - var(--directions-height)); }
-.viewfinder { height: var(--stacked-view-height); }
+.camera { display: contents; }
+.viewfinder { --frame: 90cqmin; height: var(--stacked-view-height); }
 
 /* However many messages there are, they keep off the controls and the reading. The widget sets a height inline. */
 .toasts { --toasts-inset: 4rem 1rem auto auto; max-height: calc(var(--stacked-view-height) - 1.5rem) !important; }
@@ -49,24 +50,36 @@ dialog.confirm p { max-height: 40dvh; margin-top: 1rem; padding-block: 0.5rem; b
 .masthead p { display: none; }
 .masthead h1 { margin: 0; font: italic 600 1.25rem/1.1 var(--font-heading); }
 
-@media (width < 520px) {
+@media (width < 520px), (width >= 640px) and (height < 36rem) {
   .masthead { gap: 0.2rem; }
   .masthead button:not(.icon) { gap: 0.25rem; padding-inline: 0.3rem; }
 }
 
-@media (width < 360px) {
+@media (width < 360px), (640px <= width < 900px) and (height < 36rem) {
   .masthead .word { display: none; }
 }
 
-/* In a wide one, they float over the landscape. */
-@media (width > 980px) {
+/* In a low one, the camera fills the left side, and the rest scrolls beside it. Stet's notice of a failed save
+   moves off the camera's buttons, here and below, unless it's in a dialog. */
+@media (width >= 640px) and (height < 36rem) {
+  :root { --side-width: clamp(18rem, 40vw, 26rem); }
+  .hike { padding-left: calc(100% - var(--side-width)); }
+  .camera { position: fixed; inset: 0 var(--side-width) 0 0; display: flex; flex-direction: column; }
+  .viewfinder { flex: 1; height: auto; }
+  .toasts { --toasts-inset: 0.5rem auto auto 0.5rem; max-height: calc(100dvh - 9rem) !important; }
+  body > #notices { inset: auto 1.5rem 0.5rem auto; width: calc(var(--side-width) - 2rem); }
+}
+
+/* In a large one, they float over the landscape, and the frame leaves them room. */
+@media (width > 980px) and (height >= 36rem) {
   .hike { position: relative; display: block; }
-  .viewfinder { height: max(36rem, 100dvh); }
-  .hike > .paper { position: absolute; border-radius: 0.7rem; box-shadow: 0 6px 24px #1d162b4d; }
+  .viewfinder { --frame: min(100cqw - 500px, 68cqh); height: 100dvh; }
+  :is(.hike, .camera) > .paper { position: absolute; border-radius: 0.7rem; box-shadow: 0 6px 24px #1d162b4d; }
   .readout { top: var(--panel-top); right: 1.25rem; width: var(--panel-width); }
-  .hike > .directions { position: fixed; inset: 0.75rem auto auto 50%; translate: -50%; width: min(26rem, 100vw - 40rem); }
-  .controls { bottom: 1rem; left: 50%; translate: -50%; }
-  .toasts { --toasts-inset: auto auto 5.75rem 0.75rem; max-height: calc(100dvh - 7rem) !important; }
+  .camera > .directions { position: fixed; inset: 0.75rem auto auto 50%; translate: -50%; width: min(26rem, 100vw - 40rem); }
+  .controls { bottom: 1rem; left: 50%; translate: -50%; width: max-content; max-width: calc(100% - 2 * var(--panel-width) - 3.5rem); }
+  body > #notices { inset: auto 1.25rem 1rem auto; width: var(--panel-width); }
+  .toasts { --toasts-inset: auto auto 5.75rem 0.75rem; max-width: calc(max(250px, 50vw - 34dvh) - 1.5rem); max-height: calc(100dvh - 7rem) !important; }
   .hike:has(.directions) .toasts { max-height: calc(100dvh - 11rem) !important; }
 
   .masthead { position: absolute; inset: 0 0 auto; z-index: 1; padding: 1rem 1.25rem; pointer-events: none; }

@@ -1,4 +1,5 @@
 // The album, open: a page of postcards for each district, or one postcard up close.
+import browser
 import icons { Icon }
 import widgets/dialog
 import widgets/tabs
@@ -60,6 +61,13 @@ view Districts(on.choose: Framing) {
   var wanted = hike.shot.district
   live numbers = collection.kept.districts()
 
+  task follow_choice {
+    restart on @wanted, @numbers
+
+    await next_draw()
+    show_chosen_name()
+  }
+
   number = if @numbers.has(@wanted) { @wanted } else { @numbers.first() else return }
 
   <tabs.Tabs
@@ -68,12 +76,23 @@ view Districts(on.choose: Framing) {
     items={@numbers}
     selected={number}
     on.select={@wanted = value}
+    on.mount={ResizeObserver(_ => show_chosen_name()).observe(element)}
   >
     view label(tab) { {place_names.district(tab)} }
   </tabs.Tabs>
   <tabs.Panel id="districts">
     <DistrictPage key={number} number={number} on.choose={on.choose(value)}/>
   </tabs.Panel>
+}
+
+// Only the row is scrolled, since she may be well down a page when another tab adds a district.
+fn show_chosen_name() {
+  row = document.query_selector("div#districts") else return
+  chosen = row.query_selector("button[aria-selected=true]") else return
+  (room, name) = (row.get_bounding_client_rect(), chosen.get_bounding_client_rect())
+  if name.left < room.left or name.right > room.right {
+    row.scroll_by(left: (name.left + name.right - room.left - room.right) / 2.0)
+  }
 }
 
 view DistrictPage(number: DistrictNumber, on.choose: Framing) {

@@ -351,12 +351,13 @@ fn one_of_each_district() -> List<Postcard> {
   List.filled_by(77, i => postcard_of(entries_in(i + 1)[0].shot(District(i + 1))))
 }
 
-// The chosen district's name, if it's wholly in sight along with the top of its first postcard.
+// The chosen district's name, if it's wholly in sight along with its first postcard.
 fn name_in_sight(tab: BrowserTab) -> Text? {
   chosen = css("#districts [aria-selected=true]")
   (row, name) = (tab.bounding_box(css("#districts")), tab.bounding_box(chosen))
   if name.x < row.x - 1.0 or name.x + name.width > row.x + row.width + 1.0 { return none }
-  if name.y < 0.0 or tab.bounding_boxes(css(".postcard"))[0].y > 300.0 { return none }
+  (album, card) = (tab.bounding_box(css(".album")), tab.bounding_boxes(css(".postcard"))[0])
+  if name.y < album.y or card.y + card.height > album.y + album.height { return none }
   tab.texts(chosen)[0]
 }
 

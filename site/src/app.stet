@@ -38,9 +38,11 @@ view Page() {
         <span class="badge primary">"{collection.kept.cards.size}"</span>
       </button>
     </header>
-    <Viewfinder/>
-    if hike.followed is some(entry) { <DirectionsLine entry={entry}/> }
-    <Controls/>
+    <div class="camera">
+      <Viewfinder/>
+      if hike.followed is some(entry) { <DirectionsLine entry={entry}/> }
+      <Controls/>
+    </div>
     <Readout/>
     <TrailMap/>
     if sheets.open == :album { <AlbumPages on.close={sheets.close()}/> }

@@ -5,7 +5,7 @@ button {
   flex-direction: column;
   gap: 0.15rem;
   width: 4.6rem;
-  min-width: 0;
+  min-width: min-content;
   height: auto;
   padding: 0.4rem 0;
   font-size: 0.72rem;
@@ -28,7 +28,7 @@ button :global(svg) { width: 1.35rem; height: 1.35rem; }
 
 .years { flex-basis: 5.6rem; width: 5.6rem; }
 
-@media (width < 520px) {
+@media (width < 520px), (width < 780px) and (height < 36rem) {
   .controls { gap: 0; padding-inline: 0.2rem; }
   button { font-size: 0.6rem; }
   .shutter { margin-inline: 0.1rem; }

@@ -29,7 +29,7 @@ p { margin: 0; color: var(--faded); font-size: 0.85rem; }
 .bar { height: 0.4rem; border-radius: 1rem; background: #33291f1f; }
 .bar span { display: block; height: 100%; border-radius: inherit; background: var(--rust); transition: width 0.15s; }
 
-@media (width > 980px) {
+@media (width > 980px) and (height >= 36rem) {
   .readout { gap: 0.9rem; min-height: 0; padding: 1.1rem; }
   header { flex-direction: column; gap: 0.5rem; text-align: center; }
   .promise { justify-content: center; }

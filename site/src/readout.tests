@@ -109,7 +109,8 @@ test "no pile of messages and questions covers the reading or the controls, in a
   }
 
   for (width, height) in [
-    (1280, 800), (340, 640), (390, 800), (800, 700), (990, 600), (1920, 1080),
+    (1280, 800), (340, 640), (390, 800), (800, 700), (990, 600), (1920, 1080), (667, 375),
+    (1280, 500),
   ] {
     tab.resize(width, height)
     wait(200ms)

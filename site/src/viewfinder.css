@@ -1,12 +1,14 @@
-.viewfinder { position: relative; overflow: hidden; cursor: grab; touch-action: none; user-select: none; }
+.viewfinder { position: relative; container-type: size; overflow: hidden; cursor: grab; touch-action: none; user-select: none; }
 .viewfinder:active { cursor: grabbing; }
 canvas { position: absolute; inset: 0; width: 100%; height: 100%; }
 
+/* A larger window shows more round the frame, and never more inside it. */
 .frame {
   position: absolute;
   top: 50%;
   left: 50%;
   translate: -50% -50%;
+  width: var(--frame);
   aspect-ratio: 1;
   color: #fff;
   box-shadow: 0 0 0 1px #fff4, 0 0 0 100vmax #1d162b1c;

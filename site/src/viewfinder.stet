@@ -7,10 +7,8 @@ import ./hike
 import ./paint/easel { Layout, fresh_pen }
 import ./paint/pencil
 
-// Past this width, style.css floats the panels over the canvas, and the frame leaves them room.
-const wide = 980.0
-
-var layout = layout_for(1280.0, 800.0)
+// This stands until the page has been measured.
+var layout = layout_for(1280.0, 800.0, 544.0)
 var pointers = gestures.Pointers.new()
 
 pub var shows_pencil = true
@@ -19,18 +17,15 @@ live sitter = hike.sighting.map(seen => (seen.crag, seen.gaze))
 
 pub fn toggle_pencil() { @shows_pencil = not @shows_pencil }
 
-// A larger window shows more round the frame, and never more inside it.
-fn layout_for(width: F64, height: F64) -> Layout {
-  frame = max(
-    if width > wide { min(width - 500.0, 0.68 * height) } else { 0.9 * min(width, height) },
-    1.0,
-  )
-  Layout { width, height, middle: vec2(width, height) * 0.5, frame }
+fn layout_for(width: F64, height: F64, frame: F64) -> Layout {
+  Layout { width, height, middle: vec2(width, height) * 0.5, frame: max(frame, 1.0) }
 }
 
+// The style sheet sizes the frame, since it knows where the panels are.
 fn measure(element: HTMLElement) {
   box = element.get_bounding_client_rect()
-  @layout = layout_for(box.width, box.height)
+  frame = document.element("div#frame").get_bounding_client_rect()
+  @layout = layout_for(box.width, box.height, frame.width)
 }
 
 fn density() -> F64 { min(window.device_pixel_ratio, 2.0) }
@@ -83,7 +78,7 @@ pub view Viewfinder() {
   >
     <canvas id="landscape" role="img" aria-label="The view from the trail"></canvas>
     <canvas id="pencil" aria-hidden="true"></canvas>
-    <div class="frame" class.found={hike.sighting is not none} style.width="{@layout.frame}px">
+    <div id="frame" class="frame" class.found={hike.sighting is not none}>
       if collection.exposures > 0 { <div class="flash" key={collection.exposures}></div> }
       if hike.shot.years > 0 {
         <p class="year">"{hike.shot.years.with_commas()} years later"</p>
