@@ -17,7 +17,7 @@ import ./trail_map { TrailMap }
 import ./viewfinder { Viewfinder }
 
 // A file that's refused never reaches the album.
-claim before collection.add(_, _) { swapping.read returned some(_) }
+claim before collection.update(_, _) { swapping.read returned some(_) }
 
 view Page() {
   <main class="hike light" on.keydown={keys.press(event)} on.keyup={keys.release(event)}>

@@ -7,7 +7,6 @@ import ./rules/album { Album, Standing, is_among }
 import ./rules/framing { Framing }
 import ./rules/guidebook { entries_in }
 import ./rules/matching { promise }
-import ./rules/merging { losses_to, merge, with_gazes_for }
 import ./rules/postcard { Postcard, with_gazes }
 import ./rules/salvage { salvage }
 import ./turns { in_turn }
@@ -164,25 +163,16 @@ fn news(card: Postcard, standing: Standing) -> Text {
   }
 }
 
-// The postcards that a file's would replace in the newest album.
-pub fn cost_of(found: [Postcard]) -> List<Postcard> {
-  read_again()
-  losses_to(with_gazes_for(@kept, found), found)
-}
+data Outdated {}
 
-data Unchanged {}
-
-// Adds a file's postcards, replacing only those that she was `told` of. It returns how many went
-// in.
-pub fn add(found: [Postcard], told: [Postcard]) -> Size {
-  added = await change(album => {
-    before = with_gazes_for(album, found)
-    album = before
-    count = merge(edit album, found, told)
-    if album == before { fail Unchanged {} }
-    count
+// Saves an album that was worked out from `before`, unless that's no longer the newest. It says
+// whether it did.
+pub fn update(before: Album, after: Album) -> Bool {
+  await change(album => {
+    if album != before { fail Outdated {} }
+    album = after
   }) catch _ {
-    return 0
+    return false
   }
 
   if @saved.has_failed {
@@ -192,7 +182,7 @@ pub fn add(found: [Postcard], told: [Postcard]) -> Size {
     )
   }
 
-  added
+  true
 }
 
 pub action mark_revisited(shot: Framing) {

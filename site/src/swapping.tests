@@ -1,3 +1,4 @@
+import json
 import test_tabs { BrowserTab, css, open_blank_tab, wait }
 import ./hiker { authors_view, come_back, postcard_of, resting_view, saved_cards, set_out, tally }
 import ./land/district { District }
@@ -281,6 +282,12 @@ fn old_man_71() -> Postcard { postcard_of(trailhead(District(1))) }
 
 fn file_of(cards: [Postcard]) -> Text { text_of(Album.best_of(cards)) }
 
+// The rest is a worker's job too.
+fn replace_hers(tab: BrowserTab) {
+  tab.click("Replace")
+  wait(100ms)
+}
+
 fn question(tab: BrowserTab) -> List<Text> { tab.texts(css(".confirm h2, .confirm p")) }
 
 test "she's asked before a better postcard replaces hers, and nothing changes until she answers" {
@@ -295,7 +302,7 @@ test "she's asked before a better postcard replaces hers, and nothing changes un
   ]
 
   expect saved_cards(tab) == [old_man_71()] and messages(tab) == []
-  tab.click("Replace")
+  replace_hers(tab)
   expect messages(tab) == ["3 postcards added"] and saved_cards(tab) == the_three
   expect add(tab, the_file) == ["0 postcards added, 3 not added"] and saved_cards(tab) == the_three
 }
@@ -307,6 +314,8 @@ test "if she keeps hers, the rest of the file is still added" {
   choose(tab, the_file)
   expect tab.is_focused("Keep mine")
   tab.press(each("enter", "escape"))
+  expect question(tab) == [] and tab.is_visible("Working on that file…")
+  wait(100ms)
   expect messages(tab) == ["2 postcards added, 1 not added"] and tab.count(css(".postcard")) == 2
   expect saved_cards(tab) == [old_man_71(), witch_93, viking_83]
 }
@@ -327,10 +336,31 @@ test "Replace asks again if another tab has since put in a postcard that wasn't 
   tab.press("b")
   choose(tab, the_file)
   tab.store(:unsent, "album", theirs, is_heard: each(true, false))
-  tab.click("Replace")
+  replace_hers(tab)
   expect saved_cards(tab) == [nudged]
-  tab.click("Replace")
+  replace_hers(tab)
   expect saved_cards(tab) == the_three
+}
+
+test "whenever another tab's postcard comes during the work, it's kept, or named before it goes" {
+  set_time_limit(5m)
+  nudged = postcard_of(old_man_71().shot.turned(0.01, 0.0))
+  bishop = Postcard { ..postcard_of(authors_view(1, "Jackdaw Crag")), gaze: none }
+  tab = come_back([old_man_71()])
+  tab.press("b")
+  choose(tab, the_file)
+  tab.click("Replace")
+  wait(each(5ms, 15ms))
+  tab.store(
+    :unsent,
+    "album",
+    json.encode(Album.best_of([nudged, bishop])),
+    is_heard: each(true, false),
+  )
+  wait(100ms)
+  expect saved_cards(tab) == [bishop, nudged] and question(tab).size == 2
+  replace_hers(tab)
+  expect saved_cards(tab) == [postcard_of(bishop.shot)] + the_three
 }
 
 test "a file's Viking gets his own place beside an earlier version's Squire" {
@@ -397,7 +427,7 @@ test "on a phone, hundreds of postcards are named in a question whose answers st
   expect question(tab)[0] == "The file beats 717 of your postcards. Replace them?"
   expect question(tab)[1].split_text("(40)").list().size == 718
   expect tab.bounding_box(css(".confirm h2")).y > 0.0 and tab.bounding_box("Replace").y < 600.0
-  tab.click("Replace")
+  replace_hers(tab)
   for button in ["Save album", "Add from file"] {
     box = tab.bounding_box(button)
     expect box.y + box.height < 640.0 and not box.overlaps(tab.bounding_box(css(".toast")))

@@ -94,6 +94,23 @@ pub fn Album.with_gazes(self, district: DistrictNumber) -> Album {
   Album { cards: with_gazes(@cards, district) }
 }
 
+// Gives each postcard that has no gaze the one that its copy among these has.
+pub fn Album.with_gazes_as_in(self, copies: [Postcard]) -> Album {
+  claim result.cards.size == @cards.size
+  claim every i, card in @cards {
+    result.cards[i] == Postcard { ..card, gaze: result.cards[i].gaze }
+      and (card.gaze is none or result.cards[i].gaze == card.gaze)
+  }
+
+  cards = @cards.map(card => if card.gaze is none {
+    Postcard { ..card, gaze: copies.first_where(it => it.shot == card.shot)?.gaze }
+  } else {
+    card
+  })
+
+  Album { cards }
+}
+
 // The postcards that a new one has to beat.
 fn Album.rivals(self, card: Postcard) -> List<Postcard> {
   claim result == @cards.filter(other => nearly_identical(other, card))

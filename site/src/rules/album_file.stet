@@ -1,6 +1,6 @@
 // The file that takes an album to another browser. README.md gives its form.
 import json { Json, RawJson }
-import ../land/district { District, district_count }
+import ../land/district { District, DistrictNumber, district_count }
 import ../land/solid { long_sleep }
 import ./album { Album }
 import ./camera { sight }
@@ -40,10 +40,21 @@ pub fn unpack(text: Str) -> Delivery? {
     delivery.cards.size <= delivery.total and every card in delivery.cards { is_genuine(card) }
   }
 
+  (listings, total) = try listings_in(text)
+  Delivery { cards: retake_all(listings), total }
+}
+
+// This is quick, since no postcard is taken again.
+pub fn districts_in(text: Str) -> List<DistrictNumber> {
+  (listings, _) = listings_in(text) else return []
+  listings.map(it => it.shot.district)
+}
+
+// Gives those that can be read, and how many there are in all.
+fn listings_in(text: Str) -> (List<Listing>, Size)? {
   file = try json.try_decode<Unread>(text)
   if file.format != format { return none }
-  listings = file.postcards.filter_map(it => json.try_decode<Listing>(it.text()))
-  Delivery { cards: retake_all(listings), total: file.postcards.size }
+  (file.postcards.filter_map(it => json.try_decode<Listing>(it.text())), file.postcards.size)
 }
 
 fn retake_all(listings: [Listing]) -> List<Postcard> {

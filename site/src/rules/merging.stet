@@ -4,15 +4,6 @@ import ./guidebook { Entry }
 import ./matching { progress }
 import ./postcard { Postcard }
 
-// Finds any missing gazes of the postcards that these will be compared with.
-pub fn with_gazes_for(take album: Album, found: [Postcard]) -> Album {
-  for district in Set.of(found.map(card => card.shot.district)) {
-    album = album.with_gazes(district)
-  }
-
-  album
-}
-
 spec fn marked(card: Postcard, found: [Postcard]) -> Postcard {
   is_revisited = card.is_revisited or any it in found { it.shot == card.shot and it.is_revisited }
   Postcard { ..card, is_revisited }
