@@ -1,5 +1,7 @@
 # Reviews
 
+The four bugs below have been fixed, and the owner has answered the questions. README.md says what holds today.
+
 ## 2027-01-08, at d7599e2: two bugs
 
 I drove the built page in a real Chromium, in desktop and phone sizes. A real phone and other browsers weren't tried.
