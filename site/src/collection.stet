@@ -220,9 +220,10 @@ task give_way_at_once {
 
 live is_inheriting = @saved.found is none and @salvaged is none
 
-// Storage keeps the text of an album that it can't read, but says nothing.
+// Storage keeps the text of an album that it can't read, but says nothing. The two slots hear of
+// another tab's save one after the other, so this waits until both have the text.
 task warn_if_unreadable {
-  run while (@saved.is_unreadable and @salvaged is none)
+  run while (@saved.is_unreadable and @saved_text.found is not none and @salvaged is none)
     or (@is_inheriting and @inherited_text.found is not none and @inherited is none)
 
   toasts.show(
