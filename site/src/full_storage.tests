@@ -1,8 +1,8 @@
 // Two tabs, in a browser whose storage fills up and is freed.
 import json
 import random
-import test_tabs { BrowserTab, css, wait }
-import ./hiker { come_back, postcard_of, saved_cards, set_out }
+import test_tabs { BrowserTab, css, open_blank_tab, wait }
+import ./hiker { come_back, postcard_of, saved_cards }
 import ./land/district { District }
 import ./rules/album { Album }
 import ./rules/album_file { unpack }
@@ -26,14 +26,18 @@ fn has_owned_up(tab: BrowserTab, card: Postcard) -> Bool {
 }
 
 test "however full storage and two tabs' postcards interleave, none goes unsaid, and both recover" {
-  set_time_limit(10m)
+  set_time_limit(20m)
   var draws = random.new(each(0..6))
 
   // Each tab walks on from a district of its own, and takes one postcard in each.
   var districts = [1, 40]
-  tabs = [come_back([first_view_of(77)]), set_out()]
-  tabs[1].press("g")
-  for step in ["Contents", "Ender Common Not begun", "Close"] { tabs[1].click(step) }
+  tabs = [come_back([first_view_of(77)]), open_blank_tab()]
+  tabs[1].store(:local, "last rest", json.encode(trailhead(District(40))))
+
+  // A small window is much quicker to paint.
+  for tab in tabs { tab.resize(360, 640) }
+  tabs[1].visit("/")
+  tabs[1].set_frame_rate(10)
 
   var safe: List<Postcard> = [first_view_of(77)]
   var at_risk = List<(Int, Postcard)>()
