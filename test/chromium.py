@@ -4,6 +4,7 @@ import functools
 import http.server
 import json
 import os
+import select
 import shutil
 import signal
 import subprocess
@@ -51,6 +52,7 @@ class Browser:
         os.write(self.commands, json.dumps(command).encode() + b"\0")
         while True:
             while b"\0" not in self.unread:
+                assert select.select([self.answers], [], [], 60)[0], f"Chromium hasn't answered {method} {params}"
                 self.unread += os.read(self.answers, 65536) or sys.exit("Chromium has stopped")
             message, self.unread = self.unread.split(b"\0", 1)
             if json.loads(message).get("id") == self.calls:
@@ -75,6 +77,9 @@ class Tab:
         target = browser.call("Target.createTarget", url=address, newWindow=True)
         self.session = browser.call("Target.attachToTarget", flatten=True, **target)
         self.call("Page.enable")
+
+        # A page that Chromium takes to be behind another gets no frames.
+        self.call("Emulation.setFocusEmulationEnabled", enabled=True)
         self.wait_until("document.querySelector('.badge')")
 
     def call(self, method, **params):

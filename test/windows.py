@@ -36,8 +36,8 @@ OUT_OF_SIGHT = """{
 def expect_all_in_sight(tab, state):
     for width, height in WINDOWS:
         tab.call("Emulation.setDeviceMetricsOverride", width=width, height=height, deviceScaleFactor=1, mobile=False)
-        two_frames = "new Promise(done => requestAnimationFrame(() => requestAnimationFrame(done)))"
-        tab.call("Runtime.evaluate", expression=two_frames, awaitPromise=True)
+        tab.run("window.isDrawn = false; requestAnimationFrame(() => requestAnimationFrame(() => isDrawn = true))")
+        tab.wait_until(f"isDrawn && innerWidth == {width} && innerHeight == {height}")
         hidden = tab.run(OUT_OF_SIGHT)
         assert not hidden, f"{state}, at {width} by {height}, she can't see all of: {', '.join(hidden)}"
 
