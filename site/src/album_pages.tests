@@ -347,6 +347,19 @@ test "a page lists its postcards best first, and each button acts on the one tha
   expect saved_cards(tab) == [least, best, postcard_of(far_off)]
 }
 
+test "an open postcard gives way to the album's pages when another tab replaces it" {
+  set_time_limit(5m)
+  hers = Framing { district: 1, years: 0, pace: 222, pan: 178_731, tilt: 18_983, field: 31_053 }
+  a = come_back([postcard_of(hers)], view: Framing { ..hers, field: 26_000 })
+  b = set_out()
+  for step in ["Album 1", css(".postcard")] { a.click(step) }
+  expect a.texts(css(".album h2")) == [old_man]
+  b.click("Take postcard")
+  expect b.is_visible("This 88 takes the place of your 86.")
+  expect a.texts(css(".album h2")) == ["Your album"]
+  expect a.texts(css(".postcard")) == ["88 {old_man}"]
+}
+
 fn one_of_each_district() -> List<Postcard> {
   List.filled_by(77, i => postcard_of(entries_in(i + 1)[0].shot(District(i + 1))))
 }

@@ -123,6 +123,24 @@ test "returning to a postcard's future goes to its own district, and tells how t
   expect tab.texts(css(".fate")) == ["The frost has been at its nose."]
 }
 
+test "a postcard of the far future shows both ages at once, though there's no face today" {
+  set_time_limit(5m)
+  skipper = Framing {
+    district: 23,
+    years: 10_000,
+    pace: 1360,
+    pan: 353_855,
+    tilt: 2138,
+    field: 8138,
+  }
+
+  tab = come_back([], view: skipper)
+  for step in ["Take postcard", "Album 1", css(".postcard")] { tab.click(step) }
+  expect tab.texts(css(".album h2")) == ["The Sleeping Skipper of Thunder Rigg"]
+  expect tab.texts(css("figcaption")) == ["Today: no face", "In 10,000 years: 86 of 100"]
+  expect not tab.is_visible("Return in 10,000 years")
+}
+
 // What the readout and the album each say of a view, once she has come back to it.
 fn news_of(shot: Framing) -> (Text, Text) {
   later = shot.after(10_000)

@@ -2,7 +2,7 @@
 import json
 import random
 import test_tabs { BrowserTab, css, open_blank_tab, wait }
-import ./hiker { come_back, postcard_of, saved_cards }
+import ./hiker { come_back, postcard_of, saved_cards, set_out }
 import ./land/district { District }
 import ./rules/album { Album }
 import ./rules/album_file { unpack }
@@ -82,6 +82,23 @@ test "Save album has another tab's postcard, even if this one is out of room or 
   tab.set_storage_full(false)
   wait(5s)
   expect saved_cards(tab) == theirs.cards and has_owned_up(tab, first_view_of(1)) == is_full
+}
+
+test "two postcards that are lost to another tab's save are both named, and the news stays" {
+  set_time_limit(5m)
+  (a, b) = (set_out(), set_out())
+  a.set_storage_full(true)
+  for crag in ["Hob Edge", "Fox Scar"] {
+    for step in ["Guidebook", "Show me {crag}", "Take postcard"] { a.press_in(step, "enter") }
+  }
+
+  a.set_storage_full(false)
+  b.press("p")
+  lost = "The Sleeping Witch of Hob Edge (93) and The Sleeping Viking of Fox Scar (78)"
+  for pause in [0s, 1m] {
+    wait(pause)
+    expect a.is_visible("Album 1") and a.is_visible("Another tab saved first, so {lost} were lost.")
+  }
 }
 
 test "she's told of any other change that's lost, and of none that the other tab made too" {

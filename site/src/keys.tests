@@ -1,5 +1,5 @@
 import test_tabs { css, wait }
-import ./hiker { bearings, set_out }
+import ./hiker { bearings, score, set_out }
 
 with test_tabs
 
@@ -36,4 +36,13 @@ test "letting go of one walking key doesn't stop the other" {
   tab.key_up("w")
   wait(500ms)
   expect bearings(tab).pace < start - 2
+}
+
+test "D walks on, and A walks back" {
+  set_time_limit(5m)
+  tab = set_out()
+  for (key, pace, marks) in [("d", 224, "77"), ("d", 226, "80"), ("a", 224, "77")] {
+    tab.press(key)
+    expect bearings(tab).pace == pace and score(tab) == marks
+  }
 }

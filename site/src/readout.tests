@@ -1,5 +1,7 @@
 import test_tabs { css, wait }
-import ./hiker { come_back, finder, postcard_of, resting_view, score, set_out }
+import ./hiker {
+  bearings, come_back, finder, postcard_of, resting_view, saved_cards, score, set_out,
+}
 import ./land/district { District }
 import ./rules/camera { sight }
 import ./rules/framing { Framing }
@@ -44,6 +46,43 @@ test "the sky has no face and no score" {
   tab = set_out()
   for _ in 0..12 { tab.press("up") }
   expect tab.texts(css(".readout h2")) == ["No face in the frame"] and tab.count(css(".score")) == 0
+}
+
+test "a crag with no face is named, and gives no postcard in any year" {
+  set_time_limit(5m)
+  tab = set_out()
+  tab.click("Walk to Raven Crag")
+  wait(2s)
+  expect bearings(tab).pace == 1212 and tab.texts(css(".readout h2")) == ["No face in Raven Crag"]
+  expect tab.texts(css(".advice"))[0].starts_with("Not from here, at least.")
+  tab.press("p")
+  expect tab.is_visible("There's no face in the frame to take.")
+  tab.press("t")
+  wait(1s)
+  tab.press("p")
+  expect tab.is_visible("Wait for the years to settle.") and tab.count(css(".history")) == 0
+  wait(3s)
+  expect tab.texts(css(".history")) == ["There was no face here, and there's none now."]
+  expect tab.is_visible("Album 0") and saved_cards(tab) == []
+}
+
+test "zooming in too far costs marks for framing, and then the face" {
+  set_time_limit(5m)
+  witch = Framing { district: 1, years: 0, pace: 960, pan: 76_351, tilt: 4071, field: 16_163 }
+  tab = come_back([], view: witch)
+  for marks in ["97", "99", "98", "89"] {
+    tab.press("e")
+    expect score(tab) == marks
+  }
+
+  expect tab.texts(css(".marks li"))[4] == "Framing 16/20"
+  expect tab.texts(css(".advice")) == ["Zoom out a little, to give the face some room."]
+  tab.press("e")
+  expect tab.texts(css(".readout h2")) == ["No face in Hob Edge"]
+  for _ in 0..2 { tab.press("e") }
+  expect bearings(tab).zoom == "13.3×" and tab.is_enabled("Zoom in")
+  tab.press("e")
+  expect bearings(tab).zoom == "15.0×" and tab.is_disabled("Zoom in")
 }
 
 // The page runs as JavaScript and this test as native code, so their floats have to agree too.

@@ -1,6 +1,8 @@
 import json
 import test_tabs { BrowserTab, css, open_blank_tab, wait }
-import ./hiker { authors_view, come_back, postcard_of, resting_view, saved_cards, set_out, tally }
+import ./hiker {
+  authors_view, bearings, come_back, postcard_of, resting_view, saved_cards, set_out, tally,
+}
 import ./land/district { District }
 import ./rules/album { Album }
 import ./rules/album_file { text_of }
@@ -361,6 +363,46 @@ test "whenever another tab's postcard comes during the work, it's kept, or named
   expect saved_cards(tab) == [bishop, nudged] and question(tab).size == 2
   replace_hers(tab)
   expect saved_cards(tab) == [postcard_of(bishop.shot)] + the_three
+}
+
+test "a file that's chosen while another is at work waits its turn, and has its own question" {
+  set_time_limit(5m)
+  old_man_88 = postcard_of(Framing { ..old_man_86.shot, field: 26_000 })
+  tab = come_back([old_man_71()])
+  tab.press("b")
+  for (name, his) in [("first.txt", old_man_86), ("second.txt", old_man_88)] {
+    tab.add_file(name, "text/plain", file_of([his, witch_93]))
+    tab.type(css("input[type=file]"), name)
+  }
+
+  wait(100ms)
+  expect question(tab)[1] == "The Old Man of Beacon Crag (71), Winder Fells"
+  replace_hers(tab)
+  expect tab.is_visible("2 postcards added")
+  expect question(tab)[1] == "The Old Man of Beacon Crag (86), Winder Fells"
+  replace_hers(tab)
+  expect tab.is_visible("1 postcard added, 1 not added")
+  expect saved_cards(tab) == [witch_93, old_man_88]
+}
+
+test "a file's question ends a walk, though its key is still held" {
+  set_time_limit(5m)
+  tab = come_back([old_man_71()])
+  start = bearings(tab).pace
+  tab.press("b")
+  tab.add_file("album.txt", "text/plain", file_of([old_man_86]))
+  tab.type(css("input[type=file]"), "album.txt")
+  tab.press("escape")
+  tab.key_down("w")
+  expect question(tab) == []
+  wait(100ms)
+  stop = bearings(tab)
+  wait(1s)
+  expect question(tab).size == 2 and stop.pace > start and bearings(tab) == stop
+  tab.key_up("w")
+  tab.click("Keep mine")
+  wait(1s)
+  expect bearings(tab) == stop and messages(tab) == ["0 postcards added, 1 not added"]
 }
 
 test "a file's Viking gets his own place beside an earlier version's Squire" {
