@@ -8,6 +8,7 @@ import ./collection
 import ./hike
 import ./land/district { DistrictNumber }
 import ./land/place_names
+import ./offers
 import ./paint/scene { Scene }
 import ./picture { Picture }
 import ./rules/framing { Framing }
@@ -38,7 +39,7 @@ pub view AlbumPages(on.close) {
         card={card}
         on.discard={
           @chosen = none
-          collection.discard(card)
+          offers.discard(card)
         }
       />
     }

@@ -1,13 +1,10 @@
-// The album as it's kept in this browser, and the shutter that adds to it.
+// The album as it's kept in this browser.
 import json
 import storage
 import widgets/toasts
-import ./hike
-import ./rules/album { Album, Standing, is_among }
+import ./rules/album { Album, is_among }
 import ./rules/framing { Framing }
-import ./rules/guidebook { entries_in }
-import ./rules/matching { promise }
-import ./rules/postcard { Postcard, with_gazes }
+import ./rules/postcard { list_of }
 import ./rules/salvage { salvage }
 import ./turns { in_turn }
 
@@ -40,6 +37,7 @@ var stored_before = Album()
 // Changes that had no room stand until another tab saves first.
 live is_overtaken = @saved.has_failed and @stored != @stored_before
 pub live kept = if @saved.has_failed and not @is_overtaken { @saved.value } else { @stored }
+pub live is_saved = not @saved.has_failed
 
 fn read_again() {
   @saved_text.read_again()
@@ -56,7 +54,7 @@ pub fn newest() -> Album {
 
 // Changes the newest album, or what can be salvaged of it, when this tab's turn comes. The change
 // isn't saved if it fails.
-fn change<R, E>(make_change: pure fn(edit Album) -> R fails E) -> R fails E {
+pub fn change<R, E>(make_change: pure fn(edit Album) -> R fails E) -> R fails E {
   await in_turn(() => {
     read_again()
     if @is_overtaken { give_way() }
@@ -92,77 +90,6 @@ fn tell_of_loss(what_was: Str) {
   toasts.show("Another tab saved first, so {what_was} lost.", kind: :warning, duration: 0s)
 }
 
-fn list_of(cards: [Postcard]) -> Text { cards.map(it => "{it.name} ({it.score})").join(" and ") }
-
-// The postcard that the shutter would take now.
-pub live prospect = if hike.sighting is some(seen) and not hike.are_years_passing {
-  some(Postcard(hike.land.district, hike.shot, seen))
-} else {
-  none
-}
-
-live comparable = @kept.with_gazes(hike.district_number)
-
-// What the shutter would do with it.
-pub live forecast = @prospect.map(card => @comparable.standing(card))
-
-// What it would newly earn in the guidebook.
-live entries = entries_in(hike.district_number)
-
-pub live promised = if @prospect is some(card) {
-  @entries.filter_map(entry => promise(entry, @kept, card)).first()
-} else {
-  none
-}
-
-pub var exposures = 0
-
-pub action take_postcard() {
-  overlap if running
-
-  if hike.are_years_passing { return toasts.show("Wait for the years to settle.") }
-  (some(card), some(foretold)) =
-    (@prospect, @forecast) else return toasts.show("There's no face in the frame to take.")
-  standing =
-    await offer(card, if foretold is :costly(_) { [] } else { foretold.losses() }) else return
-  is_kept = standing is not :outdone(_)
-  if is_kept { @exposures += 1 }
-  if is_kept and @saved.has_failed {
-    toasts.show("{card.name} isn't saved yet, and will be lost if you leave.", kind: :warning)
-  } else {
-    toasts.show(news(card, standing), kind: if is_kept { :success } else { :info })
-  }
-}
-
-data Refused { standing: Standing }
-
-// Returns what became of the postcard. If it would displace any that she wasn't `told` of, she's
-// asked first, and the answer is none unless she agrees.
-fn offer(card: Postcard, told: [Postcard]) -> Standing? {
-  await change(album => {
-    album = album.with_gazes(card.shot.district)
-    standing = album.standing(card)
-    if not album.offer(card, told) { fail Refused { standing } }
-    standing
-  }) catch refused {
-    if refused.standing is :outdone(_) { return refused.standing }
-    losses = refused.standing.losses()
-    warning = "This {card.score} would take the place of {list_of(losses)}."
-    if await toasts.show_with_button(warning, "Replace") { await offer(card, losses) } else { none }
-  }
-}
-
-fn news(card: Postcard, standing: Standing) -> Text {
-  match standing {
-    :new_view => "{card.name} is in your album."
-    :outdone(best) => "Your album keeps the {best} that it has of this view."
-    :replaces_one(_) | :costly(_) => {
-      scores = standing.losses().map(it => "your {it.score}").join(" and ")
-      "This {card.score} takes the place of {scores}."
-    }
-  }
-}
-
 data Outdated {}
 
 // Saves an album that was worked out from `before`, unless that's no longer the newest. It says
@@ -189,17 +116,6 @@ pub action mark_revisited(shot: Framing) {
   overlap if running
 
   await change(it => it.mark_revisited(shot))
-}
-
-pub action discard(card: Postcard) {
-  overlap if running
-
-  await change(it => it.remove(card.shot))
-  if await toasts.show_with_button("{card.name} is out of the album.", "Undo") {
-    if await offer(with_gazes([card], card.shot.district)[0], []) is some(:outdone(_)) {
-      toasts.show("The album now has one that's as good.")
-    }
-  }
 }
 
 // A slot holds on to a change that it couldn't save, but doesn't try again by itself.

@@ -1,8 +1,8 @@
 // The buttons along the bottom of the camera.
 import icons { Icon }
-import ./collection
 import ./hike { Way }
 import ./rules/framing { narrowest, widest }
+import ./shutter
 import ./viewfinder
 
 pub view Controls() {
@@ -18,8 +18,8 @@ pub view Controls() {
     <button
       class="primary shutter"
       aria-label="Take postcard"
-      disabled={collection.prospect is none}
-      on.click={collection.take_postcard()}
+      disabled={shutter.prospect is none}
+      on.click={shutter.take_postcard()}
     >
       <Icon name={icons.camera}/>
     </button>

@@ -1,8 +1,8 @@
 // The keyboard.
 import widgets/shortcuts { Command }
-import ./collection
 import ./hike { Way }
 import ./sheets
+import ./shutter
 import ./viewfinder
 
 pub type Order =
@@ -69,7 +69,7 @@ fn obey(order: Order) {
     :zoom_in => hike.zoom_in()
     :zoom_out => hike.zoom_out()
     :pencil => viewfinder.toggle_pencil()
-    :shutter => collection.take_postcard()
+    :shutter => shutter.take_postcard()
     :album => sheets.show(:album)
     :guidebook => sheets.show(:guidebook)
     :years => hike.travel_in_time()

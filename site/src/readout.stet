@@ -1,6 +1,5 @@
 // What the camera makes of its frame.
 import icons { Icon }
-import ./collection
 import ./hike
 import ./rules/ageing { fate }
 import ./rules/album { Standing }
@@ -8,6 +7,7 @@ import ./rules/camera { Sighting, sight }
 import ./rules/marks { Feature, full_mark }
 import ./rules/names { local_name, renown }
 import ./rules/outline { scan_lines }
+import ./shutter
 
 pub view Readout() {
   <section class="readout paper" aria-label="The camera's reading">
@@ -43,7 +43,7 @@ view Verdict(seen: Sighting) {
     <hgroup>
       <h2>{local_name(hike.land.district, seen)}</h2>
       <p>{renown(seen.score())}</p>
-      if collection.promised is some(state) {
+      if shutter.promised is some(state) {
         <p class="promise">
           <Icon name={icons.book_open_text}/>
           "This would {if state == :bettered { "better" } else { "match" }} the entry."
@@ -58,7 +58,7 @@ view Verdict(seen: Sighting) {
     <MarkRow label="Framing" mark={marks.framing}/>
   </ul>
   <p class="advice">{advice(seen)}</p>
-  if collection.forecast is some(standing) {
+  if shutter.forecast is some(standing) {
     <p class="standing">{forecast(standing)}</p>
   }
 }

@@ -2,10 +2,10 @@
 import browser
 import vectors { vec2 }
 import extra/gestures { Motion }
-import ./collection
 import ./hike
 import ./paint/easel { Layout, fresh_pen }
 import ./paint/pencil
+import ./shutter
 
 // This stands until the page has been measured.
 var layout = layout_for(1280.0, 800.0, 544.0)
@@ -79,7 +79,7 @@ pub view Viewfinder() {
     <canvas id="landscape" role="img" aria-label="The view from the trail"></canvas>
     <canvas id="pencil" aria-hidden="true"></canvas>
     <div id="frame" class="frame" class.found={hike.sighting is not none}>
-      if collection.exposures > 0 { <div class="flash" key={collection.exposures}></div> }
+      if shutter.exposures > 0 { <div class="flash" key={shutter.exposures}></div> }
       if hike.shot.years > 0 {
         <p class="year">"{hike.shot.years.with_commas()} years later"</p>
       }

@@ -69,3 +69,8 @@ pub fn with_gazes(cards: [Postcard], number: DistrictNumber) -> List<Postcard> {
 fn Postcard.lacks_gaze_in(self, number: DistrictNumber) -> Bool {
   @gaze is none and @shot.district == number
 }
+
+// How a message names some postcards.
+pub fn list_of(cards: [Postcard]) -> Text {
+  cards.map(it => "{it.name} ({it.score})").join(" and ")
+}
