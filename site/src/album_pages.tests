@@ -303,6 +303,16 @@ test "she's told if her album can't be read, and its text is kept" {
   expect tab.stored(:unsent, "album.unread") == damaged
 }
 
+test "an album whose text is spoiled while the page is open stays in sight, and is saved again" {
+  set_time_limit(5m)
+  tab = come_back([beside(90, 40)])
+  tab.store(:unsent, "album", "spoiled")
+  expect tab.is_visible(unreadable) and tab.is_visible("Album 1")
+  tab.click("Take postcard")
+  expect saved_cards(tab) == [beside(90, 40), beside(0, 71)]
+  expect tab.stored(:unsent, "album.unread") == "spoiled"
+}
+
 fn left_out(some_were: Str) -> Text { "Your saved album is damaged, and {some_were} left out." }
 
 test "whatever is saved, and wherever, she either gets her postcards or is told" {

@@ -5,6 +5,7 @@ import widgets/tooltips
 import ./album_pages { AlbumPages }
 import ./collection
 import ./controls { Controls }
+import ./damage { DamageWarnings }
 import ./directions_line { DirectionsLine }
 import ./guidebook_pages { GuidebookPages }
 import ./help { Help }
@@ -48,6 +49,7 @@ view Page() {
     if sheets.open == :album { <AlbumPages on.close={sheets.close()}/> }
     if sheets.open == :guidebook { <GuidebookPages on.close={sheets.close()}/> }
     if sheets.open == :help { <Help on.close={sheets.close()}/> }
+    <DamageWarnings/>
     <dialog.ConfirmDialog/>
     <toasts.ToastList/>
     <tooltips.Tooltips/>

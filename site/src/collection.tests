@@ -2,7 +2,6 @@ import json
 import test_tabs { BrowserTab, TabStorageArea, css, wait }
 import ./hiker { come_back, postcard_of, saved_cards }
 import ./land/district { District }
-import ./rules/postcard { Postcard }
 import ./rules/walk { close_up, trailhead }
 
 with test_tabs

@@ -8,6 +8,7 @@ import ./collection
 import ./hike
 import ./land/district { DistrictNumber }
 import ./land/place_names
+import ./notices
 import ./rules/album { is_among }
 import ./rules/album_file { Delivery, districts_in, text_of, unpack }
 import ./rules/merging { losses_to, merge }
@@ -119,9 +120,8 @@ fn ask_to_replace(losses: [Postcard]) -> Bool {
   agrees
 }
 
-// A toast with a button is the kind that goes when its task is stopped.
 task tell_of_work {
   run while add_from.running and not @is_asking
 
-  _ = await toasts.show_with_button("Working on that file…", "OK", duration: 0s)
+  await notices.show_until_stopped("Working on that file…")
 }
