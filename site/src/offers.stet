@@ -3,24 +3,33 @@ import widgets/toasts
 import ./collection
 import ./hike
 import ./rules/album { Standing }
-import ./rules/postcard { Postcard, list_of, with_gazes }
+import ./rules/gazes { find_gazes }
+import ./rules/postcard { Postcard, list_of }
 
-// Her album, as a postcard of this district would find it.
-pub live comparable = collection.kept.with_gazes(hike.district_number)
+// This is kept ready, since the forecast is made again at every move of the camera.
+live comparable =
+  collection.kept.with_gazes(find_gazes(collection.kept.cards, [hike.district_number]))
 
-data Refused { standing: Standing }
+// What would become of a postcard of the district that she's in.
+pub fn forecast(card: Postcard) -> Standing { @comparable.standing(card) }
+
+data Refused { card: Postcard, standing: Standing }
 
 // Returns what became of the postcard. If it would displace any that she wasn't `told` of, she's
 // asked first, and the answer is none unless she agrees.
-pub fn offer(card: Postcard, told: [Postcard]) -> Standing? {
+pub fn offer(offered: Postcard, told: [Postcard]) -> Standing? {
   await collection.change(album => {
-    album = album.with_gazes(card.shot.district)
+    // Undo may offer an older postcard.
+    gazes = find_gazes(album.cards + [offered], [offered.shot.district])
+    card = gazes.fill_in(offered)
+    album = album.with_gazes(gazes)
     standing = album.standing(card)
-    if not album.offer(card, told) { fail Refused { standing } }
+    if not album.offer(card, told) { fail Refused { card, standing } }
     standing
   }) catch refused {
-    if refused.standing is :outdone(_) { return refused.standing }
-    losses = refused.standing.losses()
+    Refused { card, standing } = refused
+    if standing is :outdone(_) { return standing }
+    losses = standing.losses()
     warning = "This {card.score} would take the place of {list_of(losses)}."
     if await toasts.show_with_button(warning, "Replace") { await offer(card, losses) } else { none }
   }
@@ -32,7 +41,7 @@ pub action discard(card: Postcard) {
 
   await collection.change(it => it.remove(card.shot))
   if await toasts.show_with_button("{card.name} is out of the album.", "Undo") {
-    if await offer(with_gazes([card], card.shot.district)[0], []) is some(:outdone(_)) {
+    if await offer(card, []) is some(:outdone(_)) {
       toasts.show("The album now has one that's as good.")
     }
   }

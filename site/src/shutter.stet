@@ -16,7 +16,7 @@ pub live prospect = if hike.sighting is some(seen) and not hike.are_years_passin
 }
 
 // What the shutter would do with it.
-pub live forecast = @prospect.map(card => offers.comparable.standing(card))
+pub live forecast = @prospect.map(card => offers.forecast(card))
 
 live entries = entries_in(hike.district_number)
 

@@ -9,10 +9,11 @@ import ./hike
 import ./land/district { DistrictNumber }
 import ./land/place_names
 import ./notices
-import ./rules/album { is_among }
+import ./rules/album { Album, is_among }
 import ./rules/album_file { Delivery, districts_in, text_of, unpack }
+import ./rules/gazes { Gazes, find_gazes }
 import ./rules/merging { losses_to, merge }
-import ./rules/postcard { Postcard, with_gazes }
+import ./rules/postcard { Postcard, districts_of }
 
 pub view SwapButtons() {
   <footer class="row">
@@ -33,9 +34,10 @@ fn save_album() {
 action add_from(file: File) {
   queue if running
 
-  (Delivery { cards, total }, reread) =
+  @gazes = Gazes()
+  Delivery { cards, total } =
     await read(file) else return toasts.show("That file can't be read as an album.", kind: :error)
-  added = await merge_in(cards, reread)
+  added = await merge_in(cards)
   rest = if added < total { ", {(total - added).with_commas()} not added" } else { "" }
   toasts.show(
     "{added.with_noun("postcard")} added{rest}",
@@ -48,60 +50,79 @@ fn in_worker<R: Owned + Copy>(job: pure fn() -> R uses nothing) -> R {
   await worker.run(job) else job()
 }
 
-// Beside the file's postcards, this gives the older ones of hers that they'll be compared with,
-// read again for their gazes. That's as slow as the file, so both are done at once.
-pub fn read(file: File) -> (Delivery, List<Postcard>)? {
+// Her older postcards are as slow to read again as the file's, so they get a head start meanwhile.
+pub fn read(file: File) -> Delivery? {
   text = try await Files.read_text(file)
-  hers = collection.kept.cards
-  (delivery, reread) = await all(
+  hers = collection.kept
+  (delivery, _) = await all(
     () => await in_worker(() => unpack(text)),
-    () => await find_gazes(hers, await in_worker(() => districts_in(text))),
+    () => await made_comparable(hers, await in_worker(() => districts_in(text))),
   )
 
-  (try delivery, reread)
+  delivery
 }
 
-// Reads again the postcards of these districts that have no gaze. Each district has to be built for
-// that, so they're shared out among the workers.
-fn find_gazes(cards: [Postcard], districts: [DistrictNumber]) -> List<Postcard> {
-  older = cards.filter(card => card.gaze is none and districts.has(card.shot.district))
-  pages = await all_of(Set.of(older.map(card => card.shot.district)).keys(), number => {
+// What has been found of her older postcards, for the file that's at work.
+var gazes = Gazes()
+
+// Her album, ready to be compared with postcards of these districts. Each district that has yet to
+// be read again is a job of its own, so that they're shared out among the workers.
+fn made_comparable(hers: Album, districts: [DistrictNumber]) -> Album {
+  older = hers.cards.filter(card => @gazes.lacks(card) and districts.has(card.shot.district))
+  finds = await all_of(districts_of(older), number => {
     page = older.filter(card => card.shot.district == number)
-    await in_worker(() => with_gazes(page, number))
+    await in_worker(() => find_gazes(page, [number]))
   })
 
-  pages.flat_map(page => page)
+  for found in finds { @gazes.add(found) }
+  hers.with_gazes(@gazes)
+}
+
+// What she has said about replacing her own postcards.
+type Answer = unasked | replace(named: List<Postcard>) | keep_mine
+
+fn Answer.may_go(self) -> List<Postcard> {
+  if self is :replace(named) { named } else { [] }
 }
 
 // Adds a file's postcards, replacing only those of hers that she agrees to, and returns how many
-// went in. Other tabs go on saving meanwhile, so it starts over if the album has changed.
-fn merge_in(found: [Postcard], take reread: List<Postcard>) -> Size {
-  var told = List<Postcard>(), keeps_hers = false
+// went in. Other tabs go on saving meanwhile, so each round starts from the newest album.
+fn merge_in(found: [Postcard]) -> Size {
+  var answer = Answer.unasked
   loop {
-    before = await collection.newest()
-    arrivals = before.cards.filter(card => card.gaze is none and not is_among(card, reread))
-    reread.append(await find_gazes(arrivals, found.map(card => card.shot.district)))
-    album = before.with_gazes_as_in(reread)
-    losses = if keeps_hers { [] } else { await in_worker(() => losses_to(album, found)) }
-    if not losses.all(card => is_among(card, told)) {
-      keeps_hers = not await ask_to_replace(losses)
-      told = if keeps_hers { [] } else { losses }
-      continue
+    hers = await collection.newest()
+    comparable = await made_comparable(hers, districts_of(found))
+    if await losses_to_ask_about(comparable, found, answer) is some(losses) {
+      answer = await ask_to_replace(losses)
+    } else if await try_to_merge(hers, comparable, found, answer.may_go()) is some(added) {
+      return added
     }
-
-    (after, added) = await in_worker(() => {
-      var merged = album
-      count = merge(edit merged, found, told)
-      (merged, count)
-    })
-
-    if after == album or await collection.update(before, after) { return added }
   }
+}
+
+// All of her postcards that would go, unless her answer already covers each of them.
+fn losses_to_ask_about(hers: Album, found: [Postcard], answer: Answer) -> List<Postcard>? {
+  if answer == :keep_mine { return none }
+  losses = await in_worker(() => losses_to(hers, found))
+  agreed = answer.may_go()
+  if losses.all(card => is_among(card, agreed)) { none } else { losses }
+}
+
+// Returns how many postcards went in, or none if another tab has saved since `hers` was read.
+fn try_to_merge(hers: Album, comparable: Album, found: [Postcard], may_go: [Postcard]) -> Size? {
+  (merged, added) = await in_worker(() => {
+    var album = comparable
+    count = merge(edit album, found, may_go)
+    (album, count)
+  })
+
+  // Gazes alone aren't worth a save, which would end the news of a damaged album.
+  if merged == comparable or await collection.update(hers, merged) { added } else { none }
 }
 
 var is_asking = false
 
-fn ask_to_replace(losses: [Postcard]) -> Bool {
+fn ask_to_replace(losses: [Postcard]) -> Answer {
   them = if losses.size == 1 { "it" } else { "them" }
   named = losses.map(it => "{it.name} ({it.score}), {place_names.district(it.shot.district)}")
 
@@ -117,7 +138,7 @@ fn ask_to_replace(losses: [Postcard]) -> Bool {
   )
 
   @is_asking = false
-  agrees
+  if agrees { :replace(losses) } else { :keep_mine }
 }
 
 task tell_of_work {

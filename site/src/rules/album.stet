@@ -2,8 +2,9 @@
 import json { Json }
 import ../land/district { DistrictNumber }
 import ./framing { Framing, degree, full_turn, short_way }
+import ./gazes { Gazes }
 import ./marks { Score }
-import ./postcard { Postcard, with_gazes }
+import ./postcard { Postcard, districts_of }
 
 const same_side = 25 * degree
 
@@ -82,33 +83,20 @@ pub fn Album.best_of(found: [Postcard]) -> Album {
 }
 
 // The districts in which some of these postcards would have to share a place.
-pub fn crowded_districts(cards: [Postcard]) -> Set<DistrictNumber> {
+pub fn crowded_districts(cards: [Postcard]) -> List<DistrictNumber> {
   crowded = cards.filter(card => cards.count(other => share_a_place(other, card)) > 1)
-  Set.of(crowded.map(card => card.shot.district))
+  districts_of(crowded)
 }
 
-// A postcard with no gaze shares a place with every view from its side, until this has found one.
-pub fn Album.with_gazes(self, district: DistrictNumber) -> Album {
-  claim result.cards == with_gazes(@cards, district)
-
-  Album { cards: with_gazes(@cards, district) }
-}
-
-// Gives each postcard that has no gaze the one that its copy among these has.
-pub fn Album.with_gazes_as_in(self, copies: [Postcard]) -> Album {
+// Gives each older postcard the gaze that was found for it, so that it can be compared.
+pub fn Album.with_gazes(self, gazes: Gazes) -> Album {
   claim result.cards.size == @cards.size
   claim every i, card in @cards {
     result.cards[i] == Postcard { ..card, gaze: result.cards[i].gaze }
       and (card.gaze is none or result.cards[i].gaze == card.gaze)
   }
 
-  cards = @cards.map(card => if card.gaze is none {
-    Postcard { ..card, gaze: copies.first_where(it => it.shot == card.shot)?.gaze }
-  } else {
-    card
-  })
-
-  Album { cards }
+  Album { cards: @cards.map(card => gazes.fill_in(card)) }
 }
 
 // The postcards that a new one has to beat.

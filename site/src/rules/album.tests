@@ -2,6 +2,7 @@ import json
 import ../land/district { District }
 import ../land/trail { Pace, paces }
 import ./camera { Gaze, sight }
+import ./gazes { find_gazes }
 import ./statues { portrait }
 import ./walk { close_up, trailhead }
 
@@ -81,8 +82,9 @@ test "an album that the page has saved can still be read" {
   seen = sight(district, trailhead(district)) else panic("no face")
   taken = Postcard { ..Postcard(district, trailhead(district), seen), is_revisited: true }
   album = json.try_decode<Album>(sample) else panic("it can't be read")
-  expect album.cards == [Postcard { ..taken, gaze: none }] and album.with_gazes(2) == album
-  expect album.with_gazes(1).cards == [taken]
+  expect album.cards == [Postcard { ..taken, gaze: none }]
+  expect album.with_gazes(find_gazes(album.cards, [2])) == album
+  expect album.with_gazes(find_gazes(album.cards, [1])).cards == [taken]
 }
 
 // A view from `degrees` round the rock, with the camera pointed `aim` to the right of it.

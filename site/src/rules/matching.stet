@@ -1,5 +1,6 @@
 // How an album measures up to the guidebook. None of this is saved, so it follows the album.
 import ./album { Album }
+import ./gazes { find_gazes }
 import ./guidebook { Entry }
 import ./marks { Score }
 import ./postcard { Postcard }
@@ -72,7 +73,7 @@ pub proof fn promises_are_kept(entry: Entry, album: Album, card: Postcard) {
 
 // The page finds any missing gazes first, as this does.
 fn after_offer(album: Album, card: Postcard, told: [Postcard]) -> Album {
-  var after = album.with_gazes(card.shot.district)
+  var after = album.with_gazes(find_gazes(album.cards, [card.shot.district]))
   _ = after.offer(card, told)
   after
 }

@@ -1,7 +1,7 @@
 import json { Json }
 import ../land/district { District, DistrictNumber }
 import ../land/trail { Pace, bearing_of }
-import ./camera { Gaze, Sighting, sight }
+import ./camera { Gaze, Sighting }
 import ./framing { Bearing, Framing, angle_of, full_turn, short_way }
 import ./marks { Score }
 import ./names { local_name }
@@ -12,7 +12,7 @@ pub data Postcard {
   crag: Size,
   // The bearing from the crag to where the hiker stood.
   side: Bearing,
-  // Which way the face looks. Earlier versions of the page didn't save this.
+  // Which way the face looks. Earlier versions of the page didn't save this (gazes.stet).
   gaze: Gaze? = none,
   name: Text,
   score: Score,
@@ -48,29 +48,12 @@ fn side_of(district: District, crag: Size, pace: Pace) -> Bearing {
   angle_of(bearing_of(way_back)).floor_mod(full_turn)
 }
 
-// Reads the framing again of each postcard from one district that was saved with no gaze. Building
-// a district is slow, so it's done only for those that are about to be compared.
-pub fn with_gazes(cards: [Postcard], number: DistrictNumber) -> List<Postcard> {
-  claim result.size == cards.size
-  claim every i, card in cards {
-    result[i] == Postcard { ..card, gaze: result[i].gaze }
-      and (card.gaze is none or result[i].gaze == card.gaze)
-  }
-
-  if not cards.any(card => card.lacks_gaze_in(number)) { return cards }
-  district = District(number)
-  cards.map(card => if card.lacks_gaze_in(number) {
-    Postcard { ..card, gaze: sight(district, card.shot)?.gaze }
-  } else {
-    card
-  })
-}
-
-fn Postcard.lacks_gaze_in(self, number: DistrictNumber) -> Bool {
-  @gaze is none and @shot.district == number
-}
-
 // How a message names some postcards.
 pub fn list_of(cards: [Postcard]) -> Text {
   cards.map(it => "{it.name} ({it.score})").join(" and ")
+}
+
+// The districts that these postcards are from, each once.
+pub fn districts_of(cards: [Postcard]) -> List<DistrictNumber> {
+  Set.of(cards.map(card => card.shot.district)).keys()
 }
