@@ -1,14 +1,11 @@
 import json
-import test_tabs { BrowserTab, TabStorageArea, css, open_tab, wait }
-import ./hiker {
-  bearings, come_back, far_off, postcard_of, resting_view, saved_cards, score, set_out,
-}
+import test_tabs { BrowserTab, TabStorageArea, css, wait }
+import ./hiker { bearings, come_back, resting_view, saved_cards, score, set_out }
 import ./land/district { District }
-import ./land/place_names
 import ./rules/album { Album }
 import ./rules/guidebook { entries_in }
 import ./rules/postcard { Postcard }
-import ./rules/walk { trailhead }
+import ./rules/samples { far_off, first_postcard, first_view, old_man_86, old_man_88, postcard_of }
 
 with test_tabs
 
@@ -110,7 +107,7 @@ test "each district has a page, from which she can go back there" {
 
 // A postcard of the first view's crag, from some degrees further round.
 fn beside(degrees: Int, marks: Int) -> Postcard {
-  card = postcard_of(trailhead(District(1)))
+  card = first_postcard(1)
   shot = Framing { ..card.shot, pace: card.shot.pace + degrees }
   Postcard { ..card, shot, side: (card.side + degrees * 1000).floor_mod(360_000), score: marks }
 }
@@ -359,8 +356,7 @@ test "a page lists its postcards best first, and each button acts on the one tha
 
 test "an open postcard gives way to the album's pages when another tab replaces it" {
   set_time_limit(5m)
-  hers = Framing { district: 1, years: 0, pace: 222, pan: 178_731, tilt: 18_983, field: 31_053 }
-  a = come_back([postcard_of(hers)], view: Framing { ..hers, field: 26_000 })
+  a = come_back([postcard_of(old_man_86)], view: old_man_88)
   b = set_out()
   for step in ["Album 1", css(".postcard")] { a.click(step) }
   expect a.texts(css(".album h2")) == [old_man]
@@ -387,7 +383,7 @@ fn name_in_sight(tab: BrowserTab) -> Text? {
 test "an album of many districts opens with this one's name in sight" {
   set_time_limit(5m)
   (width, height) = each((1280, 800), (390, 844))
-  tab = come_back(one_of_each_district(), view: trailhead(District(61)))
+  tab = come_back(one_of_each_district(), view: first_view(61))
   tab.resize(width, height)
   tab.press("b")
   expect name_in_sight(tab) == "Swin Common"
@@ -397,7 +393,7 @@ test "the chosen district's name stays in sight, however the choice or the row c
   set_time_limit(5m)
   (number, next) = each((1, 2), (40, 41), (77, 1))
   (cards, name) = (one_of_each_district(), place_names.district(number))
-  tab = come_back([cards[number - 1]], view: trailhead(District(number)))
+  tab = come_back([cards[number - 1]], view: first_view(number))
   tab.press("b")
   tab.store(:unsent, "album", json.encode(Album.best_of(cards)))
   expect name_in_sight(tab) == name

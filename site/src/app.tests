@@ -1,5 +1,6 @@
 import test_tabs { css, wait }
-import ./hiker { Bearings, authors_view, bearings, come_back, finder, postcard_of, score, set_out }
+import ./hiker { Bearings, bearings, come_back, finder, score, set_out }
+import ./rules/samples { authors_view, postcard_of }
 
 with test_tabs
 

@@ -1,9 +1,8 @@
 import test_tabs { becomes_true, css, role, wait }
-import ./hiker {
-  bearings, come_back, far_off, finder, postcard_of, resting_view, saved_cards, score, set_out,
-}
+import ./hiker { bearings, come_back, finder, resting_view, saved_cards, score, set_out }
 import ./land/district { District }
 import ./rules/framing { Framing }
+import ./rules/samples { far_off, first_view, postcard_of, revisited }
 import ./rules/walk { trailhead }
 
 with test_tabs
@@ -73,7 +72,7 @@ test "a postcard is saved as a picture, under its name" {
 test "standing at a postcard again restores its very framing and its score, from either age" {
   set_time_limit(5m)
   (shot, marks) = each((far_off, "59"), (far_off.after(0), "74"))
-  tab = come_back([postcard_of(shot)], view: trailhead(District(1)).after(10_000 - shot.years))
+  tab = come_back([postcard_of(shot)], view: first_view(1).after(10_000 - shot.years))
   tab.press("b")
   tab.click(css(".postcard"))
   tab.click("Stand here again")
@@ -145,7 +144,7 @@ test "a postcard of the far future shows both ages at once, though there's no fa
 fn news_of(shot: Framing) -> (Text, Text) {
   later = shot.after(10_000)
   taken = if sight(District(shot.district), shot) is none { later } else { shot }
-  tab = come_back([Postcard { ..postcard_of(taken), is_revisited: true }], view: later)
+  tab = come_back([revisited(postcard_of(taken))], view: later)
   history = tab.texts(css(".history"))[0].cut_text(" The dotted line").0
   tab.press("b")
   tab.click(css(".postcard"))

@@ -1,27 +1,19 @@
 import json
 import test_tabs { BrowserTab, TabStorageArea, css, wait }
-import ./hiker { come_back, postcard_of, saved_cards }
-import ./land/district { District }
-import ./rules/walk { close_up, trailhead }
-
-with test_tabs
-
-// Curlew Pike has the Squire on its left edge, and the Viking on its right.
-fn curlew(pan: Int, field: Int, tilt: Int = 21_000) -> Framing {
-  Framing { district: 1, years: 0, pace: 328, pan, tilt, field }
+import ./hiker { come_back, saved_cards }
+import ./rules/samples {
+  as_older, curlew, first_postcard, first_view, old_man_86, postcard_of, squire_42, squire_53,
+  viking_69, viking_75,
 }
 
-const squire_42 = curlew(14_000, 40_000)
-const squire_53 = curlew(14_000, 18_000, tilt: 14_000)
-const viking_69 = curlew(38_000, 40_000)
-const viking_75 = curlew(26_000, 26_000)
+with test_tabs
 
 const new_view = "A new view. Press the red shutter."
 
 // Opens the page at a view, with postcards of some others. Earlier versions saved no gaze.
 fn standing_at(view: Framing, taken: [Framing], is_old: Bool = false) -> BrowserTab {
   cards = taken.map(it => postcard_of(it))
-  come_back(if is_old { cards.map(it => Postcard { ..it, gaze: none }) } else { cards }, view: view)
+  come_back(if is_old { cards.map(it => as_older(it)) } else { cards }, view: view)
 }
 
 fn shown_forecast(tab: BrowserTab) -> Text { tab.texts(css(".standing"))[0] }
@@ -119,16 +111,14 @@ test "Undo puts an earlier version's Viking back beside the Squire, from another
 
 const one_left_out = "Your saved album is damaged, and 1 postcard was left out."
 
-const opening = trailhead(District(1))
-
 // An album's text as an earlier version wrote it, whether or not these belong in one.
 fn text_of(shots: [Framing]) -> Text {
-  "\{\"cards\":{json.encode(shots.map(it => Postcard { ..postcard_of(it), gaze: none }))}}"
+  "\{\"cards\":{json.encode(shots.map(it => as_older(postcard_of(it))))}}"
 }
 
 // Postcards of three crags, with the second one's 42 changed to 160.
 fn damaged() -> Text {
-  text_of([trailhead(District(2)), squire_42, opening]).replace(":42,", ":160,")
+  text_of([first_view(2), squire_42, first_view(1)]).replace(":42,", ":160,")
 }
 
 fn open_with(text: Str, view: Framing, area: TabStorageArea = :unsent) -> BrowserTab {
@@ -142,7 +132,7 @@ fn open_with(text: Str, view: Framing, area: TabStorageArea = :unsent) -> Browse
 test "one bad postcard doesn't cost her the rest, and she's told until she changes the album" {
   set_time_limit(5m)
   (area, key) = each((TabStorageArea.unsent, "album.unread"), (TabStorageArea.local, "album"))
-  tab = open_with(damaged(), trailhead(District(3)), area: area)
+  tab = open_with(damaged(), first_view(3), area: area)
   expect tab.is_visible("Album 2") and tab.is_visible(one_left_out)
   tab.reload()
   wait(1m)
@@ -151,15 +141,14 @@ test "one bad postcard doesn't cost her the rest, and she's told until she chang
   expect not tab.is_visible(one_left_out)
   tab.reload()
   expect tab.is_visible("Album 3") and tab.count(css(".toast")) == 0
-  expect saved_cards(tab).map(it => it.shot)
-    == [opening, trailhead(District(2)), trailhead(District(3))]
+  expect saved_cards(tab).map(it => it.shot) == [first_view(1), first_view(2), first_view(3)]
   for step in ["Album 3", css(".postcard"), "Throw away"] { tab.click(step) }
   expect tab.stored(area, key) == damaged()
 }
 
 test "a saved album that holds one view twice opens with the better" {
   set_time_limit(5m)
-  tab = open_with(text_of([opening, close_up(District(1), opening, 0)]), opening)
+  tab = open_with(text_of([first_view(1), old_man_86]), first_view(1))
   expect tab.is_visible(one_left_out)
   tab.click("Album 1")
   expect tab.texts(css(".postcard")) == ["86 The Old Man of Beacon Crag"]
@@ -167,7 +156,7 @@ test "a saved album that holds one view twice opens with the better" {
 
 test "a shutter that changes nothing leaves a damaged album, and the news of it, as they are" {
   set_time_limit(5m)
-  tab = open_with(damaged(), opening)
+  tab = open_with(damaged(), first_view(1))
   tab.click("Take postcard")
   expect tab.is_visible("Your album keeps the 71 that it has of this view.")
   expect tab.is_visible(one_left_out) and tab.stored(:unsent, "album") == damaged()
@@ -175,7 +164,7 @@ test "a shutter that changes nothing leaves a damaged album, and the news of it,
 
 test "an album that's damaged behind this tab's back is salvaged before it's changed" {
   set_time_limit(5m)
-  tab = come_back([postcard_of(opening)], view: trailhead(District(3)))
+  tab = come_back([first_postcard(1)], view: first_view(3))
   if each(true, false) { tab.store(:unsent, "album", none) }
   is_heard = each(true, false)
   tab.store(:unsent, "album", damaged(), is_heard: is_heard)
@@ -186,7 +175,7 @@ test "an album that's damaged behind this tab's back is salvaged before it's cha
 
 test "a damaged album's text and its postcards outlast a spell of full storage" {
   set_time_limit(5m)
-  tab = open_with(damaged(), trailhead(District(3)))
+  tab = open_with(damaged(), first_view(3))
   tab.set_storage_full(true)
   tab.click("Take postcard")
   tab.click("Take postcard")

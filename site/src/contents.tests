@@ -1,10 +1,10 @@
 import test_tabs { BrowserTab, css }
-import ./hiker { come_back, postcard_of, resting_view, saved_cards, set_out, state_on_map, tally }
+import ./hiker { come_back, resting_view, saved_cards, set_out, state_on_map, tally }
 import ./land/district { District }
 import ./rules/framing { Framing }
 import ./rules/guidebook { Entry }
 import ./rules/postcard { Postcard }
-import ./rules/walk { trailhead }
+import ./rules/samples { first_postcard, first_view, kestrel_pike_59 }
 
 with test_tabs
 
@@ -28,8 +28,7 @@ test "the contents list every district once, alphabetically" {
 
 test "any postcard begins a district, which has its stamp only while every entry is matched" {
   set_time_limit(5m)
-  kestrel = Framing { district: 1, years: 0, pace: 2380, pan: 200_817, tilt: 20_861, field: 30_134 }
-  tab = come_back([], view: kestrel)
+  tab = come_back([], view: kestrel_pike_59)
   tab.click("Take postcard")
   expect saved_cards(tab).map(it => (it.name, it.score)) == [("The Viking of Kestrel Pike", 59)]
   expect state_on_map(tab, "Kestrel Pike") == "Unlisted"
@@ -56,13 +55,13 @@ test "any postcard begins a district, which has its stamp only while every entry
 test "choosing a district goes there as the map's arrows do, and turns to its entries" {
   set_time_limit(5m)
   years = each(0, 10_000)
-  tab = come_back([], view: trailhead(District(1)).after(years))
+  tab = come_back([], view: first_view(1).after(years))
   tab.resize(340, 640)
   tab.press("g")
   tab.press_in("Entries", "right")
   expect not tab.overflows_horizontally(css(".guidebook"))
   tab.press_in("Harrowdale Not begun", "enter")
-  expect resting_view(tab) == trailhead(District(77)).after(years)
+  expect resting_view(tab) == first_view(77).after(years)
   expect tab.texts(css("#chapter")) == ["Harrowdale: 0 of 8 matched"]
     and tab.count(css(".entry")) == 8
   expect tab.texts(css(".entry h3"))[0] == "The Sleeping Shepherd of Curlew Edge"
@@ -72,7 +71,7 @@ test "choosing a district goes there as the map's arrows do, and turns to its en
 
 test "with postcards in every district, each has its own count at once" {
   set_time_limit(5m)
-  model = postcard_of(trailhead(District(1)))
+  model = first_postcard(1)
 
   // Each district's first entry is just missed, and as many as 6 of the rest are matched.
   cards = by_name.flat_map(district => List.filled_by(district % 7 + 1, i => {

@@ -1,8 +1,7 @@
 import test_tabs { BrowserTab, css, wait }
-import ./hiker { come_back, far_off, postcard_of, resting_view, set_out }
-import ./land/district { District }
+import ./hiker { come_back, resting_view, set_out }
 import ./rules/framing { Framing }
-import ./rules/walk { trailhead }
+import ./rules/samples { far_off, first_view, postcard_of }
 
 with test_tabs
 
@@ -26,7 +25,7 @@ test "she follows one entry at a time, without moving, through a reload, until s
   follow(tab, "Ling Edge")
   expect line(tab) == ["Walk back 342 paces · Ling Edge, par 77"] and tab.count(css("dialog")) == 0
   follow(tab, "Hob Edge")
-  expect line(tab) == [to_hob_edge] and resting_view(tab) == trailhead(District(1))
+  expect line(tab) == [to_hob_edge] and resting_view(tab) == first_view(1)
   tab.reload()
   expect line(tab) == [to_hob_edge] and is_following(tab)
   tab.press("w")
@@ -110,7 +109,7 @@ test "a tab that's elsewhere leaves her directions alone, until a reload takes h
 
 test "the line stays in the window however it's scrolled, and keeps off the frame and the reading" {
   set_time_limit(5m)
-  tab = come_back([], view: Framing { ..trailhead(District(1)), years: 10_000, pace: 279 })
+  tab = come_back([], view: Framing { ..first_view(1), years: 10_000, pace: 279 })
   follow(tab, "Jackdaw Crag")
   for (width, height) in [(340, 640), (390, 800), (800, 360), (990, 600), (1280, 800)] {
     tab.resize(width, height)

@@ -2,16 +2,13 @@
 import json
 import random
 import test_tabs { BrowserTab, css, open_blank_tab, wait }
-import ./hiker { come_back, postcard_of, saved_cards, set_out }
-import ./land/district { District }
+import ./hiker { come_back, saved_cards, set_out }
 import ./rules/album { Album }
 import ./rules/album_file { unpack }
 import ./rules/postcard { Postcard }
-import ./rules/walk { trailhead }
+import ./rules/samples { first_postcard, first_view }
 
 with test_tabs
-
-fn first_view_of(number: Int) -> Postcard { postcard_of(trailhead(District(number))) }
 
 fn saved_file(tab: BrowserTab) -> List<Postcard> {
   tab.press("b")
@@ -31,15 +28,15 @@ test "however full storage and two tabs' postcards interleave, none goes unsaid,
 
   // Each tab walks on from a district of its own, and takes one postcard in each.
   var districts = [1, 40]
-  tabs = [come_back([first_view_of(77)]), open_blank_tab()]
-  tabs[1].store(:local, "last rest", json.encode(trailhead(District(40))))
+  tabs = [come_back([first_postcard(77)]), open_blank_tab()]
+  tabs[1].store(:local, "last rest", json.encode(first_view(40)))
 
   // A small window is much quicker to paint.
   for tab in tabs { tab.resize(360, 640) }
   tabs[1].visit("/")
   tabs[1].set_frame_rate(10)
 
-  var safe: List<Postcard> = [first_view_of(77)]
+  var safe: List<Postcard> = [first_postcard(77)]
   var at_risk = List<(Int, Postcard)>()
   for is_full in [true, false, true, false] {
     tabs[0].set_storage_full(is_full)
@@ -47,7 +44,7 @@ test "however full storage and two tabs' postcards interleave, none goes unsaid,
       // That's long enough for a tab to try again.
       if draws.below(4) == 0 { wait(3s) }
       which = draws.below(2)
-      card = first_view_of(districts[which])
+      card = first_postcard(districts[which])
       for step in ["Take postcard", "Next district"] { tabs[which].press_in(step, "enter") }
       districts[which] += 1
       if is_full { at_risk.push((which, card)) } else { safe.push(card) }
@@ -71,17 +68,17 @@ test "however full storage and two tabs' postcards interleave, none goes unsaid,
 
 test "Save album has another tab's postcard, even if this one is out of room or never heard of it" {
   set_time_limit(5m)
-  tab = come_back([first_view_of(2)])
+  tab = come_back([first_postcard(2)])
   is_full = each(false, true)
   tab.set_storage_full(is_full)
   tab.click("Take postcard")
-  theirs = Album.best_of(saved_cards(tab) + [first_view_of(3)])
+  theirs = Album.best_of(saved_cards(tab) + [first_postcard(3)])
   tab.store(:unsent, "album", json.encode(theirs), is_heard: each(false, true))
   file = saved_file(tab)
   expect every card in theirs.cards { file.has(card) }
   tab.set_storage_full(false)
   wait(5s)
-  expect saved_cards(tab) == theirs.cards and has_owned_up(tab, first_view_of(1)) == is_full
+  expect saved_cards(tab) == theirs.cards and has_owned_up(tab, first_postcard(1)) == is_full
 }
 
 test "two postcards that are lost to another tab's save are both named, and the news stays" {
@@ -103,7 +100,7 @@ test "two postcards that are lost to another tab's save are both named, and the 
 
 test "she's told of any other change that's lost, and of none that the other tab made too" {
   set_time_limit(5m)
-  (first, second, third) = (first_view_of(1), first_view_of(2), first_view_of(3))
+  (first, second, third) = (first_postcard(1), first_postcard(2), first_postcard(3))
   tab = come_back([second])
   tab.set_storage_full(true)
   cases: List<(List<Text>, List<Postcard>, List<Text>)> = [
@@ -138,10 +135,10 @@ test "an album that's damaged while this tab is out of room is salvaged, and its
   tab = come_back([])
   tab.set_storage_full(true)
   tab.click("Take postcard")
-  damaged = json.encode(Album.best_of([first_view_of(2)])).replace("[", "[null,")
+  damaged = json.encode(Album.best_of([first_postcard(2)])).replace("[", "[null,")
   tab.store(:unsent, "album", damaged)
   tab.set_storage_full(false)
   wait(5s)
-  expect has_owned_up(tab, first_view_of(1)) and saved_cards(tab) == [first_view_of(2)]
+  expect has_owned_up(tab, first_postcard(1)) and saved_cards(tab) == [first_postcard(2)]
   expect tab.stored(:unsent, "album.unread") == damaged
 }

@@ -1,13 +1,10 @@
 import test_tabs { BrowserTab, TestColor, css, role, wait }
 import vectors { vec2 }
-import ./hiker {
-  authors_view, come_back, finder, postcard_of, resting_view, saved_cards, score, set_out,
-  state_on_map, tally,
-}
+import ./hiker { come_back, finder, resting_view, saved_cards, score, set_out, state_on_map, tally }
 import ./land/district { District }
-import ./rules/camera { sight }
-import ./rules/framing { Framing }
-import ./rules/walk { close_up, trailhead }
+import ./rules/samples {
+  authors_view, face_in, first_postcard, first_view, old_man_86, old_man_88, postcard_of, witch_93,
+}
 
 with test_tabs
 
@@ -30,7 +27,7 @@ fn promises(tab: BrowserTab) -> List<Text> { tab.texts(css(".readout .promise"))
 
 // The colors at the Old Man's brow, nose and chin, in his entry's picture.
 fn old_mans_features(tab: BrowserTab) -> List<TestColor> {
-  seen = sight(District(1), authors_view(1, "Beacon Crag")) else panic("no face")
+  seen = face_in(authors_view(1, "Beacon Crag"))
   face = seen.likeness.face
   tab.press("g")
   picture = role(:img, "The author's view of Beacon Crag")
@@ -52,10 +49,8 @@ test "the guidebook lists the same entries in any year and window, whatever the 
   tab = if each(true, false) {
     set_out()
   } else {
-    phone = come_back(
-      [postcard_of(authors_view(1, "Hart Pike"))],
-      view: trailhead(District(1)).after(10_000),
-    )
+    phone =
+      come_back([postcard_of(authors_view(1, "Hart Pike"))], view: first_view(1).after(10_000))
     phone.resize(340, 640)
     phone
   }
@@ -100,10 +95,8 @@ test "an entry is open below par, and has its pencil once it's matched" {
 
 test "an entry follows the album, as postcards are replaced, thrown away and had back" {
   set_time_limit(5m)
-  (district, crag) = (District(1), "Beacon Crag")
-  first = postcard_of(close_up(district, trailhead(district), 0))
-  better = Framing { district: 1, years: 0, pace: 222, pan: 178_731, tilt: 18_983, field: 26_000 }
-  tab = come_back([first, postcard_of(authors_view(1, crag))], view: better)
+  crag = "Beacon Crag"
+  tab = come_back([postcard_of(old_man_86), postcard_of(authors_view(1, crag))], view: old_man_88)
   expect promises(tab) == ["This would better the entry."]
   tab.click("Take postcard")
   expect saved_cards(tab).map(it => it.score) == [87, 88] and tally(tab) == "1 of 9 matched"
@@ -125,7 +118,7 @@ test "an entry follows the album, as postcards are replaced, thrown away and had
 
 test "Show me gives the author's framing, from mid-walk, a glide or the future, and takes nothing" {
   set_time_limit(5m)
-  tab = come_back([], view: trailhead(District(1)).after(10_000))
+  tab = come_back([], view: first_view(1).after(10_000))
   doing = each("walking", "gliding", "coming back")
   match doing {
     "walking" => tab.key_down("w")
@@ -137,15 +130,14 @@ test "Show me gives the author's framing, from mid-walk, a glide or the future, 
   tab.click("Guidebook")
   tab.press_in("Show me Hob Edge", "enter")
   if doing == "walking" { tab.key_repeat("w") }
-  expect resting_view(tab)
-    == Framing { district: 1, years: 0, pace: 960, pan: 76_351, tilt: 4071, field: 16_163 }
+  expect resting_view(tab) == witch_93
   expect tab.texts(css(".readout h2")) == ["The Sleeping Witch of Hob Edge"] and score(tab) == "93"
   expect tab.count(css("dialog")) == 0 and saved_cards(tab) == []
 }
 
 test "a postcard of the far future can better an entry, and is marked as such" {
   set_time_limit(5m)
-  today = postcard_of(trailhead(District(13)))
+  today = first_postcard(13)
   tab = come_back([today], view: today.shot)
   show_me(tab, "Raven Rigg")
   expect tab.texts(css(".readout h2")) == ["The Sleeping Viking of Raven Rigg"]
@@ -172,7 +164,7 @@ test "a postcard of the far future can better an entry, and is marked as such" {
 test "the page's own camera bears out every entry of every district" {
   set_time_limit(10m)
   first = each(1, 12, 23, 34, 45, 56, 67)
-  tab = come_back([], view: trailhead(District(first)))
+  tab = come_back([], view: first_view(first))
   for number in first..first + 11 {
     if number > first { tab.press_in("Next district", "enter") }
     district = District(number)

@@ -1,24 +1,11 @@
 // Helpers for the page's tests.
 import json
 import test_tabs { BrowserTab, css, open_blank_tab, open_tab, wait }
-import ./land/district { District }
 import ./rules/album { Album }
-import ./rules/camera { sight }
 import ./rules/framing { Framing }
-import ./rules/guidebook { entries_in }
 import ./rules/postcard { Postcard }
 
 pub const finder = css(".viewfinder")
-
-// This has nothing in common with the page's first view. Its face scores 74 today, and 59 by then.
-pub const far_off = Framing {
-  district: 2,
-  years: 10_000,
-  pace: 2360,
-  pan: 259_864,
-  tilt: 26_520,
-  field: 35_907,
-}
 
 // Painting is slow in a test's browser, so the page gets few frames.
 pub fn set_out() -> BrowserTab {
@@ -45,11 +32,6 @@ pub fn come_back(cards: [Postcard], view: Framing? = none, browser: Str = "tab")
   tab
 }
 
-pub fn postcard_of(shot: Framing) -> Postcard {
-  district = District(shot.district)
-  Postcard(district, shot, sight(district, shot) else panic("no face"))
-}
-
 pub fn saved_cards(tab: BrowserTab) -> List<Postcard> {
   text = tab.stored(:unsent, "album") else return []
   json.try_decode<Album>(text)?.cards else panic("the album can't be read")
@@ -72,12 +54,6 @@ pub fn bearings(tab: BrowserTab) -> Bearings {
 }
 
 pub fn score(tab: BrowserTab) -> Text { tab.texts(css(".score strong"))[0] }
-
-pub fn authors_view(number: Int, crag: Str) -> Framing {
-  district = District(number)
-  entry = entries_in(number).first_where(it => district.crags[it.crag].name == crag)
-  (entry else panic("{crag} is unlisted")).shot(district)
-}
 
 pub fn tally(tab: BrowserTab) -> Text { tab.texts(css(".map .tally"))[0] }
 

@@ -1,16 +1,14 @@
 // Every picture of a postcard has to be the view that she had when she took it.
 import test_tabs { BrowserTab, TestColor, becomes_true, css, role }
 import vectors { Vec2, vec2 }
-import ./hiker { come_back, far_off, postcard_of }
-import ./land/district { District }
+import ./hiker { come_back }
 import ./png_reader { Bitmap, read_png }
-import ./rules/camera { Sighting, sight }
+import ./rules/camera { Sighting }
 import ./rules/lens { Point }
 import ./rules/postcard { Postcard }
+import ./rules/samples { face_in, far_off, postcard_of, revisited }
 
 with test_tabs
-
-fn face_in(shot: Framing) -> Sighting { sight(District(shot.district), shot) else panic("no face") }
 
 // What the viewfinder shows at a point of its frame.
 data Sample { point: Point, color: TestColor }
@@ -77,7 +75,7 @@ test "the album's small picture is the view that she took, with its face sketche
 test "a postcard's two large pictures are its view in each age, whichever it was taken in" {
   set_time_limit(5m)
   (today, later) = (far_off.after(0), far_off)
-  tab = come_back([Postcard { ..postcard_of(each(today, later)), is_revisited: true }])
+  tab = come_back([revisited(postcard_of(each(today, later)))])
   tab.press("b")
   tab.click(css(".postcard"))
   expect tab.texts(css("figcaption")) == ["Today: 74 of 100", "In 10,000 years: 59 of 100"]
@@ -116,7 +114,7 @@ test "the saved picture is the view in the year that she took it, with the penci
   set_time_limit(5m)
   (shot, has_pencil) = each((far_off, true), (far_off.after(0), false))
   samples = view_from(shot)
-  tab = opened(Postcard { ..postcard_of(shot), is_revisited: true })
+  tab = opened(revisited(postcard_of(shot)))
   if not has_pencil { tab.click(role(:switch)) }
   saved = save_picture(tab)
   expect shows(samples, pixel => saved_color(saved, pixel))

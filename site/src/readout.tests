@@ -1,19 +1,16 @@
 import test_tabs { css, wait }
-import ./hiker {
-  bearings, come_back, finder, postcard_of, resting_view, saved_cards, score, set_out,
-}
+import ./hiker { bearings, come_back, finder, resting_view, saved_cards, score, set_out }
 import ./land/district { District }
-import ./rules/camera { sight }
 import ./rules/framing { Framing }
 import ./rules/postcard { Postcard }
-import ./rules/walk
+import ./rules/samples { face_in, first_postcard, first_view, witch_93 }
 
 with test_tabs
 
 test "the page shows the marks that the rules give, in a window of any size" {
   set_time_limit(5m)
   district = District(1)
-  marks = sight(district, walk.trailhead(district))?.likeness.marks else panic("no face")
+  marks = face_in(first_view(1)).likeness.marks
   total = marks.brow + marks.nose + marks.lips + marks.chin + marks.framing
   tab = set_out()
   for (width, height) in [(1280, 800), (390, 700), (1900, 700)] {
@@ -68,8 +65,7 @@ test "a crag with no face is named, and gives no postcard in any year" {
 
 test "zooming in too far costs marks for framing, and then the face" {
   set_time_limit(5m)
-  witch = Framing { district: 1, years: 0, pace: 960, pan: 76_351, tilt: 4071, field: 16_163 }
-  tab = come_back([], view: witch)
+  tab = come_back([], view: witch_93)
   for marks in ["97", "99", "98", "89"] {
     tab.press("e")
     expect score(tab) == marks
@@ -88,7 +84,7 @@ test "zooming in too far costs marks for framing, and then the face" {
 // The page runs as JavaScript and this test as native code, so their floats have to agree too.
 test "however she comes by a framing, the page shows the marks that the rules give it" {
   set_time_limit(5m)
-  tab = come_back([], view: walk.trailhead(District(76)))
+  tab = come_back([], view: first_view(76))
   tab.set_reduced_motion(true)
   var faces = 0
   for control in [
@@ -125,7 +121,7 @@ test "a second message doesn't cover the close-up's score" {
 
 test "no pile of messages and questions covers the reading or the controls, in any window" {
   set_time_limit(5m)
-  card = postcard_of(walk.trailhead(District(1)))
+  card = first_postcard(1)
   tab = come_back(List.filled_by(6, i => Postcard {
     ..card,
     crag: i + 1,

@@ -1,29 +1,21 @@
 import json
 import test_tabs { BrowserTab, css, open_blank_tab, wait }
-import ./hiker {
-  authors_view, bearings, come_back, postcard_of, resting_view, saved_cards, set_out, tally,
-}
+import ./hiker { bearings, come_back, resting_view, saved_cards, set_out, tally }
 import ./land/district { District }
-import ./rules/album { Album }
-import ./rules/album_file { text_of }
 import ./rules/camera { sight }
-import ./rules/framing { Framing }
 import ./rules/guidebook { entries_in }
-import ./rules/postcard { Postcard }
-import ./rules/walk { trailhead }
+import ./rules/samples {
+  as_older, authors_view, first_postcard, first_view, kestrel_pike_59, old_man_86, old_man_88,
+  postcard_of, raven_rigg_83, revisited, squire_53, viking_75, witch_93,
+}
 
 with test_tabs
 
-fn framing(district: Int, years: Int, pace: Int, pan: Int, tilt: Int, field: Int) -> Framing {
-  Framing { district, years, pace, pan, tilt, field }
-}
-
-fn revisited(card: Postcard) -> Postcard { Postcard { ..card, is_revisited: true } }
-
-const witch_93 = postcard_of(framing(1, 0, 960, 76_351, 4071, 16_163))
-const old_man_86 = postcard_of(framing(1, 0, 222, 178_731, 18_983, 31_053))
-const viking_83 = postcard_of(framing(13, 10_000, 600, 195_382, 2598, 10_298))
-const the_three: List<Postcard> = [witch_93, revisited(old_man_86), viking_83]
+const the_three: List<Postcard> = [
+  postcard_of(witch_93),
+  revisited(postcard_of(old_man_86)),
+  postcard_of(raven_rigg_83),
+]
 
 // Written out in full, since files that people have saved must go on being read.
 const the_file = """
@@ -135,7 +127,7 @@ test "a phone's new browser gets the file's postcards, like any that she took, a
   for step in ["All postcards", "The Sleeping Witch of Hob Edge, 93"] { tab.tap(step) }
   expect tab.is_visible("Return in 10,000 years")
   tab.tap("Stand here again")
-  expect resting_view(tab) == witch_93.shot
+  expect resting_view(tab) == witch_93
   for step in ["Guidebook", "Contents"] { tab.tap(step) }
   expect tab.texts(css(".contents li")).filter(it => not it.ends_with("Not begun"))
     == ["Micklemere 1 of 9 matched", "Winder Fells 1 of 9 matched"]
@@ -144,7 +136,7 @@ test "a phone's new browser gets the file's postcards, like any that she took, a
 test "they join hers in every tab, and she stays where she is, following the same entry" {
   set_time_limit(5m)
   bishop = postcard_of(authors_view(1, "Jackdaw Crag"))
-  tab = come_back([bishop, postcard_of(framing(1, 0, 2380, 200_817, 20_861, 30_134))])
+  tab = come_back([bishop, postcard_of(kestrel_pike_59)])
   for step in ["Guidebook", "Follow Ling Edge", "Album 2"] { tab.click(step) }
   (other, place) = (set_out(), resting_view(tab))
   expect add(tab, the_file) == ["3 postcards added"]
@@ -160,15 +152,16 @@ test "they join hers in every tab, and she stays where she is, following the sam
 
 test "one that she has already isn't added again, but is now revisited" {
   set_time_limit(5m)
-  tab = come_back([each(old_man_86, Postcard { ..old_man_86, gaze: none })])
+  tab = come_back([each(postcard_of(old_man_86), as_older(postcard_of(old_man_86)))])
   tab.press("b")
   expect add(tab, the_file) == ["2 postcards added, 1 not added"]
-  expect saved_cards(tab) == [revisited(old_man_86), witch_93, viking_83]
+  expect saved_cards(tab)
+    == [revisited(postcard_of(old_man_86)), postcard_of(witch_93), postcard_of(raven_rigg_83)]
 }
 
 test "a picture, an empty file and half of an album's are refused, and change nothing" {
   set_time_limit(5m)
-  tab = come_back([old_man_86])
+  tab = come_back([postcard_of(old_man_86)])
   for step in ["Album 1", css(".postcard"), "Save picture", "All postcards"] { tab.click(step) }
   wait(1s)
   before = tab.stored(:unsent, "album")
@@ -216,7 +209,7 @@ fn take_authors_view(tab: BrowserTab, crag: Str) {
 
 test "a tab that had no room tells what it lost to another's save, and then goes on saving" {
   set_time_limit(5m)
-  (a, b) = (come_back([witch_93, old_man_86]), set_out())
+  (a, b) = (come_back([postcard_of(witch_93), postcard_of(old_man_86)]), set_out())
   a.set_storage_full(true)
   take_authors_view(a, "Fox Scar")
   expect messages(a)
@@ -231,18 +224,19 @@ test "a tab that had no room tells what it lost to another's save, and then goes
   bishop = postcard_of(authors_view(1, "Jackdaw Crag"))
   a.press("b")
   a.press_in("Save album", "enter")
-  expect a.downloads().map(it => it.text()) == [file_of([old_man_86, bishop])]
+  expect a.downloads().map(it => it.text()) == [file_of([postcard_of(old_man_86), bishop])]
   expect messages(a)
     == ["Another tab saved first, so The Sleeping Viking of Fox Scar (78) was lost."]
   expect not a.is_visible("Your changes couldn't be saved on this device.")
 
-  expect add(a, file_of([viking_83])) == ["1 postcard added"]
+  expect add(a, file_of([postcard_of(raven_rigg_83)])) == ["1 postcard added"]
   a.click("Close")
   take_authors_view(a, "Ling Edge")
   ling_edge = postcard_of(authors_view(1, "Ling Edge"))
   expect messages(a) == ["{ling_edge.name} is in your album."] and b.is_visible("Album 4")
   a.reload()
-  expect a.is_visible("Album 4") and saved_cards(a) == [old_man_86, bishop, viking_83, ling_edge]
+  expect a.is_visible("Album 4")
+    and saved_cards(a) == [postcard_of(old_man_86), bishop, postcard_of(raven_rigg_83), ling_edge]
 }
 
 test "the page says that it's working until it's done, even if she closes the album" {
@@ -259,7 +253,7 @@ test "the page says that it's working until it's done, even if she closes the al
 
 test "a file is added to the newest album, though this tab missed another's postcard" {
   set_time_limit(5m)
-  theirs = come_back([witch_93], browser: "other").stored(:unsent, "album")
+  theirs = come_back([postcard_of(witch_93)], browser: "other").stored(:unsent, "album")
   tab = set_out()
   tab.press("b")
   tab.store(:unsent, "album", theirs, is_heard: false)
@@ -279,9 +273,6 @@ test "a file that adds nothing leaves a damaged album, and the news of it, as th
   expect tab.stored(:unsent, "album") == damaged
 }
 
-// This shares a place with the file's 86.
-fn old_man_71() -> Postcard { postcard_of(trailhead(District(1))) }
-
 fn file_of(cards: [Postcard]) -> Text { text_of(Album.best_of(cards)) }
 
 // The rest is a worker's job too.
@@ -294,7 +285,7 @@ fn question(tab: BrowserTab) -> List<Text> { tab.texts(css(".confirm h2, .confir
 
 test "she's asked before a better postcard replaces hers, and nothing changes until she answers" {
   set_time_limit(5m)
-  tab = come_back([old_man_71()])
+  tab = come_back([first_postcard(1)])
   tab.press("b")
   choose(tab, the_file)
   wait(1m)
@@ -303,7 +294,7 @@ test "she's asked before a better postcard replaces hers, and nothing changes un
     "The Old Man of Beacon Crag (71), Winder Fells",
   ]
 
-  expect saved_cards(tab) == [old_man_71()] and messages(tab) == []
+  expect saved_cards(tab) == [first_postcard(1)] and messages(tab) == []
   replace_hers(tab)
   expect messages(tab) == ["3 postcards added"] and saved_cards(tab) == the_three
   expect add(tab, the_file) == ["0 postcards added, 3 not added"] and saved_cards(tab) == the_three
@@ -311,7 +302,7 @@ test "she's asked before a better postcard replaces hers, and nothing changes un
 
 test "if she keeps hers, the rest of the file is still added" {
   set_time_limit(5m)
-  tab = come_back([old_man_71()])
+  tab = come_back([first_postcard(1)])
   tab.press("b")
   choose(tab, the_file)
   expect tab.is_focused("Keep mine")
@@ -319,22 +310,22 @@ test "if she keeps hers, the rest of the file is still added" {
   expect question(tab) == [] and tab.is_visible("Working on that file…")
   wait(100ms)
   expect messages(tab) == ["2 postcards added, 1 not added"] and tab.count(css(".postcard")) == 2
-  expect saved_cards(tab) == [old_man_71(), witch_93, viking_83]
+  expect saved_cards(tab) == [first_postcard(1), postcard_of(witch_93), postcard_of(raven_rigg_83)]
 }
 
 test "a worse postcard of one of her views isn't added, and she isn't asked" {
   set_time_limit(5m)
-  tab = come_back([old_man_86])
+  tab = come_back([postcard_of(old_man_86)])
   tab.press("b")
-  expect add(tab, file_of([revisited(old_man_71())])) == ["0 postcards added, 1 not added"]
-  expect question(tab) == [] and saved_cards(tab) == [old_man_86]
+  expect add(tab, file_of([revisited(first_postcard(1))])) == ["0 postcards added, 1 not added"]
+  expect question(tab) == [] and saved_cards(tab) == [postcard_of(old_man_86)]
 }
 
 test "Replace asks again if another tab has since put in a postcard that wasn't named" {
   set_time_limit(5m)
-  nudged = postcard_of(old_man_71().shot.turned(0.01, 0.0))
+  nudged = postcard_of(first_view(1).turned(0.01, 0.0))
   theirs = come_back([nudged], browser: "other").stored(:unsent, "album")
-  tab = come_back([old_man_71()])
+  tab = come_back([first_postcard(1)])
   tab.press("b")
   choose(tab, the_file)
   tab.store(:unsent, "album", theirs, is_heard: each(true, false))
@@ -346,9 +337,9 @@ test "Replace asks again if another tab has since put in a postcard that wasn't 
 
 test "whenever another tab's postcard comes during the work, it's kept, or named before it goes" {
   set_time_limit(5m)
-  nudged = postcard_of(old_man_71().shot.turned(0.01, 0.0))
-  bishop = Postcard { ..postcard_of(authors_view(1, "Jackdaw Crag")), gaze: none }
-  tab = come_back([old_man_71()])
+  nudged = postcard_of(first_view(1).turned(0.01, 0.0))
+  bishop = as_older(postcard_of(authors_view(1, "Jackdaw Crag")))
+  tab = come_back([first_postcard(1)])
   tab.press("b")
   choose(tab, the_file)
   tab.click("Replace")
@@ -367,11 +358,13 @@ test "whenever another tab's postcard comes during the work, it's kept, or named
 
 test "a file that's chosen while another is at work waits its turn, and has its own question" {
   set_time_limit(5m)
-  old_man_88 = postcard_of(Framing { ..old_man_86.shot, field: 26_000 })
-  tab = come_back([old_man_71()])
+  tab = come_back([first_postcard(1)])
   tab.press("b")
-  for (name, his) in [("first.txt", old_man_86), ("second.txt", old_man_88)] {
-    tab.add_file(name, "text/plain", file_of([his, witch_93]))
+  for (name, his) in [
+    ("first.txt", postcard_of(old_man_86)),
+    ("second.txt", postcard_of(old_man_88)),
+  ] {
+    tab.add_file(name, "text/plain", file_of([his, postcard_of(witch_93)]))
     tab.type(css("input[type=file]"), name)
   }
 
@@ -382,15 +375,15 @@ test "a file that's chosen while another is at work waits its turn, and has its 
   expect question(tab)[1] == "The Old Man of Beacon Crag (86), Winder Fells"
   replace_hers(tab)
   expect tab.is_visible("1 postcard added, 1 not added")
-  expect saved_cards(tab) == [witch_93, old_man_88]
+  expect saved_cards(tab) == [postcard_of(witch_93), postcard_of(old_man_88)]
 }
 
 test "a file's question ends a walk, though its key is still held" {
   set_time_limit(5m)
-  tab = come_back([old_man_71()])
+  tab = come_back([first_postcard(1)])
   start = bearings(tab).pace
   tab.press("b")
-  tab.add_file("album.txt", "text/plain", file_of([old_man_86]))
+  tab.add_file("album.txt", "text/plain", file_of([postcard_of(old_man_86)]))
   tab.type(css("input[type=file]"), "album.txt")
   tab.press("escape")
   tab.key_down("w")
@@ -407,9 +400,9 @@ test "a file's question ends a walk, though its key is still held" {
 
 test "a file's Viking gets his own place beside an earlier version's Squire" {
   set_time_limit(5m)
-  squire = postcard_of(framing(1, 0, 328, 14_000, 14_000, 18_000))
-  viking = postcard_of(framing(1, 0, 328, 26_000, 21_000, 26_000))
-  tab = come_back([Postcard { ..squire, gaze: none }], view: trailhead(District(2)))
+  squire = postcard_of(squire_53)
+  viking = postcard_of(viking_75)
+  tab = come_back([as_older(squire)], view: first_view(2))
   tab.press("b")
   expect add(tab, file_of([viking])) == ["1 postcard added"]
     and saved_cards(tab) == [squire, viking]

@@ -1,11 +1,8 @@
 import test_tabs { css, wait }
-import ./hiker {
-  authors_view, state_on_map, tally, bearings, come_back, far_off, postcard_of, resting_view, score,
-  set_out,
-}
+import ./hiker { bearings, come_back, resting_view, score, set_out, state_on_map, tally }
 import ./land/district { District }
 import ./rules/postcard { Postcard }
-import ./rules/walk { trailhead }
+import ./rules/samples { as_older, authors_view, far_off, first_view, postcard_of }
 
 with test_tabs
 
@@ -59,8 +56,7 @@ test "each state of a crag has a shape of its own" {
 
 test "a postcard from an earlier version counts, and so does one that's salvaged" {
   set_time_limit(5m)
-  cards =
-    ["Hob Edge", "Fox Scar"].map(it => Postcard { ..postcard_of(authors_view(1, it)), gaze: none })
+  cards = ["Hob Edge", "Fox Scar"].map(it => as_older(postcard_of(authors_view(1, it))))
   whole = come_back(cards, browser: "old").stored(:unsent, "album") else panic("no album")
   tab = set_out()
   tab.store(:local, "album", whole)
@@ -95,5 +91,5 @@ test "the map marks the crag that a postcard matches, and the next district is i
   expect tab.name_of(css(".crag:has(.matched)")) == "Walk to Rowan Pike"
   tab.click("Next district")
   expect tab.texts(css(".year")) == ["10,000 years later"]
-  expect resting_view(tab) == trailhead(District(3)).after(10_000)
+  expect resting_view(tab) == first_view(3).after(10_000)
 }

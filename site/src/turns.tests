@@ -1,14 +1,10 @@
 import json
 import test_tabs { wait }
-import ./hiker { come_back, far_off, postcard_of, saved_cards }
-import ./land/district { District }
+import ./hiker { come_back, saved_cards }
 import ./rules/album { Album }
-import ./rules/walk { trailhead }
+import ./rules/samples { far_off, first_postcard, postcard_of }
 
 with test_tabs
-
-const theirs = postcard_of(far_off)
-const hers = postcard_of(trailhead(District(1)))
 
 test "the shutter waits for another tab's save that hasn't reached this one yet" {
   set_time_limit(5m)
@@ -17,9 +13,9 @@ test "the shutter waits for another tab's save that hasn't reached this one yet"
   tab.click("Take postcard")
   wait(1s)
   expect saved_cards(tab) == []
-  tab.store(:unsent, "album", json.encode(Album.best_of([theirs])))
+  tab.store(:unsent, "album", json.encode(Album.best_of([postcard_of(far_off)])))
   tab.store(:unsent, last_turn, "their token")
-  expect saved_cards(tab) == [theirs, hers]
+  expect saved_cards(tab) == [postcard_of(far_off), first_postcard(1)]
 }
 
 test "if that save never comes, only one postcard has to wait" {
@@ -28,7 +24,7 @@ test "if that save never comes, only one postcard has to wait" {
   tab.store_file(last_turn, "their token")
   tab.click("Take postcard")
   wait(3s)
-  expect saved_cards(tab) == [hers]
+  expect saved_cards(tab) == [first_postcard(1)]
   for step in ["Next district", "Take postcard"] { tab.click(step) }
-  expect saved_cards(tab) == [hers, postcard_of(trailhead(District(2)))]
+  expect saved_cards(tab) == [first_postcard(1), first_postcard(2)]
 }

@@ -1,18 +1,16 @@
 import test_tabs { BrowserTab, TestColor, css, wait }
-import ./hiker { come_back, far_off, set_out }
+import ./hiker { come_back, set_out }
 import ./land/district { District }
-import ./rules/camera { sight }
 import ./rules/framing { Framing }
 import ./rules/lens { Point }
 import ./rules/rays { solids_at }
-import ./rules/walk
+import ./rules/samples { face_in, far_off, old_man_86 }
 
 with test_tabs
 
 test "the pencil marks each feature where the painted rock meets the sky, until it's put away" {
   set_time_limit(5m)
-  district = District(1)
-  seen = sight(district, walk.close_up(district, walk.trailhead(district), 0)) else panic("no face")
+  seen = face_in(old_man_86)
   face = seen.likeness.face
   tab = set_out()
   tab.click(css(".viewfinder"))
@@ -35,9 +33,7 @@ test "the pencil marks each feature where the painted rock meets the sky, until 
 
 test "in ten thousand years, a dotted line shows where the nose was" {
   set_time_limit(5m)
-  district = District(1)
-  young =
-    sight(district, walk.close_up(district, walk.trailhead(district), 0)) else panic("no face")
+  young = face_in(old_man_86)
   tip = vec2(640.0, 400.0) + young.point(young.likeness.face.nose) * 544.0
   tab = set_out()
   tab.set_reduced_motion(true)

@@ -1,4 +1,4 @@
-import ../hiker { far_off, postcard_of }
+import ../rules/samples { far_off, postcard_of }
 
 test "a saved picture's greeting has its district, and the score that it earned in its own year" {
   expect greeting(postcard_of(far_off)) == "Greetings from Mickle Moor · 59 of 100"

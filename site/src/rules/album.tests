@@ -1,10 +1,11 @@
 import json
 import ../land/district { District }
 import ../land/trail { Pace, paces }
-import ./camera { Gaze, sight }
+import ./camera { Gaze }
 import ./gazes { find_gazes }
+import ./samples { as_older, face_in, first_postcard, old_man_86, revisited }
 import ./statues { portrait }
-import ./walk { close_up, trailhead }
+import ./walk { trailhead }
 
 fn card(degrees: Int, score: Int, crag: Int = 0, district: Int = 1) -> Postcard {
   shot = Framing { ..portrait, district, pace: degrees }
@@ -47,7 +48,7 @@ test "ten paces anywhere on the trail don't make a new view" (pace: Pace) {
   district = District(1)
   here = Framing { ..trailhead(district), pace }
   there = Framing { ..here, pace: (pace + 10) % paces, years: 10_000 }.zoomed(2.0)
-  seen = sight(district, close_up(district, trailhead(district), 0)) else panic("no face")
+  seen = face_in(old_man_86)
   expect share_a_place(Postcard(district, here, seen), Postcard(district, there, seen))
 }
 
@@ -78,11 +79,9 @@ test "only the postcards that were named may go, even if another has the same sc
 
 test "an album that the page has saved can still be read" {
   sample = `{"cards":[{"shot":{"district":1,"years":0,"pace":222,"pan":178731,"tilt":19000,"field":60000},"crag":0,"side":358731,"name":"The Old Man of Beacon Crag","score":71,"is_revisited":true}]}`
-  district = District(1)
-  seen = sight(district, trailhead(district)) else panic("no face")
-  taken = Postcard { ..Postcard(district, trailhead(district), seen), is_revisited: true }
+  taken = revisited(first_postcard(1))
   album = json.try_decode<Album>(sample) else panic("it can't be read")
-  expect album.cards == [Postcard { ..taken, gaze: none }]
+  expect album.cards == [as_older(taken)]
   expect album.with_gazes(find_gazes(album.cards, [2])) == album
   expect album.with_gazes(find_gazes(album.cards, [1])).cards == [taken]
 }

@@ -1,14 +1,8 @@
 import ../land/trail { Pace }
+import ./samples { as_older, first_postcard, first_view, photograph, postcard_of }
 import ./walk { close_up, trailhead }
 
-const opening = trailhead(District(1))
-
-fn taken(shot: Framing) -> Postcard? {
-  district = District(shot.district)
-  Postcard(district, shot, try sight(district, shot))
-}
-
-const old_man = taken(opening) else panic("no face")
+const old_man = first_postcard(1)
 const whole = text_of(Album.best_of([old_man]))
 
 type Region = Int where 1 <= it <= 3
@@ -19,7 +13,7 @@ fn album_from(stops: [Stop]) -> Album {
   Album.best_of(stops.filter_map(stop => {
     district = District(stop.district)
     shot = close_up(district, Framing { ..trailhead(district), pace: stop.pace }, stop.crag)
-    card = try taken(shot.after(if stop.is_later { 10_000 } else { 0 }))
+    card = try photograph(shot.after(if stop.is_later { 10_000 } else { 0 }))?.card
     Postcard { ..card, is_revisited: card.is_revisited or stop.is_revisited }
   }))
 }
@@ -32,7 +26,7 @@ test "a file gives back every postcard of its album" (stops: [Stop; 8]) {
 }
 
 test "a postcard from an earlier version comes back with the way its face looks" {
-  expect unpack(text_of(Album.best_of([Postcard { ..old_man, gaze: none }])))?.cards == [old_man]
+  expect unpack(text_of(Album.best_of([as_older(old_man)])))?.cards == [old_man]
 }
 
 test "a file that's cut short anywhere is refused" {
@@ -66,13 +60,14 @@ test "a name or a score that has been edited gives way to the camera's" {
 }
 
 test "a postcard of the far future is revisited, whatever the file says" {
-  later = taken(Framing { ..opening, years: 10_000 }) else panic("no face")
+  later = postcard_of(first_view(1).after(10_000))
   expect later.is_revisited
   expect unpack(whole.replace(`"years": 0`, `"years": 10000`))?.cards == [later]
 }
 
 test "a postcard that the shutter couldn't have taken is counted, and the others are kept" {
-  good = json.encode(Listing { name: old_man.name, score: 71, shot: opening, is_revisited: false })
+  good =
+    json.encode(Listing { name: old_man.name, score: 71, shot: old_man.shot, is_revisited: false })
   bad = each(
     "null",
     "\{}",
@@ -89,5 +84,5 @@ test "a postcard that the shutter couldn't have taken is counted, and the others
 test "any framing at all can be put in a file" (shot: Framing, is_later: Bool) {
   set_time_limit(5m)
   card = Postcard { ..old_man, shot: shot.after(if is_later { 10_000 } else { 0 }) }
-  expect unpack(text_of(Album.best_of([card])))?.cards.first() == taken(card.shot)
+  expect unpack(text_of(Album.best_of([card])))?.cards.first() == photograph(card.shot)?.card
 }

@@ -1,6 +1,6 @@
-import ../land/district { District }
-import ./camera { Gaze, sight }
+import ./camera { Gaze }
 import ./framing { Framing }
+import ./samples { as_older, postcard_of, squire_53, viking_69, viking_75 }
 
 fn text_of(entries: [Text]) -> Text { "\{\"cards\":[{entries.join(",")}]}" }
 
@@ -70,10 +70,7 @@ test "text that isn't a list of postcards isn't salvaged" {
 }
 
 test "two faces that were saved with no gaze are told apart before either is left out" {
-  district = District(1)
-  squire = Framing { district: 1, years: 0, pace: 328, pan: 14_000, tilt: 14_000, field: 18_000 }
-  shots = [squire, squire.aimed(26_000, 21_000, 26_000), squire.aimed(38_000, 21_000, 40_000)]
-  cards = shots.map(it => Postcard(district, it, sight(district, it) else panic("no face")))
-  found = salvage(text_of(cards.map(it => json.encode(Postcard { ..it, gaze: none }))))
+  cards = [squire_53, viking_75, viking_69].map(it => postcard_of(it))
+  found = salvage(text_of(cards.map(it => json.encode(as_older(it)))))
   expect found?.album.cards == [cards[1], cards[0]] and found?.left_out == 1
 }
