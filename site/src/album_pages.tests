@@ -1,8 +1,8 @@
-import json
 import test_tabs { BrowserTab, TabStorageArea, css, wait }
-import ./hiker { bearings, come_back, resting_view, saved_cards, score, set_out }
+import ./hiker {
+  album_text, bearings, come_back, resting_view, save_elsewhere, saved_cards, score, set_out,
+}
 import ./land/district { District }
-import ./rules/album { Album }
 import ./rules/guidebook { entries_in }
 import ./rules/postcard { Postcard }
 import ./rules/samples { far_off, first_postcard, first_view, old_man_86, old_man_88, postcard_of }
@@ -130,10 +130,9 @@ test "the shutter asks before it replaces two postcards, and then it does" {
 test "Replace asks again if another tab has since put in a postcard that wasn't named" {
   set_time_limit(5m)
   cards: List<Postcard> = each([beside(-20, 50), beside(21, 70)], [beside(1, 70)])
-  theirs = come_back(cards, browser: "other").stored(:unsent, "album")
   tab = come_back([beside(-20, 50), beside(20, 70)])
   tab.click("Take postcard")
-  tab.store(:unsent, "album", theirs, is_heard: each(true, false))
+  save_elsewhere(tab, cards, is_heard: each(true, false))
   tab.click("Replace")
   expect saved_cards(tab) == cards
   tab.click("Replace")
@@ -191,9 +190,8 @@ test "Undo asks before it displaces a postcard that she has taken since" {
 test "a shutter that promised a new view asks before it displaces another tab's postcards" {
   set_time_limit(5m)
   cards: List<Postcard> = [beside(-20, 50), beside(20, 70)]
-  theirs = come_back(cards, browser: "other").stored(:unsent, "album")
   tab = set_out()
-  tab.store(:unsent, "album", theirs, is_heard: false)
+  save_elsewhere(tab, cards, is_heard: false)
   expect tab.texts(css(".standing")) == ["A new view. Press the red shutter."]
   tab.click("Take postcard")
   expect saved_cards(tab) == cards and tab.count(css(".flash")) == 0
@@ -204,9 +202,8 @@ test "a shutter that promised a new view asks before it displaces another tab's 
 
 test "a shutter that named one postcard asks before it displaces another with the same score" {
   set_time_limit(5m)
-  theirs = come_back([beside(20, 50)], browser: "other").stored(:unsent, "album")
   tab = come_back([beside(-20, 50)])
-  tab.store(:unsent, "album", theirs, is_heard: false)
+  save_elsewhere(tab, [beside(20, 50)], is_heard: false)
   tab.click("Take postcard")
   expect saved_cards(tab) == [beside(20, 50)] and tab.is_visible("Replace")
 }
@@ -214,9 +211,8 @@ test "a shutter that named one postcard asks before it displaces another with th
 test "a tab that missed another's postcard doesn't lose it, or save a worse one beside it" {
   set_time_limit(5m)
   cards: List<Postcard> = [beside(10, 90), beside(90, 40)]
-  theirs = come_back(cards, browser: "other").stored(:unsent, "album")
   tab = set_out()
-  tab.store(:unsent, "album", theirs, is_heard: false)
+  save_elsewhere(tab, cards, is_heard: false)
   tab.click("Take postcard")
   expect tab.is_visible("Your album keeps the 90 that it has of this view.")
   expect saved_cards(tab) == cards
@@ -225,7 +221,7 @@ test "a tab that missed another's postcard doesn't lose it, or save a worse one 
 test "an album from an earlier version is carried on, and what she throws out of it stays out" {
   set_time_limit(5m)
   tab = set_out()
-  tab.store(:local, "album", come_back([beside(90, 40)], browser: "old").stored(:unsent, "album"))
+  tab.store(:local, "album", album_text([beside(90, 40)]))
   tab.reload()
   tab.click("Take postcard")
   expect saved_cards(tab) == [beside(90, 40), beside(0, 71)]
@@ -395,7 +391,7 @@ test "the chosen district's name stays in sight, however the choice or the row c
   (cards, name) = (one_of_each_district(), place_names.district(number))
   tab = come_back([cards[number - 1]], view: first_view(number))
   tab.press("b")
-  tab.store(:unsent, "album", json.encode(Album.best_of(cards)))
+  save_elsewhere(tab, cards)
   expect name_in_sight(tab) == name
   tab.resize(360, 640)
   wait(200ms)

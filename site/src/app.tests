@@ -1,5 +1,7 @@
 import test_tabs { css, wait }
-import ./hiker { Bearings, bearings, come_back, finder, score, set_out }
+import vectors { vec2 }
+import ./hiker { Bearings, bearings, come_back, finder, painted, pixel_at, score, set_out }
+import ./rules/lens { Point }
 import ./rules/samples { authors_view, postcard_of }
 
 with test_tabs
@@ -9,10 +11,10 @@ test "the page paints sky, rock and grass, and paints again when the camera turn
   tab = set_out()
   canvas = css("#landscape")
   (sky, grass) = (tab.color_at(canvas, 640.0, 5.0), tab.color_at(canvas, 640.0, 640.0))
-  rock = tab.color_at(canvas, 640.0, 400.0)
+  rock = painted(tab, Point.zero())
   expect sky.b > sky.r and grass.g > grass.b and rock.r > rock.g
   for _ in 0..12 { tab.press("up") }
-  overhead = tab.color_at(canvas, 640.0, 400.0)
+  overhead = painted(tab, Point.zero())
   expect overhead.b > overhead.r
 }
 
@@ -20,9 +22,10 @@ test "dragging a quarter of the frame turns by a quarter of sixty degrees" {
   set_time_limit(5m)
   tab = set_out()
   start = bearings(tab)
-  tab.point_at(finder, 640.0, 300.0)
+  (from, to) = (pixel_at(vec2(0.0, -0.125)), pixel_at(vec2(-0.25, 0.125)))
+  tab.point_at(finder, from.x, from.y)
   tab.pointer_down()
-  tab.point_at(finder, 504.0, 436.0)
+  tab.point_at(finder, to.x, to.y)
   tab.pointer_up()
   tab.point_at(finder, 700.0, 200.0)
   wait(1s)

@@ -1,6 +1,5 @@
-import json
 import test_tabs { BrowserTab, TabStorageArea, css, wait }
-import ./hiker { come_back, saved_cards }
+import ./hiker { album_text, come_back, saved_cards }
 import ./rules/samples {
   as_older, curlew, first_postcard, first_view, old_man_86, postcard_of, squire_42, squire_53,
   viking_69, viking_75,
@@ -111,14 +110,13 @@ test "Undo puts an earlier version's Viking back beside the Squire, from another
 
 const one_left_out = "Your saved album is damaged, and 1 postcard was left out."
 
-// An album's text as an earlier version wrote it, whether or not these belong in one.
-fn text_of(shots: [Framing]) -> Text {
-  "\{\"cards\":{json.encode(shots.map(it => as_older(postcard_of(it))))}}"
+fn older_album_text(shots: [Framing]) -> Text {
+  album_text(shots.map(it => as_older(postcard_of(it))))
 }
 
 // Postcards of three crags, with the second one's 42 changed to 160.
 fn damaged() -> Text {
-  text_of([first_view(2), squire_42, first_view(1)]).replace(":42,", ":160,")
+  older_album_text([first_view(2), squire_42, first_view(1)]).replace(":42,", ":160,")
 }
 
 fn open_with(text: Str, view: Framing, area: TabStorageArea = :unsent) -> BrowserTab {
@@ -148,7 +146,7 @@ test "one bad postcard doesn't cost her the rest, and she's told until she chang
 
 test "a saved album that holds one view twice opens with the better" {
   set_time_limit(5m)
-  tab = open_with(text_of([first_view(1), old_man_86]), first_view(1))
+  tab = open_with(older_album_text([first_view(1), old_man_86]), first_view(1))
   expect tab.is_visible(one_left_out)
   tab.click("Album 1")
   expect tab.texts(css(".postcard")) == ["86 The Old Man of Beacon Crag"]

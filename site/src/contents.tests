@@ -1,5 +1,5 @@
 import test_tabs { BrowserTab, css }
-import ./hiker { come_back, resting_view, saved_cards, set_out, state_on_map, tally }
+import ./hiker { come_back, resting_view, saved_cards, set_out, show_me, state_on_map, tally }
 import ./land/district { District }
 import ./rules/framing { Framing }
 import ./rules/guidebook { Entry }
@@ -37,8 +37,7 @@ test "any postcard begins a district, which has its stamp only while every entry
   expect row(tab, "Mickle Moor") == "Mickle Moor Not begun"
   tab.press("escape")
   for entry in entries_in(1) {
-    tab.press("g")
-    tab.press_in("Show me {District(1).crags[entry.crag].name}", "enter")
+    show_me(tab, District(1).crags[entry.crag].name)
     tab.press("p")
   }
 

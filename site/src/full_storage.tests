@@ -2,7 +2,7 @@
 import json
 import random
 import test_tabs { BrowserTab, css, open_blank_tab, wait }
-import ./hiker { come_back, saved_cards, set_out }
+import ./hiker { album_text, come_back, save_elsewhere, saved_cards, set_out, show_me }
 import ./rules/album { Album }
 import ./rules/album_file { unpack }
 import ./rules/postcard { Postcard }
@@ -72,13 +72,13 @@ test "Save album has another tab's postcard, even if this one is out of room or 
   is_full = each(false, true)
   tab.set_storage_full(is_full)
   tab.click("Take postcard")
-  theirs = Album.best_of(saved_cards(tab) + [first_postcard(3)])
-  tab.store(:unsent, "album", json.encode(theirs), is_heard: each(false, true))
+  theirs = saved_cards(tab) + [first_postcard(3)]
+  save_elsewhere(tab, theirs, is_heard: each(false, true))
   file = saved_file(tab)
-  expect every card in theirs.cards { file.has(card) }
+  expect every card in theirs { file.has(card) }
   tab.set_storage_full(false)
   wait(5s)
-  expect saved_cards(tab) == theirs.cards and has_owned_up(tab, first_postcard(1)) == is_full
+  expect saved_cards(tab) == theirs and has_owned_up(tab, first_postcard(1)) == is_full
 }
 
 test "two postcards that are lost to another tab's save are both named, and the news stays" {
@@ -86,7 +86,8 @@ test "two postcards that are lost to another tab's save are both named, and the 
   (a, b) = (set_out(), set_out())
   a.set_storage_full(true)
   for crag in ["Hob Edge", "Fox Scar"] {
-    for step in ["Guidebook", "Show me {crag}", "Take postcard"] { a.press_in(step, "enter") }
+    show_me(a, crag)
+    a.press_in("Take postcard", "enter")
   }
 
   a.set_storage_full(false)
@@ -124,7 +125,7 @@ test "she's told of any other change that's lost, and of none that the other tab
 
   (steps, theirs, lost) = cases[each(0..4)]
   for step in steps { tab.press_in(step, "enter") }
-  tab.store(:unsent, "album", json.encode(Album.best_of(theirs)))
+  save_elsewhere(tab, theirs)
   expect tab.texts(css(".toast")).filter(it => it.starts_with("Another tab"))
     == lost.map(it => "Another tab saved first, so {it} lost. ×")
   expect tab.is_visible("Album 2")
@@ -135,7 +136,7 @@ test "an album that's damaged while this tab is out of room is salvaged, and its
   tab = come_back([])
   tab.set_storage_full(true)
   tab.click("Take postcard")
-  damaged = json.encode(Album.best_of([first_postcard(2)])).replace("[", "[null,")
+  damaged = album_text([first_postcard(2)]).replace("[", "[null,")
   tab.store(:unsent, "album", damaged)
   tab.set_storage_full(false)
   wait(5s)

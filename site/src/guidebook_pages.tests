@@ -1,6 +1,8 @@
 import test_tabs { BrowserTab, TestColor, css, role, wait }
 import vectors { vec2 }
-import ./hiker { come_back, finder, resting_view, saved_cards, score, set_out, state_on_map, tally }
+import ./hiker {
+  come_back, finder, resting_view, saved_cards, score, set_out, show_me, state_on_map, tally,
+}
 import ./land/district { District }
 import ./rules/samples {
   authors_view, face_in, first_postcard, first_view, old_man_86, old_man_88, postcard_of, witch_93,
@@ -16,11 +18,6 @@ fn look_up(tab: BrowserTab, crag: Str) -> Text {
   words = tab.texts(css("{entry_of(crag)} p")).join(", ")
   tab.click("Close")
   words
-}
-
-fn show_me(tab: BrowserTab, crag: Str) {
-  tab.press("g")
-  tab.click("Show me {crag}")
 }
 
 fn promises(tab: BrowserTab) -> List<Text> { tab.texts(css(".readout .promise")) }

@@ -1,11 +1,26 @@
 // Helpers for the page's tests.
 import json
-import test_tabs { BrowserTab, css, open_blank_tab, open_tab, wait }
+import test_tabs { BrowserTab, TestColor, css, open_blank_tab, open_tab, wait }
+import vectors { Vec2, vec2 }
 import ./rules/album { Album }
 import ./rules/framing { Framing }
+import ./rules/lens { Point }
 import ./rules/postcard { Postcard }
 
 pub const finder = css(".viewfinder")
+
+// A test's window is 1280 by 800. The frame is in its middle, and style.css makes that 68% as high.
+const frame_middle = vec2(640.0, 400.0)
+const frame_side = 544.0
+
+// Where a point of the frame is on the viewfinder's canvases.
+pub fn pixel_at(point: Point) -> Vec2<F64> { frame_middle + point * frame_side }
+
+// The landscape's color at a point of the frame.
+pub fn painted(tab: BrowserTab, point: Point) -> TestColor {
+  pixel = pixel_at(point)
+  tab.color_at(css("#landscape"), pixel.x, pixel.y)
+}
 
 // Painting is slow in a test's browser, so the page gets few frames.
 pub fn set_out() -> BrowserTab {
@@ -16,20 +31,24 @@ pub fn set_out() -> BrowserTab {
 
 // Opens the page as it was left on an earlier day, with these postcards and perhaps another view.
 pub fn come_back(cards: [Postcard], view: Framing? = none, browser: Str = "tab") -> BrowserTab {
-  var album = Album()
-  for card in cards {
-    if not album.offer(card, []) { panic("two of these postcards are alike") }
-  }
-
+  if json.try_decode<Album>(album_text(cards)) is none { panic("two of these postcards are alike") }
   tab = open_blank_tab(browser: browser)
   tab.store(:local, "last rest", view.map(it => json.encode(it)))
 
   // A test can reach the album's area only once the page is open.
   tab.visit("/")
-  tab.store(:unsent, "album", json.encode(album), is_heard: false)
+  save_elsewhere(tab, cards, is_heard: false)
   tab.reload()
   tab.set_frame_rate(10)
   tab
+}
+
+// A saved album's text, whether or not these postcards belong in one.
+pub fn album_text(cards: [Postcard]) -> Text { "\{\"cards\":{json.encode(cards.list())}}" }
+
+// Saves an album as another tab would. This tab is told, unless it has missed the news.
+pub fn save_elsewhere(tab: BrowserTab, cards: [Postcard], is_heard: Bool = true) {
+  tab.store(:unsent, "album", album_text(cards), is_heard: is_heard)
 }
 
 pub fn saved_cards(tab: BrowserTab) -> List<Postcard> {
@@ -59,4 +78,9 @@ pub fn tally(tab: BrowserTab) -> Text { tab.texts(css(".map .tally"))[0] }
 
 pub fn state_on_map(tab: BrowserTab, crag: Str) -> Text? {
   tab.attribute("Walk to {crag}", "aria-description")
+}
+
+// It goes by keyboard, since a message may lie over the buttons.
+pub fn show_me(tab: BrowserTab, crag: Str) {
+  for step in ["Guidebook", "Show me {crag}"] { tab.press_in(step, "enter") }
 }

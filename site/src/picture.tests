@@ -1,7 +1,7 @@
 // Every picture of a postcard has to be the view that she had when she took it.
 import test_tabs { BrowserTab, TestColor, becomes_true, css, role }
 import vectors { Vec2, vec2 }
-import ./hiker { come_back }
+import ./hiker { come_back, painted }
 import ./png_reader { Bitmap, read_png }
 import ./rules/camera { Sighting }
 import ./rules/lens { Point }
@@ -18,11 +18,8 @@ fn view_from(shot: Framing) -> List<Sample> {
   tab = come_back([], view: shot, browser: "witness {shot.years}")
   cheek = face_in(shot).cheek()
   points = List.filled_by(49, i => vec2(F64(i % 7 - 3), F64(i / 7 - 3)) * 0.15)
-  samples = points.filter(point => (point - cheek).length() > 0.3).map(point => {
-    pixel = vec2(640.0, 400.0) + point * 544.0
-    Sample { point, color: tab.color_at(css("#landscape"), pixel.x, pixel.y) }
-  })
-
+  clear = points.filter(point => (point - cheek).length() > 0.3)
+  samples = clear.map(point => Sample { point, color: painted(tab, point) })
   tab.close()
   samples
 }

@@ -1,6 +1,7 @@
-import json
 import test_tabs { BrowserTab, css, open_blank_tab, wait }
-import ./hiker { bearings, come_back, resting_view, saved_cards, set_out, tally }
+import ./hiker {
+  bearings, come_back, resting_view, save_elsewhere, saved_cards, set_out, show_me, tally,
+}
 import ./land/district { District }
 import ./rules/camera { sight }
 import ./rules/guidebook { entries_in }
@@ -85,10 +86,15 @@ test "Save album is disabled just while the album is empty" {
   expect tab.is_disabled("Save album")
 }
 
-// Chooses a file, with the album open. A test's worker takes 10 ms.
-fn choose(tab: BrowserTab, contents: [u8]) {
-  tab.add_file("album.txt", "text/plain", contents)
-  tab.type(css("input[type=file]"), "album.txt")
+// The album has to be open.
+fn start_file(tab: BrowserTab, contents: [u8], name: Str = "album.txt") {
+  tab.add_file(name, "text/plain", contents)
+  tab.type(css("input[type=file]"), name)
+}
+
+// Waits for the file's question or its count. A test's worker takes 10 ms.
+fn choose_file(tab: BrowserTab, contents: [u8]) {
+  start_file(tab, contents)
   wait(100ms)
 }
 
@@ -102,8 +108,8 @@ fn messages(tab: BrowserTab) -> List<Text> {
   words
 }
 
-fn add(tab: BrowserTab, contents: [u8]) -> List<Text> {
-  choose(tab, contents)
+fn add_from_file(tab: BrowserTab, contents: [u8]) -> List<Text> {
+  choose_file(tab, contents)
   messages(tab)
 }
 
@@ -116,8 +122,9 @@ test "a phone's new browser gets the file's postcards, like any that she took, a
   tab.set_frame_rate(10)
   tab.tap("Album 0")
   expect tab.is_disabled("Save album") and not tab.overflows_horizontally(css(".album"))
-  expect add(tab, the_file) == ["3 postcards added"] and saved_cards(tab) == the_three
-  expect add(tab, the_file) == ["0 postcards added, 3 not added"] and saved_cards(tab) == the_three
+  expect add_from_file(tab, the_file) == ["3 postcards added"] and saved_cards(tab) == the_three
+  expect add_from_file(tab, the_file) == ["0 postcards added, 3 not added"]
+    and saved_cards(tab) == the_three
   tab.tap("Save album")
   expect tab.downloads().map(it => it.text()) == [the_file]
   tab.tap("Micklemere")
@@ -139,7 +146,7 @@ test "they join hers in every tab, and she stays where she is, following the sam
   tab = come_back([bishop, postcard_of(kestrel_pike_59)])
   for step in ["Guidebook", "Follow Ling Edge", "Album 2"] { tab.click(step) }
   (other, place) = (set_out(), resting_view(tab))
-  expect add(tab, the_file) == ["3 postcards added"]
+  expect add_from_file(tab, the_file) == ["3 postcards added"]
   tab.click("Close")
   for one in [tab, other] {
     for _ in 0..2 {
@@ -154,7 +161,7 @@ test "one that she has already isn't added again, but is now revisited" {
   set_time_limit(5m)
   tab = come_back([each(postcard_of(old_man_86), as_older(postcard_of(old_man_86)))])
   tab.press("b")
-  expect add(tab, the_file) == ["2 postcards added, 1 not added"]
+  expect add_from_file(tab, the_file) == ["2 postcards added, 1 not added"]
   expect saved_cards(tab)
     == [revisited(postcard_of(old_man_86)), postcard_of(witch_93), postcard_of(raven_rigg_83)]
 }
@@ -167,7 +174,7 @@ test "a picture, an empty file and half of an album's are refused, and change no
   before = tab.stored(:unsent, "album")
   files: List<List<u8>> = [tab.downloads()[0].body, [], the_file.bytes[..the_file.size / 2]]
   for contents in files {
-    expect add(tab, contents) == ["That file can't be read as an album."]
+    expect add_from_file(tab, contents) == ["That file can't be read as an album."]
     expect tab.stored(:unsent, "album") == before and tab.count(css(".postcard")) == 1
   }
 }
@@ -176,13 +183,12 @@ test "a postcard that the browser had no room for reaches another browser" {
   set_time_limit(5m)
   tab = set_out()
   tab.set_storage_full(true)
-  for step in ["Guidebook", "Show me Fox Scar", "Take postcard", "Album 1", "Save album"] {
-    tab.press_in(step, "enter")
-  }
-
+  show_me(tab, "Fox Scar")
+  for step in ["Take postcard", "Album 1", "Save album"] { tab.press_in(step, "enter") }
   other = come_back([], browser: "other")
   other.press("b")
-  expect saved_cards(tab) == [] and add(other, tab.downloads()[0].body) == ["1 postcard added"]
+  expect saved_cards(tab) == []
+    and add_from_file(other, tab.downloads()[0].body) == ["1 postcard added"]
   expect other.texts(css(".postcard")) == ["78 The Sleeping Viking of Fox Scar"]
   other.click("Close")
   expect tally(other) == "1 of 9 matched"
@@ -193,25 +199,23 @@ test "postcards that can't be saved aren't called safe, and are saved once there
   tab = set_out()
   tab.set_storage_full(true)
   tab.press("b")
-  expect add(tab, the_file) == [
+  expect add_from_file(tab, the_file) == [
     "3 postcards added",
     "Your album isn't saved yet, and its changes will be lost if you leave.",
   ]
-  expect add(tab, the_file) == ["0 postcards added, 3 not added"] and saved_cards(tab) == []
+  expect add_from_file(tab, the_file) == ["0 postcards added, 3 not added"]
+    and saved_cards(tab) == []
   tab.set_storage_full(false)
   wait(5s)
   expect saved_cards(tab) == the_three
-}
-
-fn take_authors_view(tab: BrowserTab, crag: Str) {
-  for step in ["Guidebook", "Show me {crag}", "Take postcard"] { tab.press_in(step, "enter") }
 }
 
 test "a tab that had no room tells what it lost to another's save, and then goes on saving" {
   set_time_limit(5m)
   (a, b) = (come_back([postcard_of(witch_93), postcard_of(old_man_86)]), set_out())
   a.set_storage_full(true)
-  take_authors_view(a, "Fox Scar")
+  show_me(a, "Fox Scar")
+  a.press_in("Take postcard", "enter")
   expect messages(a)
     == ["The Sleeping Viking of Fox Scar isn't saved yet, and will be lost if you leave."]
   for step in ["Album 2", "The Sleeping Witch of Hob Edge, 93", "Throw away", "Close"] {
@@ -219,7 +223,8 @@ test "a tab that had no room tells what it lost to another's save, and then goes
   }
 
   a.set_storage_full(false)
-  take_authors_view(b, "Jackdaw Crag")
+  show_me(b, "Jackdaw Crag")
+  b.press_in("Take postcard", "enter")
   wait(10s)
   bishop = postcard_of(authors_view(1, "Jackdaw Crag"))
   a.press("b")
@@ -229,9 +234,10 @@ test "a tab that had no room tells what it lost to another's save, and then goes
     == ["Another tab saved first, so The Sleeping Viking of Fox Scar (78) was lost."]
   expect not a.is_visible("Your changes couldn't be saved on this device.")
 
-  expect add(a, file_of([postcard_of(raven_rigg_83)])) == ["1 postcard added"]
+  expect add_from_file(a, file_of([postcard_of(raven_rigg_83)])) == ["1 postcard added"]
   a.click("Close")
-  take_authors_view(a, "Ling Edge")
+  show_me(a, "Ling Edge")
+  a.press_in("Take postcard", "enter")
   ling_edge = postcard_of(authors_view(1, "Ling Edge"))
   expect messages(a) == ["{ling_edge.name} is in your album."] and b.is_visible("Album 4")
   a.reload()
@@ -243,8 +249,7 @@ test "the page says that it's working until it's done, even if she closes the al
   set_time_limit(5m)
   tab = set_out()
   tab.press("b")
-  tab.add_file("album.txt", "text/plain", the_file)
-  tab.type(css("input[type=file]"), "album.txt")
+  start_file(tab, the_file)
   tab.press("escape")
   expect tab.is_visible("Working on that file…") and tab.is_visible("Album 0")
   wait(100ms)
@@ -253,11 +258,11 @@ test "the page says that it's working until it's done, even if she closes the al
 
 test "a file is added to the newest album, though this tab missed another's postcard" {
   set_time_limit(5m)
-  theirs = come_back([postcard_of(witch_93)], browser: "other").stored(:unsent, "album")
   tab = set_out()
   tab.press("b")
-  tab.store(:unsent, "album", theirs, is_heard: false)
-  expect add(tab, the_file) == ["2 postcards added, 1 not added"] and saved_cards(tab) == the_three
+  save_elsewhere(tab, [postcard_of(witch_93)], is_heard: false)
+  expect add_from_file(tab, the_file) == ["2 postcards added, 1 not added"]
+    and saved_cards(tab) == the_three
 }
 
 test "a file that adds nothing leaves a damaged album, and the news of it, as they are" {
@@ -266,7 +271,7 @@ test "a file that adds nothing leaves a damaged album, and the news of it, as th
   damaged = (tab.stored(:unsent, "album") else panic("no album")).replace("[", "[null,")
   tab.store(:unsent, "album", damaged)
   tab.press("b")
-  expect add(tab, the_file) == [
+  expect add_from_file(tab, the_file) == [
     "0 postcards added, 3 not added",
     "Your saved album is damaged, and 1 postcard was left out. OK F8",
   ]
@@ -287,7 +292,7 @@ test "she's asked before a better postcard replaces hers, and nothing changes un
   set_time_limit(5m)
   tab = come_back([first_postcard(1)])
   tab.press("b")
-  choose(tab, the_file)
+  choose_file(tab, the_file)
   wait(1m)
   expect question(tab) == [
     "The file beats 1 of your postcards. Replace it?",
@@ -297,14 +302,15 @@ test "she's asked before a better postcard replaces hers, and nothing changes un
   expect saved_cards(tab) == [first_postcard(1)] and messages(tab) == []
   replace_hers(tab)
   expect messages(tab) == ["3 postcards added"] and saved_cards(tab) == the_three
-  expect add(tab, the_file) == ["0 postcards added, 3 not added"] and saved_cards(tab) == the_three
+  expect add_from_file(tab, the_file) == ["0 postcards added, 3 not added"]
+    and saved_cards(tab) == the_three
 }
 
 test "if she keeps hers, the rest of the file is still added" {
   set_time_limit(5m)
   tab = come_back([first_postcard(1)])
   tab.press("b")
-  choose(tab, the_file)
+  choose_file(tab, the_file)
   expect tab.is_focused("Keep mine")
   tab.press(each("enter", "escape"))
   expect question(tab) == [] and tab.is_visible("Working on that file…")
@@ -317,18 +323,18 @@ test "a worse postcard of one of her views isn't added, and she isn't asked" {
   set_time_limit(5m)
   tab = come_back([postcard_of(old_man_86)])
   tab.press("b")
-  expect add(tab, file_of([revisited(first_postcard(1))])) == ["0 postcards added, 1 not added"]
+  expect add_from_file(tab, file_of([revisited(first_postcard(1))]))
+    == ["0 postcards added, 1 not added"]
   expect question(tab) == [] and saved_cards(tab) == [postcard_of(old_man_86)]
 }
 
 test "Replace asks again if another tab has since put in a postcard that wasn't named" {
   set_time_limit(5m)
   nudged = postcard_of(first_view(1).turned(0.01, 0.0))
-  theirs = come_back([nudged], browser: "other").stored(:unsent, "album")
   tab = come_back([first_postcard(1)])
   tab.press("b")
-  choose(tab, the_file)
-  tab.store(:unsent, "album", theirs, is_heard: each(true, false))
+  choose_file(tab, the_file)
+  save_elsewhere(tab, [nudged], is_heard: each(true, false))
   replace_hers(tab)
   expect saved_cards(tab) == [nudged]
   replace_hers(tab)
@@ -341,15 +347,10 @@ test "whenever another tab's postcard comes during the work, it's kept, or named
   bishop = as_older(postcard_of(authors_view(1, "Jackdaw Crag")))
   tab = come_back([first_postcard(1)])
   tab.press("b")
-  choose(tab, the_file)
+  choose_file(tab, the_file)
   tab.click("Replace")
   wait(each(5ms, 15ms))
-  tab.store(
-    :unsent,
-    "album",
-    json.encode(Album.best_of([nudged, bishop])),
-    is_heard: each(true, false),
-  )
+  save_elsewhere(tab, [bishop, nudged], is_heard: each(true, false))
   wait(100ms)
   expect saved_cards(tab) == [bishop, nudged] and question(tab).size == 2
   replace_hers(tab)
@@ -360,12 +361,8 @@ test "a file that's chosen while another is at work waits its turn, and has its 
   set_time_limit(5m)
   tab = come_back([first_postcard(1)])
   tab.press("b")
-  for (name, his) in [
-    ("first.txt", postcard_of(old_man_86)),
-    ("second.txt", postcard_of(old_man_88)),
-  ] {
-    tab.add_file(name, "text/plain", file_of([his, postcard_of(witch_93)]))
-    tab.type(css("input[type=file]"), name)
+  for (name, his) in [("first.txt", old_man_86), ("second.txt", old_man_88)] {
+    start_file(tab, file_of([postcard_of(his), postcard_of(witch_93)]), name: name)
   }
 
   wait(100ms)
@@ -383,8 +380,7 @@ test "a file's question ends a walk, though its key is still held" {
   tab = come_back([first_postcard(1)])
   start = bearings(tab).pace
   tab.press("b")
-  tab.add_file("album.txt", "text/plain", file_of([postcard_of(old_man_86)]))
-  tab.type(css("input[type=file]"), "album.txt")
+  start_file(tab, file_of([postcard_of(old_man_86)]))
   tab.press("escape")
   tab.key_down("w")
   expect question(tab) == []
@@ -404,7 +400,7 @@ test "a file's Viking gets his own place beside an earlier version's Squire" {
   viking = postcard_of(viking_75)
   tab = come_back([as_older(squire)], view: first_view(2))
   tab.press("b")
-  expect add(tab, file_of([viking])) == ["1 postcard added"]
+  expect add_from_file(tab, file_of([viking])) == ["1 postcard added"]
     and saved_cards(tab) == [squire, viking]
 }
 
@@ -413,8 +409,7 @@ test "two tabs that add the file at once get one of each postcard" {
   tabs = [set_out(), set_out()]
   for tab in tabs {
     tab.press("b")
-    tab.add_file("album.txt", "text/plain", the_file)
-    tab.type(css("input[type=file]"), "album.txt")
+    start_file(tab, the_file)
   }
 
   wait(100ms)
@@ -445,7 +440,7 @@ test "the author's view of every entry reaches a new browser, and earns all 77 s
   for step in ["Album 717", "Save album"] { laptop.click(step) }
   phone.resize(390, 800)
   phone.press("b")
-  expect add(phone, laptop.downloads()[0].body) == ["717 postcards added"]
+  expect add_from_file(phone, laptop.downloads()[0].body) == ["717 postcards added"]
   expect saved_cards(phone) == Album.best_of(cards).cards
     and not phone.overflows_horizontally(css(".album"))
   for step in ["Close", "Guidebook", "Contents"] { phone.click(step) }
@@ -458,7 +453,7 @@ test "on a phone, hundreds of postcards are named in a question whose answers st
   tab = come_back(cards.map(it => Postcard { ..it, score: 40, shot: it.shot.turned(0.01, 0.0) }))
   tab.resize(340, 640)
   tab.press("b")
-  choose(tab, file_of(cards))
+  choose_file(tab, file_of(cards))
   expect question(tab)[0] == "The file beats 717 of your postcards. Replace them?"
   expect question(tab)[1].split_text("(40)").list().size == 718
   expect tab.bounding_box(css(".confirm h2")).y > 0.0 and tab.bounding_box("Replace").y < 600.0

@@ -1,5 +1,7 @@
 import test_tabs { css, wait }
-import ./hiker { bearings, come_back, resting_view, score, set_out, state_on_map, tally }
+import ./hiker {
+  album_text, bearings, come_back, resting_view, score, set_out, state_on_map, tally,
+}
 import ./land/district { District }
 import ./rules/postcard { Postcard }
 import ./rules/samples { as_older, authors_view, far_off, first_view, postcard_of }
@@ -57,7 +59,7 @@ test "each state of a crag has a shape of its own" {
 test "a postcard from an earlier version counts, and so does one that's salvaged" {
   set_time_limit(5m)
   cards = ["Hob Edge", "Fox Scar"].map(it => as_older(postcard_of(authors_view(1, it))))
-  whole = come_back(cards, browser: "old").stored(:unsent, "album") else panic("no album")
+  whole = album_text(cards)
   tab = set_out()
   tab.store(:local, "album", whole)
   expect tally(tab) == "2 of 9 matched"

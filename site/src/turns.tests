@@ -1,7 +1,5 @@
-import json
 import test_tabs { wait }
-import ./hiker { come_back, saved_cards }
-import ./rules/album { Album }
+import ./hiker { come_back, save_elsewhere, saved_cards }
 import ./rules/samples { far_off, first_postcard, postcard_of }
 
 with test_tabs
@@ -13,7 +11,7 @@ test "the shutter waits for another tab's save that hasn't reached this one yet"
   tab.click("Take postcard")
   wait(1s)
   expect saved_cards(tab) == []
-  tab.store(:unsent, "album", json.encode(Album.best_of([postcard_of(far_off)])))
+  save_elsewhere(tab, [postcard_of(far_off)])
   tab.store(:unsent, last_turn, "their token")
   expect saved_cards(tab) == [postcard_of(far_off), first_postcard(1)]
 }

@@ -1,5 +1,5 @@
-import test_tabs { BrowserTab, TestColor, css, wait }
-import ./hiker { come_back, set_out }
+import test_tabs { TestColor, css, wait }
+import ./hiker { come_back, painted, pixel_at, set_out }
 import ./land/district { District }
 import ./rules/framing { Framing }
 import ./rules/lens { Point }
@@ -15,9 +15,7 @@ test "the pencil marks each feature where the painted rock meets the sky, until 
   tab = set_out()
   tab.click(css(".viewfinder"))
   wait(2s)
-  spots = [face.brow, face.nose, face.upper_lip, face.chin].map(
-    at => vec2(640.0, 400.0) + seen.point(at) * 544.0
-  )
+  spots = [face.brow, face.nose, face.upper_lip, face.chin].map(at => pixel_at(seen.point(at)))
   outward = 5.0 * seen.gaze.axes().1.x
   for spot in spots {
     expect tab.color_at(css("#pencil"), spot.x, spot.y)
@@ -34,7 +32,7 @@ test "the pencil marks each feature where the painted rock meets the sky, until 
 test "in ten thousand years, a dotted line shows where the nose was" {
   set_time_limit(5m)
   young = face_in(old_man_86)
-  tip = vec2(640.0, 400.0) + young.point(young.likeness.face.nose) * 544.0
+  tip = pixel_at(young.point(young.likeness.face.nose))
   tab = set_out()
   tab.set_reduced_motion(true)
   tab.click(css(".viewfinder"))
@@ -47,11 +45,6 @@ test "in ten thousand years, a dotted line shows where the nose was" {
 
   air = tab.color_at(css("#landscape"), tip.x - 5.0, tip.y)
   expect air.b > air.r
-}
-
-fn painted(tab: BrowserTab, point: Point) -> TestColor {
-  pixel = vec2(640.0, 400.0) + point * 544.0
-  tab.color_at(css("#landscape"), pixel.x, pixel.y)
 }
 
 // Whether something holds for a few pixels all round a point, so that no edge runs through it.
