@@ -19,6 +19,15 @@ CHROMIUM = (
 )
 
 
+def wait_for(look, is_right, complaint, seconds=60, pause=0.02):
+    """Looks until what's seen is right, and returns that. At the deadline, it complains of what it last saw."""
+    deadline = time.monotonic() + seconds
+    while not is_right(seen := look()):
+        assert time.monotonic() < deadline, complaint(seen)
+        time.sleep(pause)
+    return seen
+
+
 class Browser:
     """Chromium, which is killed, and never closed, at the end of a `with`."""
 
@@ -60,13 +69,14 @@ class Browser:
             self.events.append(json.loads(message))
 
     def wait_for_event(self, method):
-        deadline = time.monotonic() + 60
-        while not (found := [it for it in self.events if it.get("method") == method]):
-            assert time.monotonic() < deadline, f"there has been no {method}"
-            time.sleep(0.01)
+        def first_event():
+            # Events are read only on the way to an answer.
             self.call("Browser.getVersion")
-        self.events.remove(found[0])
-        return found[0]["params"]
+            return next((it for it in self.events if it.get("method") == method), None)
+
+        event = wait_for(first_event, bool, lambda _: f"there has been no {method}", pause=0.01)
+        self.events.remove(event)
+        return event["params"]
 
 
 class Tab:
@@ -102,17 +112,16 @@ class Tab:
         self.wait_until("!window.isOld && document.querySelector('.badge')")
 
     def wait_until(self, condition):
-        deadline = time.monotonic() + 60
-        while not self.run(f"!!({condition})"):
-            assert time.monotonic() < deadline, f"it never came true that {condition}"
-            time.sleep(0.02)
+        wait_for(lambda: self.run(f"!!({condition})"), bool, lambda _: f"it never came true that {condition}")
 
     def expect_text(self, selector, text):
-        deadline = time.monotonic() + 30
-        while (shown := self.on_element(selector, "textContent")) != text:
-            if time.monotonic() > deadline:
-                sys.exit(f"{selector} shows {shown}, and should show {text}")
-            time.sleep(0.1)
+        wait_for(
+            lambda: self.on_element(selector, "textContent"),
+            lambda shown: shown == text,
+            lambda shown: f"{selector} shows {shown}, and should show {text}",
+            seconds=30,
+            pause=0.1,
+        )
 
 
 def button(label):

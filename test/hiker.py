@@ -5,7 +5,7 @@ import pathlib
 import tempfile
 import time
 
-from chromium import Browser
+from chromium import Browser, wait_for
 
 # Where Stet keeps the album in localStorage.
 ALBUM_KEY = "stet-account/:unsent/album"
@@ -42,11 +42,16 @@ def messages(tab):
     return tab.on_element(".toasts", "textContent") or ""
 
 
-def wait_for_news(tab, news):
-    deadline = time.monotonic() + 60
-    while news not in (shown := messages(tab)):
-        assert time.monotonic() < deadline, f"the page says {shown}, and should say {news}"
-        time.sleep(0.02)
+def wait_for_news(tab, news, meanwhile=""):
+    """Returns how many seconds it took. After the first of them, the page has to say `meanwhile` until then."""
+    start = time.monotonic()
+
+    def has_come(shown):
+        assert news in shown or meanwhile in shown or time.monotonic() < start + 1, f"the page doesn't say {meanwhile}"
+        return news in shown
+
+    wait_for(lambda: messages(tab), has_come, lambda shown: f"the page says {shown}, and should say {news}")
+    return time.monotonic() - start
 
 
 def open_album(tab):

@@ -3,19 +3,7 @@
 import time
 
 from chromium import Tab
-from hiker import AUTHORS_VIEWS, choose_file, messages, new_browser, open_album, press_add_from_file
-
-WORKING = "Working on that file…"
-
-
-def seconds_until(tab, news):
-    start = time.monotonic()
-    while news not in (shown := messages(tab)):
-        assert time.monotonic() < start + 60, f"the page says {shown}, and should say {news}"
-        assert time.monotonic() < start + 1 or WORKING in shown, "the page doesn't say that it's working"
-        time.sleep(0.1)
-    return time.monotonic() - start
-
+from hiker import AUTHORS_VIEWS, choose_file, messages, new_browser, open_album, press_add_from_file, wait_for_news
 
 with new_browser() as browser:
     tab = Tab(browser)
@@ -30,7 +18,7 @@ with new_browser() as browser:
 
     for news in ["717 postcards added", "0 postcards added, 717 not added"]:
         choose_file(tab, AUTHORS_VIEWS)
-        seconds = seconds_until(tab, news)
+        seconds = wait_for_news(tab, news, meanwhile="Working on that file…")
         print(f"{news}, in {seconds:.1f} s")
         assert seconds < 10
         tab.expect_text(".badge", "717")
