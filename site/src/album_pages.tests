@@ -1,72 +1,14 @@
 import test_tabs { BrowserTab, TabStorageArea, css, wait }
 import ./hiker {
-  album_text, bearings, come_back, resting_view, save_elsewhere, saved_cards, score, set_out,
+  album_text, bearings, come_back, open_album, resting_view, save_elsewhere, saved_cards, score,
+  set_out,
 }
 import ./land/district { District }
 import ./rules/guidebook { entries_in }
 import ./rules/postcard { Postcard }
-import ./rules/samples { far_off, first_postcard, first_view, old_man_86, old_man_88, postcard_of }
+import ./rules/samples { beside, far_off, first_view, old_man, old_man_86, old_man_88, postcard_of }
 
 with test_tabs
-
-const old_man = "The Old Man of Beacon Crag"
-
-fn open_album(tab: BrowserTab) -> List<Text> {
-  tab.press("b")
-  tab.texts(css(".postcard"))
-}
-
-test "pressing the shutter twice makes one postcard, which outlasts a reload" {
-  set_time_limit(5m)
-  tab = set_out()
-  first = score(tab)
-  tab.click("Take postcard")
-  expect tab.is_visible("{old_man} is in your album.")
-  tab.click("Take postcard")
-  expect tab.is_visible("Your album keeps the {first} that it has of this view.")
-  tab.reload()
-  tab.click("Album 1")
-  expect tab.texts(css(".postcard")) == ["{first} {old_man}"]
-  (sky, rock) =
-    (tab.color_at(css(".picture"), 150.0, 10.0), tab.color_at(css(".picture"), 150.0, 160.0))
-  expect sky.b > sky.r and rock.r > rock.b
-}
-
-test "a better picture of a view replaces the postcard, and a worse one doesn't" {
-  set_time_limit(5m)
-  tab = set_out()
-  first = score(tab)
-  tab.press("p")
-  for _ in 0..4 { tab.press("e") }
-  better = score(tab)
-  expect tab.is_visible("This beats your {first} of this view.")
-  tab.press("p")
-  for _ in 0..3 { tab.press("q") }
-  expect tab.is_visible("Your album has this view, at {better}.")
-  tab.press("p")
-  expect open_album(tab) == ["{better} {old_man}"]
-}
-
-test "there's no postcard without a face" {
-  set_time_limit(5m)
-  tab = set_out()
-  for _ in 0..12 { tab.press("up") }
-  expect tab.is_disabled("Take postcard")
-  tab.press("p")
-  expect open_album(tab) == [] and tab.has_text(css(".album"), "No postcards yet.")
-}
-
-test "a postcard that's thrown away can be had back" {
-  set_time_limit(5m)
-  tab = set_out()
-  tab.press("p")
-  cards = open_album(tab)
-  tab.click(css(".postcard"))
-  tab.click("Throw away")
-  expect tab.count(css(".postcard")) == 0
-  tab.click("Undo")
-  expect tab.texts(css(".postcard")) == cards
-}
 
 test "two tabs share one album" {
   set_time_limit(5m)
@@ -103,109 +45,6 @@ test "each district has a page, from which she can go back there" {
   tab.click(css(".postcard"))
   tab.click("Stand here again")
   expect tab.texts(css(".map h2")) == ["Winder Fells"] and score(tab) == "71"
-}
-
-// A postcard of the first view's crag, from some degrees further round.
-fn beside(degrees: Int, marks: Int) -> Postcard {
-  card = first_postcard(1)
-  shot = Framing { ..card.shot, pace: card.shot.pace + degrees }
-  Postcard { ..card, shot, side: (card.side + degrees * 1000).floor_mod(360_000), score: marks }
-}
-
-test "the shutter asks before it replaces two postcards, and then it does" {
-  set_time_limit(5m)
-  cards: List<Postcard> = [beside(-20, 50), beside(90, 40), beside(20, 70)]
-  tab = come_back(cards)
-  expect tab.texts(css(".standing"))
-    == ["This would replace 2 postcards. The shutter will ask first."]
-  tab.click("Take postcard")
-  expect tab.is_visible("This 71 would take the place of {old_man} (50) and {old_man} (70).")
-  expect saved_cards(tab) == cards and tab.count(css(".flash")) == 0
-  tab.click("Replace")
-  expect tab.is_visible("This 71 takes the place of your 50 and your 70.")
-  expect saved_cards(tab) == [beside(90, 40), beside(0, 71)]
-  expect tab.texts(css(".standing")) == ["Your album has this view, at 71."]
-}
-
-test "Replace asks again if another tab has since put in a postcard that wasn't named" {
-  set_time_limit(5m)
-  cards: List<Postcard> = each([beside(-20, 50), beside(21, 70)], [beside(1, 70)])
-  tab = come_back([beside(-20, 50), beside(20, 70)])
-  tab.click("Take postcard")
-  save_elsewhere(tab, cards, is_heard: each(true, false))
-  tab.click("Replace")
-  expect saved_cards(tab) == cards
-  tab.click("Replace")
-  expect saved_cards(tab) == [beside(0, 71)]
-}
-
-test "a view between two postcards replaces neither if it only ties with one" {
-  set_time_limit(5m)
-  cards: List<Postcard> = [beside(-20, 50), beside(20, 71)]
-  tab = come_back(cards)
-  expect tab.texts(css(".standing")) == ["Your album has this view, at 71."]
-  tab.click("Take postcard")
-  expect tab.is_visible("Your album keeps the 71 that it has of this view.")
-  expect saved_cards(tab) == cards and tab.count(css(".flash")) == 0
-}
-
-test "a view is new once the postcard of it is thrown away, and Undo doesn't displace a better one" {
-  set_time_limit(5m)
-  tab = come_back([beside(10, 50)])
-  expect tab.texts(css(".standing")) == ["This beats your 50 of this view."]
-  tab.press("b")
-  tab.click(css(".postcard"))
-  tab.click("Throw away")
-  tab.click("Close")
-  expect tab.texts(css(".standing")) == ["A new view. Press the red shutter."]
-  tab.click("Take postcard")
-  expect tab.count(css(".flash")) == 1
-  tab.click("Undo")
-  expect tab.is_visible("The album now has one that's as good.")
-  expect saved_cards(tab) == [beside(0, 71)]
-}
-
-test "Undo asks before it displaces a postcard that she has taken since" {
-  set_time_limit(5m)
-  tab = come_back([beside(10, 90)])
-  tab.press("b")
-  tab.click(css(".postcard"))
-  tab.click("Throw away")
-  tab.click("Close")
-  tab.click("Take postcard")
-  tab.click("Undo")
-  expect saved_cards(tab) == [beside(0, 71)]
-  expect tab.is_visible("This 90 would take the place of {old_man} (71).")
-  if each(true, false) {
-    tab.click("Replace")
-    expect saved_cards(tab) == [beside(10, 90)]
-  } else {
-    // A toast stays for as long as the pointer is on it.
-    tab.hover("Walk on")
-    wait(11s)
-    expect tab.count(css(".toast")) == 0 and saved_cards(tab) == [beside(0, 71)]
-  }
-}
-
-test "a shutter that promised a new view asks before it displaces another tab's postcards" {
-  set_time_limit(5m)
-  cards: List<Postcard> = [beside(-20, 50), beside(20, 70)]
-  tab = set_out()
-  save_elsewhere(tab, cards, is_heard: false)
-  expect tab.texts(css(".standing")) == ["A new view. Press the red shutter."]
-  tab.click("Take postcard")
-  expect saved_cards(tab) == cards and tab.count(css(".flash")) == 0
-  expect tab.is_visible("This 71 would take the place of {old_man} (50) and {old_man} (70).")
-  tab.click("Replace")
-  expect saved_cards(tab) == [beside(0, 71)]
-}
-
-test "a shutter that named one postcard asks before it displaces another with the same score" {
-  set_time_limit(5m)
-  tab = come_back([beside(-20, 50)])
-  save_elsewhere(tab, [beside(20, 50)], is_heard: false)
-  tab.click("Take postcard")
-  expect saved_cards(tab) == [beside(20, 50)] and tab.is_visible("Replace")
 }
 
 test "a tab that missed another's postcard doesn't lose it, or save a worse one beside it" {

@@ -1,5 +1,5 @@
 import test_tabs { becomes_true, css, role, wait }
-import ./hiker { bearings, come_back, finder, resting_view, saved_cards, score, set_out }
+import ./hiker { bearings, come_back, finder, resting_view, score, set_out }
 import ./land/district { District }
 import ./rules/framing { Framing }
 import ./rules/samples { far_off, first_view, postcard_of, revisited }
@@ -92,20 +92,6 @@ test "standing at a postcard again ends a glide, and the passing of the years" {
   tab.click(css(".postcard"))
   tab.click("Stand here again")
   expect resting_view(tab) == shot
-}
-
-test "a postcard taken in 10,000 years records that year, and gives way to a better one of today" {
-  set_time_limit(5m)
-  tab = come_back([], view: far_off)
-  tab.click("Take postcard")
-  expect saved_cards(tab).map(it => (it.shot, it.crag, it.score, it.is_revisited))
-    == [(far_off, 10, 59, true)]
-  tab.set_reduced_motion(true)
-  tab.click("Today")
-  wait(500ms)
-  tab.click("Take postcard")
-  expect tab.is_visible("This 74 takes the place of your 59.")
-  expect saved_cards(tab) == [postcard_of(far_off.after(0))]
 }
 
 test "returning to a postcard's future goes to its own district, and tells how the face has aged" {

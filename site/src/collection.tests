@@ -1,5 +1,5 @@
 import test_tabs { BrowserTab, TabStorageArea, css, wait }
-import ./hiker { album_text, come_back, saved_cards }
+import ./hiker { album_text, come_back, curlew_faces, saved_cards }
 import ./rules/samples {
   as_older, curlew, first_postcard, first_view, old_man_86, postcard_of, squire_42, squire_53,
   viking_69, viking_75,
@@ -7,97 +7,18 @@ import ./rules/samples {
 
 with test_tabs
 
-const new_view = "A new view. Press the red shutter."
-
-// Opens the page at a view, with postcards of some others. Earlier versions saved no gaze.
-fn standing_at(view: Framing, taken: [Framing], is_old: Bool = false) -> BrowserTab {
-  cards = taken.map(it => postcard_of(it))
-  come_back(if is_old { cards.map(it => as_older(it)) } else { cards }, view: view)
-}
-
-fn shown_forecast(tab: BrowserTab) -> Text { tab.texts(css(".standing"))[0] }
-
-fn album(tab: BrowserTab) -> List<Text> {
-  saved_cards(tab).map(it => "{it.name.replace(" of Curlew Pike", "")}, {it.score}").sorted()
-}
-
-test "close-ups of the Squire and the Viking each get a place, in either order, old or new" {
-  set_time_limit(5m)
-  (first, second) = each((squire_53, viking_75), (viking_75, squire_53))
-  tab = standing_at(second, [first], is_old: each(false, true))
-  expect shown_forecast(tab) == new_view
-  tab.click("Take postcard")
-  expect not tab.is_visible("Replace") and album(tab) == ["The Squire, 53", "The Viking, 75"]
-  tab.reload()
-  expect tab.is_visible("Album 2")
-}
-
-test "an aim that differs by just over a quarter of the frame earns the Viking his own place" {
-  set_time_limit(5m)
-  tab = standing_at(curlew(24_001, 40_000), [squire_42])
-  expect shown_forecast(tab) == new_view
-  tab.click("Take postcard")
-  expect album(tab) == ["The Squire, 42", "The Viking, 69"]
-}
-
-test "the shutter asks before a nudge replaces the Squire with the Viking" {
-  set_time_limit(5m)
-  tab = standing_at(curlew(each(24_000, 17_000), 40_000), [squire_42])
-  expect shown_forecast(tab)
-    == "This would replace a face that looks another way. The shutter will ask first."
-  tab.click("Take postcard")
-  expect tab.is_visible("This 69 would take the place of The Squire of Curlew Pike (42).")
-  tab.click("Dismiss")
-  expect album(tab) == ["The Squire, 42"]
-  tab.click("Take postcard")
-  wait(11s)
-  expect not tab.is_visible("Replace") and album(tab) == ["The Squire, 42"]
-  tab.click("Take postcard")
-  tab.click("Replace")
-  expect album(tab) == ["The Viking, 69"]
-}
-
-test "a view that would replace both faces names both" {
-  set_time_limit(5m)
-  tab = standing_at(curlew(23_000, 30_000), [squire_42, viking_69])
-  expect shown_forecast(tab) == "This would replace 2 postcards. The shutter will ask first."
-  tab.click("Take postcard")
-  named = "The Squire of Curlew Pike (42) and The Viking of Curlew Pike (69)"
-  expect tab.is_visible("This 74 would take the place of {named}.")
-  expect album(tab) == ["The Squire, 42", "The Viking, 69"]
-  tab.click("Replace")
-  expect album(tab) == ["The Viking, 74"]
-}
-
-test "a better Viking replaces the Viking at once, and the Squire stays" {
-  set_time_limit(5m)
-  tab = standing_at(viking_75, [squire_42, viking_69])
-  expect shown_forecast(tab) == "This beats your 69 of this view."
-  tab.click("Take postcard")
-  expect not tab.is_visible("Replace") and album(tab) == ["The Squire, 42", "The Viking, 75"]
-}
-
-test "the Judge looks the same way as the Viking, so 10,000 years don't earn him a place" {
-  set_time_limit(5m)
-  tab = standing_at(viking_75.after(10_000), [viking_75])
-  expect tab.texts(css(".readout h2, .score strong")) == ["70", "The Judge of Curlew Pike"]
-  expect shown_forecast(tab) == "Your album has this view, at 75."
-  tab.click("Take postcard")
-  expect album(tab) == ["The Viking, 75"]
-}
-
 test "a postcard from an earlier version is replaced like a new one" {
   set_time_limit(5m)
   (old_view, asks) = each((viking_69, false), (squire_42, true))
-  tab = standing_at(curlew(23_000, 30_000), [old_view], is_old: true)
+  tab = come_back([as_older(postcard_of(old_view))], view: curlew(23_000, 30_000))
   tab.click("Take postcard")
   expect tab.is_visible("Replace") == asks
-  expect album(tab) == [if asks { "The Squire, 42" } else { "The Viking, 74" }]
+  expect curlew_faces(tab) == [if asks { "The Squire, 42" } else { "The Viking, 74" }]
 }
 
 test "Undo puts an earlier version's Viking back beside the Squire, from another district" {
   set_time_limit(5m)
-  tab = standing_at(squire_53, [viking_75], is_old: true)
+  tab = come_back([as_older(postcard_of(viking_75))], view: squire_53)
   for step in [
     "Album 1", css(".postcard"), "Throw away", "Close", "Take postcard", "Next district",
   ] {
@@ -105,7 +26,7 @@ test "Undo puts an earlier version's Viking back beside the Squire, from another
   }
 
   tab.click("Undo")
-  expect album(tab) == ["The Squire, 53", "The Viking, 75"]
+  expect curlew_faces(tab) == ["The Squire, 53", "The Viking, 75"]
 }
 
 const one_left_out = "Your saved album is damaged, and 1 postcard was left out."

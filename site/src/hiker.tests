@@ -84,3 +84,14 @@ pub fn state_on_map(tab: BrowserTab, crag: Str) -> Text? {
 pub fn show_me(tab: BrowserTab, crag: Str) {
   for step in ["Guidebook", "Show me {crag}"] { tab.press_in(step, "enter") }
 }
+
+// Gives the score and the name of each postcard on the page that it opens at.
+pub fn open_album(tab: BrowserTab) -> List<Text> {
+  tab.press("b")
+  tab.texts(css(".postcard"))
+}
+
+// The saved postcards of Curlew Pike, as in "The Squire, 42".
+pub fn curlew_faces(tab: BrowserTab) -> List<Text> {
+  saved_cards(tab).map(it => "{it.name.replace(" of Curlew Pike", "")}, {it.score}").sorted()
+}

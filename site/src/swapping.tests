@@ -328,7 +328,7 @@ test "a worse postcard of one of her views isn't added, and she isn't asked" {
   expect question(tab) == [] and saved_cards(tab) == [postcard_of(old_man_86)]
 }
 
-test "Replace asks again if another tab has since put in a postcard that wasn't named" {
+test "a file's Replace asks again if another tab has since put in a postcard that wasn't named" {
   set_time_limit(5m)
   nudged = postcard_of(first_view(1).turned(0.01, 0.0))
   tab = come_back([first_postcard(1)])

@@ -59,3 +59,12 @@ pub const squire_42 = curlew(14_000, 40_000)
 pub const squire_53 = curlew(14_000, 18_000, tilt: 14_000)
 pub const viking_69 = curlew(38_000, 40_000)
 pub const viking_75 = curlew(26_000, 26_000)
+
+pub const old_man = "The Old Man of Beacon Crag"
+
+// A postcard of the first view's crag, from some degrees further round.
+pub fn beside(degrees: Int, marks: Int) -> Postcard {
+  card = first_postcard(1)
+  shot = Framing { ..card.shot, pace: card.shot.pace + degrees }
+  Postcard { ..card, shot, side: (card.side + degrees * 1000).floor_mod(360_000), score: marks }
+}
