@@ -1,8 +1,9 @@
 // Helpers for the page's tests.
 import json
-import test_tabs { BrowserTab, TestColor, css, open_blank_tab, open_tab, wait }
+import test_tabs { BrowserTab, TabStorageArea, TestColor, css, open_blank_tab, open_tab, wait }
 import vectors { Vec2, vec2 }
 import ./rules/album { Album }
+import ./rules/album_file { text_of }
 import ./rules/framing { Framing }
 import ./rules/lens { Point }
 import ./rules/postcard { Postcard }
@@ -94,4 +95,50 @@ pub fn open_album(tab: BrowserTab) -> List<Text> {
 // The saved postcards of Curlew Pike, as in "The Squire, 42".
 pub fn curlew_faces(tab: BrowserTab) -> List<Text> {
   saved_cards(tab).map(it => "{it.name.replace(" of Curlew Pike", "")}, {it.score}").sorted()
+}
+
+// Takes down each message, and gives its words.
+pub fn messages(tab: BrowserTab) -> List<Text> {
+  words = tab.texts(css(".toast")).map(it => it.replace(" ×", ""))
+  for _ in words {
+    tab.press_in(css(".toast:first-of-type [aria-label=Dismiss]"), "enter")
+  }
+
+  words
+}
+
+pub fn file_of(cards: [Postcard]) -> Text { text_of(Album.best_of(cards)) }
+
+// The album has to be open.
+pub fn start_file(tab: BrowserTab, contents: [u8], name: Str = "album.txt") {
+  tab.add_file(name, "text/plain", contents)
+  tab.type(css("input[type=file]"), name)
+}
+
+// Waits for the file's question or its count. A test's worker takes 10 ms.
+pub fn choose_file(tab: BrowserTab, contents: [u8]) {
+  start_file(tab, contents)
+  wait(100ms)
+}
+
+pub fn add_from_file(tab: BrowserTab, contents: [u8]) -> List<Text> {
+  choose_file(tab, contents)
+  messages(tab)
+}
+
+pub fn question(tab: BrowserTab) -> List<Text> { tab.texts(css(".confirm h2, .confirm p")) }
+
+// The rest is a worker's job too.
+pub fn replace_hers(tab: BrowserTab) {
+  tab.click("Replace")
+  wait(100ms)
+}
+
+// Opens the page with this text in place of an album.
+pub fn come_back_to_text(text: Str, view: Framing, area: TabStorageArea = :unsent) -> BrowserTab {
+  tab = come_back([], view: view)
+  tab.store(:unsent, "album", none)
+  tab.store(area, "album", text, is_heard: false)
+  tab.reload()
+  tab
 }

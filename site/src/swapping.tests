@@ -1,70 +1,17 @@
-import test_tabs { BrowserTab, css, open_blank_tab, wait }
+import test_tabs { css, open_blank_tab, wait }
 import ./hiker {
-  bearings, come_back, resting_view, save_elsewhere, saved_cards, set_out, show_me, tally,
+  add_from_file, bearings, choose_file, come_back, file_of, messages, question, replace_hers,
+  resting_view, save_elsewhere, saved_cards, set_out, start_file, tally,
 }
 import ./land/district { District }
 import ./rules/camera { sight }
 import ./rules/guidebook { entries_in }
 import ./rules/samples {
   as_older, authors_view, first_postcard, first_view, kestrel_pike_59, old_man_86, old_man_88,
-  postcard_of, raven_rigg_83, revisited, squire_53, viking_75, witch_93,
+  postcard_of, raven_rigg_83, revisited, the_file, the_three, witch_93,
 }
 
 with test_tabs
-
-const the_three: List<Postcard> = [
-  postcard_of(witch_93),
-  revisited(postcard_of(old_man_86)),
-  postcard_of(raven_rigg_83),
-]
-
-// Written out in full, since files that people have saved must go on being read.
-const the_file = """
-  \{
-    "format": "Faces in the Cliffs album",
-    "postcards": [
-      \{
-        "name": "The Sleeping Witch of Hob Edge",
-        "score": 93,
-        "shot": \{
-          "district": 1,
-          "years": 0,
-          "pace": 960,
-          "pan": 76351,
-          "tilt": 4071,
-          "field": 16163
-        },
-        "is_revisited": false
-      },
-      \{
-        "name": "The Old Man of Beacon Crag",
-        "score": 86,
-        "shot": \{
-          "district": 1,
-          "years": 0,
-          "pace": 222,
-          "pan": 178731,
-          "tilt": 18983,
-          "field": 31053
-        },
-        "is_revisited": true
-      },
-      \{
-        "name": "The Sleeping Viking of Raven Rigg",
-        "score": 83,
-        "shot": \{
-          "district": 13,
-          "years": 10000,
-          "pace": 600,
-          "pan": 195382,
-          "tilt": 2598,
-          "field": 10298
-        },
-        "is_revisited": true
-      }
-    ]
-  }
-  """
 
 test "Save album downloads one text file, with the postcards of every district" {
   set_time_limit(5m)
@@ -84,33 +31,6 @@ test "Save album is disabled just while the album is empty" {
   expect tab.is_enabled("Save album")
   for step in [css(".postcard"), "Throw away"] { tab.click(step) }
   expect tab.is_disabled("Save album")
-}
-
-// The album has to be open.
-fn start_file(tab: BrowserTab, contents: [u8], name: Str = "album.txt") {
-  tab.add_file(name, "text/plain", contents)
-  tab.type(css("input[type=file]"), name)
-}
-
-// Waits for the file's question or its count. A test's worker takes 10 ms.
-fn choose_file(tab: BrowserTab, contents: [u8]) {
-  start_file(tab, contents)
-  wait(100ms)
-}
-
-// Takes down each message, and gives its words.
-fn messages(tab: BrowserTab) -> List<Text> {
-  words = tab.texts(css(".toast")).map(it => it.replace(" ×", ""))
-  for _ in words {
-    tab.press_in(css(".toast:first-of-type [aria-label=Dismiss]"), "enter")
-  }
-
-  words
-}
-
-fn add_from_file(tab: BrowserTab, contents: [u8]) -> List<Text> {
-  choose_file(tab, contents)
-  messages(tab)
 }
 
 test "a phone's new browser gets the file's postcards, like any that she took, and only once" {
@@ -179,72 +99,6 @@ test "a picture, an empty file and half of an album's are refused, and change no
   }
 }
 
-test "a postcard that the browser had no room for reaches another browser" {
-  set_time_limit(5m)
-  tab = set_out()
-  tab.set_storage_full(true)
-  show_me(tab, "Fox Scar")
-  for step in ["Take postcard", "Album 1", "Save album"] { tab.press_in(step, "enter") }
-  other = come_back([], browser: "other")
-  other.press("b")
-  expect saved_cards(tab) == []
-    and add_from_file(other, tab.downloads()[0].body) == ["1 postcard added"]
-  expect other.texts(css(".postcard")) == ["78 The Sleeping Viking of Fox Scar"]
-  other.click("Close")
-  expect tally(other) == "1 of 9 matched"
-}
-
-test "postcards that can't be saved aren't called safe, and are saved once there's room" {
-  set_time_limit(5m)
-  tab = set_out()
-  tab.set_storage_full(true)
-  tab.press("b")
-  expect add_from_file(tab, the_file) == [
-    "3 postcards added",
-    "Your album isn't saved yet, and its changes will be lost if you leave.",
-  ]
-  expect add_from_file(tab, the_file) == ["0 postcards added, 3 not added"]
-    and saved_cards(tab) == []
-  tab.set_storage_full(false)
-  wait(5s)
-  expect saved_cards(tab) == the_three
-}
-
-test "a tab that had no room tells what it lost to another's save, and then goes on saving" {
-  set_time_limit(5m)
-  (a, b) = (come_back([postcard_of(witch_93), postcard_of(old_man_86)]), set_out())
-  a.set_storage_full(true)
-  show_me(a, "Fox Scar")
-  a.press_in("Take postcard", "enter")
-  expect messages(a)
-    == ["The Sleeping Viking of Fox Scar isn't saved yet, and will be lost if you leave."]
-  for step in ["Album 2", "The Sleeping Witch of Hob Edge, 93", "Throw away", "Close"] {
-    b.press_in(step, "enter")
-  }
-
-  a.set_storage_full(false)
-  show_me(b, "Jackdaw Crag")
-  b.press_in("Take postcard", "enter")
-  wait(10s)
-  bishop = postcard_of(authors_view(1, "Jackdaw Crag"))
-  a.press("b")
-  a.press_in("Save album", "enter")
-  expect a.downloads().map(it => it.text()) == [file_of([postcard_of(old_man_86), bishop])]
-  expect messages(a)
-    == ["Another tab saved first, so The Sleeping Viking of Fox Scar (78) was lost."]
-  expect not a.is_visible("Your changes couldn't be saved on this device.")
-
-  expect add_from_file(a, file_of([postcard_of(raven_rigg_83)])) == ["1 postcard added"]
-  a.click("Close")
-  show_me(a, "Ling Edge")
-  a.press_in("Take postcard", "enter")
-  ling_edge = postcard_of(authors_view(1, "Ling Edge"))
-  expect messages(a) == ["{ling_edge.name} is in your album."] and b.is_visible("Album 4")
-  a.reload()
-  expect a.is_visible("Album 4")
-    and saved_cards(a) == [postcard_of(old_man_86), bishop, postcard_of(raven_rigg_83), ling_edge]
-}
-
 test "the page says that it's working until it's done, even if she closes the album" {
   set_time_limit(5m)
   tab = set_out()
@@ -264,29 +118,6 @@ test "a file is added to the newest album, though this tab missed another's post
   expect add_from_file(tab, the_file) == ["2 postcards added, 1 not added"]
     and saved_cards(tab) == the_three
 }
-
-test "a file that adds nothing leaves a damaged album, and the news of it, as they are" {
-  set_time_limit(5m)
-  tab = come_back(the_three)
-  damaged = (tab.stored(:unsent, "album") else panic("no album")).replace("[", "[null,")
-  tab.store(:unsent, "album", damaged)
-  tab.press("b")
-  expect add_from_file(tab, the_file) == [
-    "0 postcards added, 3 not added",
-    "Your saved album is damaged, and 1 postcard was left out. OK F8",
-  ]
-  expect tab.stored(:unsent, "album") == damaged
-}
-
-fn file_of(cards: [Postcard]) -> Text { text_of(Album.best_of(cards)) }
-
-// The rest is a worker's job too.
-fn replace_hers(tab: BrowserTab) {
-  tab.click("Replace")
-  wait(100ms)
-}
-
-fn question(tab: BrowserTab) -> List<Text> { tab.texts(css(".confirm h2, .confirm p")) }
 
 test "she's asked before a better postcard replaces hers, and nothing changes until she answers" {
   set_time_limit(5m)
@@ -392,16 +223,6 @@ test "a file's question ends a walk, though its key is still held" {
   tab.click("Keep mine")
   wait(1s)
   expect bearings(tab) == stop and messages(tab) == ["0 postcards added, 1 not added"]
-}
-
-test "a file's Viking gets his own place beside an earlier version's Squire" {
-  set_time_limit(5m)
-  squire = postcard_of(squire_53)
-  viking = postcard_of(viking_75)
-  tab = come_back([as_older(squire)], view: first_view(2))
-  tab.press("b")
-  expect add_from_file(tab, file_of([viking])) == ["1 postcard added"]
-    and saved_cards(tab) == [squire, viking]
 }
 
 test "two tabs that add the file at once get one of each postcard" {

@@ -1,10 +1,8 @@
 import test_tabs { css, wait }
-import ./hiker {
-  album_text, bearings, come_back, resting_view, score, set_out, state_on_map, tally,
-}
+import ./hiker { bearings, come_back, resting_view, score, set_out, state_on_map, tally }
 import ./land/district { District }
 import ./rules/postcard { Postcard }
-import ./rules/samples { as_older, authors_view, far_off, first_view, postcard_of }
+import ./rules/samples { authors_view, far_off, first_view, postcard_of }
 
 with test_tabs
 
@@ -54,17 +52,6 @@ test "each state of a crag has a shape of its own" {
   shapes =
     crags.map(it => tab.attribute(css("[aria-label='Walk to {it}'] path:first-of-type"), "d"))
   expect Set.of(shapes).size == 4 and tally(tab) == "2 of 9 matched"
-}
-
-test "a postcard from an earlier version counts, and so does one that's salvaged" {
-  set_time_limit(5m)
-  cards = ["Hob Edge", "Fox Scar"].map(it => as_older(postcard_of(authors_view(1, it))))
-  whole = album_text(cards)
-  tab = set_out()
-  tab.store(:local, "album", whole)
-  expect tally(tab) == "2 of 9 matched"
-  tab.store(:unsent, "album", whole.replace("\"score\":78", "\"score\":178"))
-  expect tally(tab) == "1 of 9 matched" and state_on_map(tab, "Fox Scar") == "Open"
 }
 
 test "leaving for another district ends a walk to a crag" {

@@ -68,3 +68,58 @@ pub fn beside(degrees: Int, marks: Int) -> Postcard {
   shot = Framing { ..card.shot, pace: card.shot.pace + degrees }
   Postcard { ..card, shot, side: (card.side + degrees * 1000).floor_mod(360_000), score: marks }
 }
+
+pub const the_three: List<Postcard> = [
+  postcard_of(witch_93),
+  revisited(postcard_of(old_man_86)),
+  postcard_of(raven_rigg_83),
+]
+
+// Their album's file. It's written out in full, since files that people have saved must go on
+// being read.
+pub const the_file = """
+  \{
+    "format": "Faces in the Cliffs album",
+    "postcards": [
+      \{
+        "name": "The Sleeping Witch of Hob Edge",
+        "score": 93,
+        "shot": \{
+          "district": 1,
+          "years": 0,
+          "pace": 960,
+          "pan": 76351,
+          "tilt": 4071,
+          "field": 16163
+        },
+        "is_revisited": false
+      },
+      \{
+        "name": "The Old Man of Beacon Crag",
+        "score": 86,
+        "shot": \{
+          "district": 1,
+          "years": 0,
+          "pace": 222,
+          "pan": 178731,
+          "tilt": 18983,
+          "field": 31053
+        },
+        "is_revisited": true
+      },
+      \{
+        "name": "The Sleeping Viking of Raven Rigg",
+        "score": 83,
+        "shot": \{
+          "district": 13,
+          "years": 10000,
+          "pace": 600,
+          "pan": 195382,
+          "tilt": 2598,
+          "field": 10298
+        },
+        "is_revisited": true
+      }
+    ]
+  }
+  """
