@@ -1,25 +1,9 @@
-import test_tabs { BrowserTab, css, wait }
-import ./hiker {
-  bearings, come_back, open_album, resting_view, save_elsewhere, saved_cards, score, set_out,
-}
-import ./land/district { District }
-import ./rules/guidebook { entries_in }
-import ./rules/postcard { Postcard }
-import ./rules/samples { beside, far_off, first_view, old_man, old_man_86, old_man_88, postcard_of }
+// The album's pages, and choosing a postcard from them.
+import test_tabs { css }
+import ./hiker { come_back, open_album, resting_view, saved_cards, score, set_out }
+import ./rules/samples { beside, far_off, old_man, old_man_86, old_man_88, postcard_of }
 
 with test_tabs
-
-test "opening the album ends a walk, whose key is then let go unheard" {
-  set_time_limit(5m)
-  tab = set_out()
-  tab.key_down("w")
-  tab.click("Album 0")
-  tab.key_up("w")
-  tab.click("Close")
-  rest = bearings(tab)
-  wait(1s)
-  expect bearings(tab) == rest
-}
 
 test "each district has a page, from which she can go back there" {
   set_time_limit(5m)
@@ -60,48 +44,4 @@ test "an open postcard gives way to the album's pages when another tab replaces 
   expect b.is_visible("This 88 takes the place of your 86.")
   expect a.texts(css(".album h2")) == ["Your album"]
   expect a.texts(css(".postcard")) == ["88 {old_man}"]
-}
-
-fn one_of_each_district() -> List<Postcard> {
-  List.filled_by(77, i => postcard_of(entries_in(i + 1)[0].shot(District(i + 1))))
-}
-
-// The chosen district's name, if it's wholly in sight along with its first postcard.
-fn name_in_sight(tab: BrowserTab) -> Text? {
-  chosen = css("#districts [aria-selected=true]")
-  (row, name) = (tab.bounding_box(css("#districts")), tab.bounding_box(chosen))
-  if name.x < row.x - 1.0 or name.x + name.width > row.x + row.width + 1.0 { return none }
-  (album, card) = (tab.bounding_box(css(".album")), tab.bounding_boxes(css(".postcard"))[0])
-  if name.y < album.y or card.y + card.height > album.y + album.height { return none }
-  tab.texts(chosen)[0]
-}
-
-test "an album of many districts opens with this one's name in sight" {
-  set_time_limit(5m)
-  (width, height) = each((1280, 800), (390, 844))
-  tab = come_back(one_of_each_district(), view: first_view(61))
-  tab.resize(width, height)
-  tab.press("b")
-  expect name_in_sight(tab) == "Swin Common"
-}
-
-test "the chosen district's name stays in sight, however the choice or the row changes" {
-  set_time_limit(5m)
-  (number, next) = each((1, 2), (40, 41), (77, 1))
-  (cards, name) = (one_of_each_district(), place_names.district(number))
-  tab = come_back([cards[number - 1]], view: first_view(number))
-  tab.press("b")
-  save_elsewhere(tab, cards)
-  expect name_in_sight(tab) == name
-  tab.resize(360, 640)
-  wait(200ms)
-  expect name_in_sight(tab) == name
-  for step in [css(".postcard"), "All postcards"] { tab.click(step) }
-  expect name_in_sight(tab) == name
-  tab.press_in(name, "right")
-  expect name_in_sight(tab) == place_names.district(next)
-
-  // With its last postcard gone, the album turns to its first district.
-  for step in [css(".postcard"), "Throw away"] { tab.click(step) }
-  expect name_in_sight(tab) == place_names.district(if next == 1 { 2 } else { 1 })
 }

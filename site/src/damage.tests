@@ -115,7 +115,7 @@ test "a shutter that changes nothing leaves a damaged album, and the news of it,
 
 test "a file that adds nothing leaves a damaged album, and the news of it, as they are" {
   set_time_limit(5m)
-  tab = come_back(the_three)
+  tab = come_back(the_three())
   damaged = (tab.stored(:unsent, "album") else panic("no album")).replace("[", "[null,")
   tab.store(:unsent, "album", damaged)
   tab.press("b")

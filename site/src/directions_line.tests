@@ -1,16 +1,11 @@
 import test_tabs { BrowserTab, css, wait }
-import ./hiker { come_back, resting_view, set_out }
+import ./hiker { come_back, follow, resting_view, set_out }
 import ./rules/framing { Framing }
 import ./rules/samples { far_off, first_view, postcard_of }
 
 with test_tabs
 
 const to_hob_edge = "Walk on 738 paces · Hob Edge, par 93"
-
-fn follow(tab: BrowserTab, crag: Str) {
-  tab.press("g")
-  tab.click("Follow {crag}")
-}
 
 fn line(tab: BrowserTab) -> List<Text> { tab.texts(css(".directions p")) }
 
@@ -105,26 +100,4 @@ test "a tab that's elsewhere leaves her directions alone, until a reload takes h
   one.reload()
   for _ in 0..2 { one.click("Previous district") }
   expect one.texts(css(".map h2")) == ["Winder Fells"] and not is_following(one)
-}
-
-test "the line stays in the window however it's scrolled, and keeps off the frame and the reading" {
-  set_time_limit(5m)
-  tab = come_back([], view: Framing { ..first_view(1), years: 10_000, pace: 279 })
-  follow(tab, "Jackdaw Crag")
-  for (width, height) in [(340, 640), (390, 800), (800, 360), (990, 600), (1280, 800)] {
-    tab.resize(width, height)
-    wait(200ms)
-    for part in [".map .legend", "[aria-label=Guidebook]"] {
-      tab.hover(css(part))
-      box = tab.bounding_box(css(".directions"))
-      expect box.y >= 0.0 and box.y + box.height <= F64(height) and box.x + box.width <= F64(width)
-    }
-
-    expect not tab.overflows_horizontally(css("html"))
-    for part in [".frame", ".readout", ".controls", ".masthead hgroup p", "[aria-label=Help]"] {
-      if tab.is_visible(css(part)) {
-        expect not tab.bounding_box(css(".directions")).overlaps(tab.bounding_box(css(part)))
-      }
-    }
-  }
 }

@@ -89,7 +89,7 @@ test "postcards that can't be saved aren't called safe, and are saved once there
     and saved_cards(tab) == []
   tab.set_storage_full(false)
   wait(5s)
-  expect saved_cards(tab) == the_three
+  expect saved_cards(tab) == the_three()
 }
 
 test "a postcard that the browser had no room for reaches another browser" {

@@ -142,3 +142,8 @@ pub fn come_back_to_text(text: Str, view: Framing, area: TabStorageArea = :unsen
   tab.reload()
   tab
 }
+
+pub fn follow(tab: BrowserTab, crag: Str) {
+  tab.press("g")
+  tab.click("Follow {crag}")
+}

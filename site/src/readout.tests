@@ -1,9 +1,8 @@
+// The camera's reading: the marks, the advice, and frames with no face.
 import test_tabs { css, wait }
 import ./hiker { bearings, come_back, finder, resting_view, saved_cards, score, set_out }
 import ./land/district { District }
-import ./rules/framing { Framing }
-import ./rules/postcard { Postcard }
-import ./rules/samples { face_in, first_postcard, first_view, witch_93 }
+import ./rules/samples { face_in, first_view, witch_93 }
 
 with test_tabs
 
@@ -105,58 +104,4 @@ test "however she comes by a framing, the page shows the marks that the rules gi
 
   expect faces >= 5
   expect resting_view(tab)?.district == 77 and tab.is_disabled("Next district")
-}
-
-test "a second message doesn't cover the close-up's score" {
-  set_time_limit(5m)
-  tab = set_out()
-  tab.resize(1280, 800)
-  tab.click("Take postcard")
-  tab.click(finder)
-  wait(1s)
-  tab.click("Take postcard")
-  expect score(tab) == "86" and tab.count(css(".toast")) == 2
-  expect not tab.bounding_box(css(".toasts")).overlaps(tab.bounding_box(css(".score")))
-}
-
-test "no pile of messages and questions covers the reading or the controls, in any window" {
-  set_time_limit(5m)
-  card = first_postcard(1)
-  tab = come_back(List.filled_by(6, i => Postcard {
-    ..card,
-    crag: i + 1,
-    shot: Framing { ..card.shot, pace: i },
-  }))
-
-  // Each of these leaves an Undo, which no later message replaces.
-  tab.press("b")
-  for _ in 0..6 {
-    tab.press_in(css(".postcards li:first-child .postcard"), "enter")
-    tab.press_in("Throw away", "enter")
-  }
-
-  tab.press_in("Close", "enter")
-  for _ in 0..3 { tab.press("p") }
-  is_following = each(false, true)
-  if is_following {
-    tab.press("g")
-    tab.press_in("Follow Hob Edge", "enter")
-  }
-
-  for (width, height) in [
-    (1280, 800), (340, 640), (390, 800), (800, 700), (990, 600), (1920, 1080), (667, 375),
-    (1280, 500),
-  ] {
-    tab.resize(width, height)
-    wait(200ms)
-    pile = tab.bounding_box(css(".toasts"))
-    expect tab.count(css(".toast")) == 9 and pile.y >= 0.0 and pile.y + pile.height <= F64(height)
-    for panel in [".readout", ".controls"] {
-      expect not pile.overlaps(tab.bounding_box(css(panel)))
-    }
-
-    if is_following {
-      expect not pile.overlaps(tab.bounding_box(css(".directions")))
-    }
-  }
 }

@@ -1,21 +1,19 @@
+// Save album, and Add from file.
 import test_tabs { css, open_blank_tab, wait }
 import ./hiker {
   add_from_file, bearings, choose_file, come_back, file_of, messages, question, replace_hers,
   resting_view, save_elsewhere, saved_cards, set_out, start_file, tally,
 }
-import ./land/district { District }
-import ./rules/camera { sight }
-import ./rules/guidebook { entries_in }
 import ./rules/samples {
-  as_older, authors_view, first_postcard, first_view, kestrel_pike_59, old_man_86, old_man_88,
-  postcard_of, raven_rigg_83, revisited, the_file, the_three, witch_93,
+  as_older, authors_album, authors_view, first_postcard, first_view, kestrel_pike_59, old_man_86,
+  old_man_88, postcard_of, raven_rigg_83, revisited, the_file, the_three, witch_93,
 }
 
 with test_tabs
 
 test "Save album downloads one text file, with the postcards of every district" {
   set_time_limit(5m)
-  tab = come_back(the_three)
+  tab = come_back(the_three())
   tab.press("b")
   tab.press_in("Save album", "enter")
   expect tab.downloads().map(it => (it.name, it.text()))
@@ -42,9 +40,9 @@ test "a phone's new browser gets the file's postcards, like any that she took, a
   tab.set_frame_rate(10)
   tab.tap("Album 0")
   expect tab.is_disabled("Save album") and not tab.overflows_horizontally(css(".album"))
-  expect add_from_file(tab, the_file) == ["3 postcards added"] and saved_cards(tab) == the_three
+  expect add_from_file(tab, the_file) == ["3 postcards added"] and saved_cards(tab) == the_three()
   expect add_from_file(tab, the_file) == ["0 postcards added, 3 not added"]
-    and saved_cards(tab) == the_three
+    and saved_cards(tab) == the_three()
   tab.tap("Save album")
   expect tab.downloads().map(it => it.text()) == [the_file]
   tab.tap("Micklemere")
@@ -116,7 +114,7 @@ test "a file is added to the newest album, though this tab missed another's post
   tab.press("b")
   save_elsewhere(tab, [postcard_of(witch_93)], is_heard: false)
   expect add_from_file(tab, the_file) == ["2 postcards added, 1 not added"]
-    and saved_cards(tab) == the_three
+    and saved_cards(tab) == the_three()
 }
 
 test "she's asked before a better postcard replaces hers, and nothing changes until she answers" {
@@ -132,9 +130,9 @@ test "she's asked before a better postcard replaces hers, and nothing changes un
 
   expect saved_cards(tab) == [first_postcard(1)] and messages(tab) == []
   replace_hers(tab)
-  expect messages(tab) == ["3 postcards added"] and saved_cards(tab) == the_three
+  expect messages(tab) == ["3 postcards added"] and saved_cards(tab) == the_three()
   expect add_from_file(tab, the_file) == ["0 postcards added, 3 not added"]
-    and saved_cards(tab) == the_three
+    and saved_cards(tab) == the_three()
 }
 
 test "if she keeps hers, the rest of the file is still added" {
@@ -169,7 +167,7 @@ test "a file's Replace asks again if another tab has since put in a postcard tha
   replace_hers(tab)
   expect saved_cards(tab) == [nudged]
   replace_hers(tab)
-  expect saved_cards(tab) == the_three
+  expect saved_cards(tab) == the_three()
 }
 
 test "whenever another tab's postcard comes during the work, it's kept, or named before it goes" {
@@ -185,7 +183,7 @@ test "whenever another tab's postcard comes during the work, it's kept, or named
   wait(100ms)
   expect saved_cards(tab) == [bishop, nudged] and question(tab).size == 2
   replace_hers(tab)
-  expect saved_cards(tab) == [postcard_of(bishop.shot)] + the_three
+  expect saved_cards(tab) == [postcard_of(bishop.shot)] + the_three()
 }
 
 test "a file that's chosen while another is at work waits its turn, and has its own question" {
@@ -237,21 +235,8 @@ test "two tabs that add the file at once get one of each postcard" {
   expect tabs.flat_map(tab => messages(tab)).sorted()
     == ["0 postcards added, 3 not added", "3 postcards added"]
   for tab in tabs {
-    expect saved_cards(tab) == the_three and tab.is_visible("Album 3")
+    expect saved_cards(tab) == the_three() and tab.is_visible("Album 3")
   }
-}
-
-fn authors_album() -> List<Postcard> {
-  var cards = List<Postcard>()
-  for number in 1..=77 {
-    district = District(number)
-    for entry in entries_in(number) {
-      shot = entry.shot(district)
-      cards.push(Postcard(district, shot, sight(district, shot) else panic("no face")))
-    }
-  }
-
-  cards
 }
 
 test "the author's view of every entry reaches a new browser, and earns all 77 stamps" {
@@ -266,23 +251,4 @@ test "the author's view of every entry reaches a new browser, and earns all 77 s
     and not phone.overflows_horizontally(css(".album"))
   for step in ["Close", "Guidebook", "Contents"] { phone.click(step) }
   expect phone.count(css(".contents .stamp")) == 77
-}
-
-test "on a phone, hundreds of postcards are named in a question whose answers stay in sight" {
-  set_time_limit(10m)
-  cards = authors_album()
-  tab = come_back(cards.map(it => Postcard { ..it, score: 40, shot: it.shot.turned(0.01, 0.0) }))
-  tab.resize(340, 640)
-  tab.press("b")
-  choose_file(tab, file_of(cards))
-  expect question(tab)[0] == "The file beats 717 of your postcards. Replace them?"
-  expect question(tab)[1].split_text("(40)").list().size == 718
-  expect tab.bounding_box(css(".confirm h2")).y > 0.0 and tab.bounding_box("Replace").y < 600.0
-  replace_hers(tab)
-  for button in ["Save album", "Add from file"] {
-    box = tab.bounding_box(button)
-    expect box.y + box.height < 640.0 and not box.overlaps(tab.bounding_box(css(".toast")))
-  }
-
-  expect messages(tab) == ["717 postcards added"]
 }

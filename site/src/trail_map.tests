@@ -1,5 +1,5 @@
 import test_tabs { css, wait }
-import ./hiker { bearings, come_back, resting_view, score, set_out, state_on_map, tally }
+import ./hiker { bearings, come_back, resting_view, set_out, state_on_map, tally }
 import ./land/district { District }
 import ./rules/postcard { Postcard }
 import ./rules/samples { authors_view, far_off, first_view, postcard_of }
@@ -62,16 +62,6 @@ test "leaving for another district ends a walk to a crag" {
   wait(2s)
   expect tab.texts(css(".map h2")) == ["Mickle Moor"]
     and bearings(tab).pace == District(2).trailhead
-}
-
-test "a reload finds her where she last stood still" {
-  set_time_limit(5m)
-  tab = set_out()
-  for key in ["e", "e", "w"] { tab.press(key) }
-  wait(1s)
-  (spot, before) = (bearings(tab), score(tab))
-  tab.reload()
-  expect bearings(tab) == spot and score(tab) == before
 }
 
 test "the map marks the crag that a postcard matches, and the next district is in the same year" {

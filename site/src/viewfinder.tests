@@ -1,5 +1,6 @@
+// Aiming the camera, and what's painted in the viewfinder.
 import test_tabs { TestColor, css, wait }
-import ./hiker { come_back, painted, pixel_at, set_out }
+import ./hiker { Bearings, bearings, come_back, finder, painted, pixel_at, set_out }
 import ./land/district { District }
 import ./rules/framing { Framing }
 import ./rules/lens { Point }
@@ -7,6 +8,61 @@ import ./rules/rays { solids_at }
 import ./rules/samples { face_in, far_off, old_man_86 }
 
 with test_tabs
+
+test "the page paints sky, rock and grass, and paints again when the camera turns" {
+  set_time_limit(5m)
+  tab = set_out()
+  canvas = css("#landscape")
+  (sky, grass) = (tab.color_at(canvas, 640.0, 5.0), tab.color_at(canvas, 640.0, 640.0))
+  rock = painted(tab, Point.zero())
+  expect sky.b > sky.r and grass.g > grass.b and rock.r > rock.g
+  for _ in 0..12 { tab.press("up") }
+  overhead = painted(tab, Point.zero())
+  expect overhead.b > overhead.r
+}
+
+test "dragging a quarter of the frame turns by a quarter of sixty degrees" {
+  set_time_limit(5m)
+  tab = set_out()
+  start = bearings(tab)
+  (from, to) = (pixel_at(vec2(0.0, -0.125)), pixel_at(vec2(-0.25, 0.125)))
+  tab.point_at(finder, from.x, from.y)
+  tab.pointer_down()
+  tab.point_at(finder, to.x, to.y)
+  tab.pointer_up()
+  tab.point_at(finder, 700.0, 200.0)
+  wait(1s)
+  expect bearings(tab) == Bearings { ..start, pan: (start.pan + 15) % 360, tilt: start.tilt + 15 }
+}
+
+test "the buttons, the keys, the wheel and a pinch all zoom" {
+  set_time_limit(5m)
+  tab = set_out()
+  expect tab.is_disabled("Zoom out")
+  tab.click("Zoom in")
+  tab.press("e")
+  expect bearings(tab).zoom == "1.4×"
+  tab.press("q")
+  expect bearings(tab).zoom == "1.2×"
+  tab.scroll_by(finder, 0.0, 500.0)
+  expect bearings(tab).zoom == "1.0×"
+  tab.finger_down(finder, 600.0, 400.0)
+  tab.finger_down(finder, 700.0, 400.0, finger: 2)
+  tab.finger_move(finder, 800.0, 400.0, finger: 2)
+  expect bearings(tab).zoom == "2.0×"
+}
+
+test "a click on a crag zooms in on it, unless a key takes over" {
+  set_time_limit(5m)
+  tab = set_out()
+  tab.click(finder)
+  tab.press("left")
+  wait(1s)
+  expect bearings(tab).zoom == "1.0×"
+  tab.click(finder)
+  wait(1s)
+  expect bearings(tab).zoom > "1.5×"
+}
 
 test "the pencil marks each feature where the painted rock meets the sky, until it's put away" {
   set_time_limit(5m)

@@ -69,11 +69,9 @@ pub fn beside(degrees: Int, marks: Int) -> Postcard {
   Postcard { ..card, shot, side: (card.side + degrees * 1000).floor_mod(360_000), score: marks }
 }
 
-pub const the_three: List<Postcard> = [
-  postcard_of(witch_93),
-  revisited(postcard_of(old_man_86)),
-  postcard_of(raven_rigg_83),
-]
+pub fn the_three() -> List<Postcard> {
+  [postcard_of(witch_93), revisited(postcard_of(old_man_86)), postcard_of(raven_rigg_83)]
+}
 
 // Their album's file. It's written out in full, since files that people have saved must go on
 // being read.
@@ -123,3 +121,17 @@ pub const the_file = """
     ]
   }
   """
+
+// The author's view of every entry. Unlike `postcard_of`, this builds each district just once.
+pub fn authors_album() -> List<Postcard> {
+  var cards = List<Postcard>()
+  for number in 1..=77 {
+    district = District(number)
+    for entry in entries_in(number) {
+      shot = entry.shot(district)
+      cards.push(Postcard(district, shot, sight(district, shot) else panic("no face")))
+    }
+  }
+
+  cards
+}
