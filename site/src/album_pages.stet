@@ -62,7 +62,7 @@ view Districts(on.choose: Framing) {
   var wanted = hike.shot.district
   live numbers = collection.kept.districts()
 
-  task follow_choice {
+  task keep_choice_in_sight {
     restart on @wanted, @numbers
 
     await next_draw()

@@ -27,8 +27,9 @@ pub var walking: Way? = none
 pub var is_later = @shot.years > 0
 pub live are_years_passing = @shot.years != (if @is_later { long_sleep } else { 0 })
 
-// It's chosen as a walk begins, so that a crag that passes in front doesn't steal the camera.
-var following: Size? = none
+// The crag that the camera stays on. It's chosen as a walk begins, so that a crag that passes in
+// front doesn't steal the camera.
+var tracked: Size? = none
 
 pub live district_number = @shot.district
 pub live land = Scene(@district_number)
@@ -68,7 +69,7 @@ fn steer(to: Framing) {
 
   glide.stop()
   @shot = to
-  @following = @subject
+  @tracked = @subject
 }
 
 pub fn jump(to: Framing) {
@@ -156,7 +157,7 @@ task stride {
     count = owed.floor().to_int_clamped(0, 100)
     owed -= F64(count)
     if count > 0 {
-      @shot = walk.walked(@land.district, @shot, way.sign * count, @following)
+      @shot = walk.walked(@land.district, @shot, way.sign * count, @tracked)
     }
   }
 }

@@ -3,7 +3,7 @@ import json
 import test_tabs { BrowserTab, TabStorageArea, TestColor, css, open_blank_tab, open_tab, wait }
 import vectors { Vec2, vec2 }
 import ./rules/album { Album }
-import ./rules/album_file { text_of }
+import ./rules/album_file { pack }
 import ./rules/framing { Framing }
 import ./rules/lens { Point }
 import ./rules/postcard { Postcard }
@@ -107,7 +107,7 @@ pub fn messages(tab: BrowserTab) -> List<Text> {
   words
 }
 
-pub fn file_of(cards: [Postcard]) -> Text { text_of(Album.best_of(cards)) }
+pub fn file_of(cards: [Postcard]) -> Text { pack(Album.best_of(cards)) }
 
 // The album has to be open.
 pub fn start_file(tab: BrowserTab, contents: [u8], name: Str = "album.txt") {

@@ -10,7 +10,7 @@ import ./land/district { DistrictNumber }
 import ./land/place_names
 import ./notices
 import ./rules/album { Album, is_among }
-import ./rules/album_file { Delivery, districts_in, text_of, unpack }
+import ./rules/album_file { Delivery, districts_in, pack, unpack }
 import ./rules/gazes { Gazes, find_gazes }
 import ./rules/merging { losses_to, merge }
 import ./rules/postcard { Postcard, districts_of }
@@ -27,7 +27,7 @@ pub view SwapButtons() {
 }
 
 fn save_album() {
-  text = text_of(await collection.newest())
+  text = pack(await collection.newest())
   Files.download(Files.from_bytes("Faces in the Cliffs album.txt", "text/plain", text))
 }
 

@@ -61,7 +61,8 @@ task paint_pencil {
   if hike.sighting is some(seen) { pencil.draw(pen, @layout, seen, progress: @sketched) }
 }
 
-fn follow(motion: Motion) {
+// A drag, a pinch or a turn of the wheel.
+fn aim_by(motion: Motion) {
   hike.turn(-motion.dx / @layout.frame, motion.dy / @layout.frame)
   hike.zoom(motion.scale, about: @layout.point(motion.x, motion.y))
 }
@@ -71,10 +72,10 @@ pub view Viewfinder() {
     class="viewfinder"
     on.mount={ResizeObserver(_ => measure(element)).observe(element)}
     on.pointerdown={if event.button == 0 { @pointers.press(event) }}
-    on.pointermove={if @pointers.move(event) is some(motion) { follow(motion) }}
+    on.pointermove={if @pointers.move(event) is some(motion) { aim_by(motion) }}
     on.pointerup={if @pointers.lift(event) { hike.look_at(@layout.point(event.x, event.y)) }}
     on.pointercancel={@pointers.cancel(event)}
-    on.wheel.prevent={follow(gestures.wheel(event, always_zooms: true))}
+    on.wheel.prevent={aim_by(gestures.wheel(event, always_zooms: true))}
   >
     <canvas id="landscape" role="img" aria-label="The view from the trail"></canvas>
     <canvas id="pencil" aria-hidden="true"></canvas>

@@ -17,7 +17,7 @@ Listing is Json
 data AlbumFile { format: Text, postcards: List<Listing> }
 AlbumFile is Json { is_saved = true }
 
-pub fn text_of(album: Album) -> Text {
+pub fn pack(album: Album) -> Text {
   postcards = album.cards.map(card => Listing {
     name: card.name,
     score: card.score,

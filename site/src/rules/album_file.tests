@@ -3,7 +3,7 @@ import ./samples { as_older, first_postcard, first_view, photograph, postcard_of
 import ./walk { close_up, trailhead }
 
 const old_man = first_postcard(1)
-const whole = text_of(Album.best_of([old_man]))
+const whole = pack(Album.best_of([old_man]))
 
 type Region = Int where 1 <= it <= 3
 type Rock = Int where 0 <= it < 12
@@ -21,12 +21,12 @@ fn album_from(stops: [Stop]) -> Album {
 test "a file gives back every postcard of its album" (stops: [Stop; 8]) {
   set_time_limit(5m)
   album = album_from(stops)
-  expect unpack(text_of(album))
+  expect unpack(pack(album))
     == Delivery { cards: album.cards.sorted_by(it => it.shot.district), total: album.cards.size }
 }
 
 test "a postcard from an earlier version comes back with the way its face looks" {
-  expect unpack(text_of(Album.best_of([as_older(old_man)])))?.cards == [old_man]
+  expect unpack(pack(Album.best_of([as_older(old_man)])))?.cards == [old_man]
 }
 
 test "a file that's cut short anywhere is refused" {
@@ -84,5 +84,5 @@ test "a postcard that the shutter couldn't have taken is counted, and the others
 test "any framing at all can be put in a file" (shot: Framing, is_later: Bool) {
   set_time_limit(5m)
   card = Postcard { ..old_man, shot: shot.after(if is_later { 10_000 } else { 0 }) }
-  expect unpack(text_of(Album.best_of([card])))?.cards.first() == photograph(card.shot)?.card
+  expect unpack(pack(Album.best_of([card])))?.cards.first() == photograph(card.shot)?.card
 }

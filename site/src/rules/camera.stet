@@ -71,10 +71,10 @@ pub fn sight(district: District, framing: Framing) -> Sighting? uses nothing {
     none_beats(district, in_frame, silhouettes(district, in_frame, gaze), rank(result))
   }
 
-  standing = figures(district, framing, 0.5)
+  framed = figures(district, framing, 0.5)
   var best: Sighting? = none
   for gaze in Gaze.all {
-    best = better(best, best_among(district, standing, silhouettes(district, standing, gaze), gaze))
+    best = better(best, best_among(district, framed, silhouettes(district, framed, gaze), gaze))
   }
 
   best
@@ -82,9 +82,9 @@ pub fn sight(district: District, framing: Framing) -> Sighting? uses nothing {
 
 // The nose of every face that passes and looks one way from one crag, however good the others are.
 pub fn noses_on(district: District, framing: Framing, crag: Size, gaze: Gaze) -> List<Point> {
-  standing = figures(district, framing, 0.5)
-  shapes = silhouettes(district, standing, gaze)
-  at = standing.find_where(figure => figure.solid == crag) else return []
+  in_frame = figures(district, framing, 0.5)
+  shapes = silhouettes(district, in_frame, gaze)
+  at = in_frame.find_where(figure => figure.solid == crag) else return []
   visible_outlines(shapes[at], shapes[..at]).flat_map(outline => {
     likenesses(outline.reaches).map(it => point_on(outline, gaze, it.face.nose))
   })
@@ -92,12 +92,12 @@ pub fn noses_on(district: District, framing: Framing, crag: Size, gaze: Gaze) ->
 
 spec fn is_in_plain_view(
   district: District,
-  standing: [Figure],
+  in_frame: [Figure],
   shapes: [Silhouette],
   seen: Sighting,
 ) -> Bool {
-  seen.crag < district.crags.size and shapes.size == standing.size and any i in 0..standing.size {
-    standing[i].solid == seen.crag and is_on_visible_edge(shapes[i], shapes[..i], seen.outline)
+  seen.crag < district.crags.size and shapes.size == in_frame.size and any i in 0..in_frame.size {
+    in_frame[i].solid == seen.crag and is_on_visible_edge(shapes[i], shapes[..i], seen.outline)
   }
 }
 
@@ -105,9 +105,9 @@ spec fn is_on_visible_edge(rock: Silhouette, nearer: [Silhouette], outline: Outl
   every at, reach in outline.reaches { can_be_seen(rock, nearer, outline.first_line + at, reach) }
 }
 
-spec fn none_beats(district: District, standing: [Figure], shapes: [Silhouette], top: Int) -> Bool {
-  shapes.size == standing.size and every i in 0..standing.size {
-    if standing[i].solid < district.crags.size { none_on_rock_beats(shapes[i], shapes[..i], top) }
+spec fn none_beats(district: District, in_frame: [Figure], shapes: [Silhouette], top: Int) -> Bool {
+  shapes.size == in_frame.size and every i in 0..in_frame.size {
+    if in_frame[i].solid < district.crags.size { none_on_rock_beats(shapes[i], shapes[..i], top) }
   }
 }
 
@@ -124,21 +124,21 @@ spec fn rank(seen: Sighting?) -> Int {
 
 fn best_among(
   district: District,
-  standing: [Figure],
+  in_frame: [Figure],
   shapes: [Silhouette],
   gaze: Gaze,
 ) -> Sighting? {
-  proved require shapes.size == standing.size
+  proved require shapes.size == in_frame.size
   claim if result is some(best) {
-    best.gaze == gaze and is_in_plain_view(district, standing, shapes, best)
+    best.gaze == gaze and is_in_plain_view(district, in_frame, shapes, best)
   }
 
-  claim none_beats(district, standing, shapes, rank(result))
+  claim none_beats(district, in_frame, shapes, rank(result))
 
   var best: Sighting? = none
-  for i, figure in standing {
+  for i, figure in in_frame {
     invariant every j in 0..i {
-      if standing[j].solid < district.crags.size {
+      if in_frame[j].solid < district.crags.size {
         none_on_rock_beats(shapes[j], shapes[..j], rank(best))
       }
     }
@@ -173,13 +173,13 @@ fn better(take first: Sighting?, take second: Sighting?) -> Sighting? {
   if (second?.score() else -1) > (first?.score() else -1) { second } else { first }
 }
 
-fn silhouettes(district: District, standing: [Figure], gaze: Gaze) -> List<Silhouette> {
-  claim result.size == standing.size
-  claim every i, figure in standing {
+fn silhouettes(district: District, in_frame: [Figure], gaze: Gaze) -> List<Silhouette> {
+  claim result.size == in_frame.size
+  claim every i, figure in in_frame {
     result[i] == silhouette(district.solids[figure.solid], figure.points, gaze)
   }
 
-  standing.map(figure => silhouette(district.solids[figure.solid], figure.points, gaze))
+  in_frame.map(figure => silhouette(district.solids[figure.solid], figure.points, gaze))
 }
 
 // Finds where each edge of a solid crosses the scan lines, and keeps the two outermost on each.

@@ -6,13 +6,14 @@ import ./postcard { Postcard }
 
 pub data Salvage { album: Album, left_out: Size }
 
-data Entries is Json { cards: List<RawJson> }
+// Each postcard is read by itself, so that a bad one doesn't cost her the rest.
+data RawAlbum is Json { cards: List<RawJson> }
 
 // It's none if the text isn't a list of postcards at all.
 pub fn salvage(text: Str) -> Salvage? {
-  Entries { cards: entries } = try json.try_decode<Entries>(text)
-  cards = entries.filter_map(entry => json.try_decode<Postcard>(entry.text()))
+  RawAlbum { cards: raw_cards } = try json.try_decode<RawAlbum>(text)
+  cards = raw_cards.filter_map(raw => json.try_decode<Postcard>(raw.text()))
   gazes = find_gazes(cards, crowded_districts(cards))
   album = Album.best_of(cards.map(card => gazes.fill_in(card)))
-  Salvage { album, left_out: entries.size - album.cards.size }
+  Salvage { album, left_out: raw_cards.size - album.cards.size }
 }

@@ -2,52 +2,52 @@ import ./camera { Gaze }
 import ./framing { Framing }
 import ./samples { as_older, postcard_of, squire_53, viking_69, viking_75 }
 
-fn text_of(entries: [Text]) -> Text { "\{\"cards\":[{entries.join(",")}]}" }
+fn album_around(raw_cards: [Text]) -> Text { "\{\"cards\":[{raw_cards.join(",")}]}" }
 
 // These are few and close together, so that postcards often tie and often share a place.
 type Step = Int where 0 <= it <= 3
-data Entry { side: Step, aim: Step, gaze: Gaze, score: Step, is_damaged: Bool }
+data View { side: Step, aim: Step, gaze: Gaze, score: Step, is_damaged: Bool }
 
-fn postcard(entry: Entry, pace: Int) -> Postcard {
-  side = entry.side * 20_000
-  pan = side + 180_000 + entry.aim * 6000
+fn postcard(view: View, pace: Int) -> Postcard {
+  side = view.side * 20_000
+  pan = side + 180_000 + view.aim * 6000
   Postcard {
     shot: Framing { district: 1, years: 0, pace, pan, tilt: 0, field: 40_000 },
     crag: 0,
     side,
-    gaze: entry.gaze,
+    gaze: view.gaze,
     name: "The Old Man",
-    score: entry.score,
+    score: view.score,
   }
 }
 
-fn are_alike(a: Entry, b: Entry) -> Bool {
+fn are_alike(a: View, b: View) -> Bool {
   (a.side - b.side).abs() <= 1 and (a.gaze == b.gaze or (a.aim - b.aim).abs() <= 1)
 }
 
-test "salvage agrees with picking the best that's left, one at a time" (entries: List<Entry>) {
+test "salvage agrees with picking the best that's left, one at a time" (views: List<View>) {
   var chosen = List<Int>()
   for score in reverse 0..=3 {
-    for i, entry in entries {
-      is_crowded_out = chosen.any(j => are_alike(entries[j], entry))
-      if entry.score == score and not entry.is_damaged and not is_crowded_out { chosen.push(i) }
+    for i, view in views {
+      is_crowded_out = chosen.any(j => are_alike(views[j], view))
+      if view.score == score and not view.is_damaged and not is_crowded_out { chosen.push(i) }
     }
   }
 
   var texts = List<Text>()
-  for i, entry in entries {
-    text = json.encode(postcard(entry, i))
-    texts.push(if entry.is_damaged { text.replace("\"score\":", "\"score\":16000") } else { text })
+  for i, view in views {
+    text = json.encode(postcard(view, i))
+    texts.push(if view.is_damaged { text.replace("\"score\":", "\"score\":16000") } else { text })
   }
 
-  found = salvage(text_of(texts)) else panic("it's a list")
-  expect found.album.cards == chosen.map(i => postcard(entries[i], i))
-  expect found.left_out == entries.size - chosen.size
+  found = salvage(album_around(texts)) else panic("it's a list")
+  expect found.album.cards == chosen.map(i => postcard(views[i], i))
+  expect found.left_out == views.size - chosen.size
 }
 
-const plain = postcard(Entry { side: 0, aim: 0, gaze: :left, score: 1, is_damaged: false }, 0)
+const plain = postcard(View { side: 0, aim: 0, gaze: :left, score: 1, is_damaged: false }, 0)
 
-test "whatever is wrong with one entry, the others are kept" {
+test "whatever is wrong with one postcard, the others are kept" {
   good = json.encode(plain)
   bad = each(
     "null",
@@ -59,18 +59,18 @@ test "whatever is wrong with one entry, the others are kept" {
     good.replace("\"crag\":0", "\"crag\":1e999"),
   )
 
-  found = salvage(text_of([bad, good, bad])) else panic("it's a list")
+  found = salvage(album_around([bad, good, bad])) else panic("it's a list")
   expect found.album.cards == [plain] and found.left_out == 2
 }
 
 test "text that isn't a list of postcards isn't salvaged" {
-  whole = text_of([json.encode(plain)])
+  whole = album_around([json.encode(plain)])
   expect salvage(whole)?.left_out == 0
   expect salvage(each("", "[]", "\{}", `{"cards":7}`, whole.first_bytes(whole.size - 1))) is none
 }
 
 test "two faces that were saved with no gaze are told apart before either is left out" {
   cards = [squire_53, viking_75, viking_69].map(it => postcard_of(it))
-  found = salvage(text_of(cards.map(it => json.encode(as_older(it)))))
+  found = salvage(album_around(cards.map(it => json.encode(as_older(it)))))
   expect found?.album.cards == [cards[1], cards[0]] and found?.left_out == 1
 }

@@ -1,4 +1,4 @@
-// How the camera follows along when the hiker moves.
+// How the camera turns when the hiker moves.
 import ../land/district { Crag, District }
 import ../land/trail { Spot, bearing_of, paces }
 import ./framing { Framing, angle_of, degree, part, radians }
@@ -55,11 +55,11 @@ pub fn close_up(district: District, framing: Framing, index: Size) -> Framing {
   framing.aimed(angle_of(bearing_of(way)), angle_of(rise), angle_of(56.0 / way.length()))
 }
 
-// Walks on by some paces, or back if they're negative. The camera stays on the crag that it's
-// `following`, at the same size, and otherwise turns as the trail does.
-pub fn walked(district: District, from: Framing, count: Int, following: Size?) -> Framing {
+// Walks on by some paces, or back if they're negative. The camera stays on the `tracked` crag, at
+// the same size, and otherwise turns as the trail does.
+pub fn walked(district: District, from: Framing, count: Int, tracked: Size?) -> Framing {
   to = Framing { ..from, pace: (from.pace + count).floor_mod(paces) }
-  index = following else return to.aimed(
+  index = tracked else return to.aimed(
     to.pan + heading(district, to) - heading(district, from),
     to.tilt,
     to.field,

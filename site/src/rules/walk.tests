@@ -37,7 +37,7 @@ test "of two crags in line the nearer is chosen, and it's the subject only once 
   expect subject(district, Framing { ..shot, field: 54_000 }) is none
 }
 
-test "with no crag to follow, the camera turns as the trail does" {
+test "with no crag to track, the camera turns as the trail does" {
   // However the trail winds, going once round it clockwise is one whole turn to the right.
   district = District(1)
   var from = trailhead(district), turned = 0
@@ -50,7 +50,7 @@ test "with no crag to follow, the camera turns as the trail does" {
   expect turned == 360 * degree
 }
 
-test "the top of a followed crag stays put in the frame" {
+test "the top of a tracked crag stays put in the frame" {
   district = District(1)
   crag = district.crags[0]
   from = close_up(district, trailhead(district), 0).zoomed(1.5).turned(0.2, 0.1)
