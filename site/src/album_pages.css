@@ -19,7 +19,7 @@ li:hover { rotate: 0deg; }
   width: 100%;
   padding: 0.6rem;
   border-radius: 2px;
-  background: #fffdf8;
+  background: var(--postcard-white);
   box-shadow: 0 2px 10px #33291f40;
 }
 
@@ -30,7 +30,7 @@ li:hover { rotate: 0deg; }
   top: 1rem;
   right: 1rem;
   padding: 0.45rem 0.4rem;
-  border: 3px dotted #fffdf8;
+  border: 3px dotted var(--postcard-white);
   background: var(--rust);
   color: #fff;
   font: 700 1.15rem var(--font-heading);

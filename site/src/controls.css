@@ -17,6 +17,7 @@ button :global(svg) { width: 1.35rem; height: 1.35rem; }
 .walk { touch-action: none; }
 .held { background: #a8452f26; }
 
+/* This and the padding above make the --controls-height in style.css. */
 .shutter {
   flex: none;
   width: 3.5rem;
@@ -28,6 +29,7 @@ button :global(svg) { width: 1.35rem; height: 1.35rem; }
 
 .years { flex-basis: 5.6rem; width: 5.6rem; }
 
+/* A phone, or a low layout whose side column leaves the camera as little room. style.css has those limits too. */
 @media (width < 520px), (width < 780px) and (height < 36rem) {
   .controls { gap: 0; padding-inline: 0.2rem; }
   button { font-size: 0.6rem; }

@@ -24,7 +24,7 @@ p { margin: 0; }
   gap: 0.5rem 0.8rem;
   margin: 0;
   padding: 0.6rem;
-  background: #fffdf8;
+  background: var(--postcard-white);
   box-shadow: 0 1px 5px #33291f30;
 }
 
@@ -35,6 +35,7 @@ h3 { margin: 0; font: italic 600 1.1rem/1.2 var(--font-heading); }
 .par { display: flex; align-items: center; gap: 0.3rem; }
 .best { color: var(--faded); }
 
+/* A phone's width, as in style.css. */
 @media (width < 520px) {
   .entry { grid-template-areas: "picture words" "buttons buttons"; }
   .entry button { flex: 1; min-height: 2.5rem; }

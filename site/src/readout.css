@@ -1,4 +1,4 @@
-.readout { display: grid; align-content: start; gap: 0.6rem; min-height: 12.5rem; padding: 0.4rem 1rem 0.8rem; }
+.readout { display: grid; align-content: start; gap: 0.6rem; min-height: var(--readout-height); padding: 0.4rem 1rem 0.8rem; }
 header { display: flex; align-items: center; gap: 0.8rem; }
 h2 { margin: 0; font: italic 600 1.25rem/1.2 var(--font-heading); }
 p { margin: 0; color: var(--faded); font-size: 0.85rem; }
@@ -29,6 +29,7 @@ p { margin: 0; color: var(--faded); font-size: 0.85rem; }
 .bar { height: 0.4rem; border-radius: 1rem; background: #33291f1f; }
 .bar span { display: block; height: 100%; border-radius: inherit; background: var(--rust); transition: width 0.15s; }
 
+/* The large layout. Its limits have to be those in style.css. */
 @media (width > 980px) and (height >= 36rem) {
   .readout { gap: 0.9rem; min-height: 0; padding: 1.1rem; }
   header { flex-direction: column; gap: 0.5rem; text-align: center; }

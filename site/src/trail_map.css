@@ -35,6 +35,7 @@ p { margin: 0; color: var(--faded); font-size: 0.8rem; text-align: center; }
 .legend li { display: flex; align-items: center; gap: 0.3rem; margin: 0; color: var(--faded); font-size: 0.75rem; }
 .ring { width: 1.2em; height: 1.2em; margin: 0.2em; border: 3px solid var(--rust); border-radius: 50%; background: #fff; }
 
+/* The large layout. Its limits have to be those in style.css. */
 @media (width > 980px) and (height >= 36rem) {
   .map { top: var(--panel-top); left: 1.25rem; width: var(--panel-width); }
 }

@@ -7,7 +7,7 @@ import ./paint/easel { Layout, fresh_pen }
 import ./paint/pencil
 import ./shutter
 
-// This stands until the page has been measured.
+// This stands until the page has been measured. It's what style.css gives a window of this size.
 var layout = layout_for(1280.0, 800.0, 544.0)
 var pointers = gestures.Pointers.new()
 

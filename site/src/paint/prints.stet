@@ -34,6 +34,8 @@ pub fn print(canvas: HTMLCanvasElement, land: Scene, card: Postcard, has_pencil:
 
   sheet = Layout { ..layout, width: layout.width + 32.0, height: layout.height + 80.0 }
   pen = fresh_pen(canvas, sheet, 3.0) else return
+
+  // A canvas can't read style.css, whose --postcard-white, --ink and --rust these colors are.
   pen.fill_style = "#fffdf8"
   pen.fill_rect(0, 0, sheet.width, sheet.height)
   pen.translate(16, 16)
