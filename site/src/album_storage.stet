@@ -44,7 +44,8 @@ pub live stored = match @contents {
 }
 
 // Whether there's a text of which nothing could be salvaged. The two slots hear of another tab's
-// save one after the other, so this waits until both have the text.
+// save one after the other, so this waits until both have the text. A slot that couldn't write is
+// still unreadable after another tab has mended the text, which is the fault that README.md gives.
 pub live is_set_aside = @contents is not :salvaged(_)
   and ((@slot.is_unreadable and @text.found is not none)
     or (@slot.found is none and @inherited_text.found is not none and @inherited is none))
